@@ -1,0 +1,18 @@
+# Notes
+
+## Open questions about the spec
+- **Should a clock that's set forward start a segment?** SPEC.md says that only a backward jump or the factory date does, so it doesn't. But people often set the clock soon after a reset, and one fit can't suit both sides of that jump. The side with more agreeing photos gets the fit. So that the other side isn't put decades off, a photo that's more than a year (`Options.max_reach`) from its segment's pairs is listed as unplaced. After a smaller jump, the other side uses the fit, and those of its photos that contradict the track are reported.
+- **Does every photo on the factory date start a segment?** Here only the one that lands on it does, or else each photo of that day would be alone in its segment. So a second reset on that same day is noticed only if time goes backward.
+- **Which date is the factory default?** It differs among cameras, so it's an option. It isn't every January 1, since that would split a trip over New Year.
+- **Backward compared with what?** Camera time can't give the order in which photos were taken, so file names do.
+
+## Rules that must always hold
+1. No photo is lost: each is in exactly one segment, in camera-time order, and is reported once, as placed or as unplaced.
+2. A segment starts where the clock goes backward or lands on the factory date, and nowhere else.
+3. A battery swap never bends the times of the photos before it: a photo is corrected only by its own segment's fit.
+4. Within a segment, correcting never swaps two photos.
+5. Nothing is written outside the folder that I gave.
+6. My photos, and the sidecars that hold my edits, are never overwritten.
+7. If the track can't tell when a segment's photos were taken, they're listed as unplaced, and no time is guessed.
+
+## Other rules
