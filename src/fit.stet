@@ -1,0 +1,65 @@
+// The straight line that turns a segment's camera times into true times.
+
+const billion = 1_000_000_000
+
+// What a clock loses, in parts per billion. It's negative for a clock that runs fast.
+// Losing a second a day is 11,574. No clock reaches either end of this range.
+pub type Drift = Int where -1_000_000_000 < it < 1_000_000_000
+
+// At the camera time `anchor`, the clock was behind by `offset`.
+pub data Fit { anchor: Moment, offset: Duration, drift_ppb: Drift }
+
+// Returns the true time, to the nearest millisecond.
+pub fn Fit.correct(self, camera_time: Moment) -> Moment {
+  elapsed = (camera_time - @anchor).micros()
+  lost = elapsed.mul_div(@drift_ppb, billion, :floor) else panic("it's less than elapsed")
+  (@anchor + (@offset + (elapsed + lost) * 1us) + 500us).round_down(1ms)
+}
+
+pub proof fn keeps_order(fit: Fit, earlier: Moment, later: Moment) {
+  require earlier <= later
+
+  claim fit.correct(earlier) <= fit.correct(later)
+}
+
+pub fn Fit.seconds_lost_per_day(self) -> F64 { F64(@drift_ppb) / F64(billion) * 86_400.0 }
+
+// A photo and a track point at the same place. `stay` is how long the track was at that place.
+pub data Pair { camera_time: Moment, track_time: Moment, stay: Duration }
+
+fn Pair.offset(self) -> Duration { @track_time - @camera_time }
+
+// How much a pair counts, which is 1 over the variance of its time, in seconds squared. The photo
+// may be from any moment of the stay, and most cameras only record whole seconds.
+fn Pair.weight(self) -> F64 { 12.0 / (@stay.float_seconds().powi(2) + 1.0) }
+
+// Fits a line to the pairs by weighted least squares, with a drift of at most `max_drift`.
+// Returns none if there are no pairs.
+pub fn fit_pairs(pairs: [Pair], max_drift: Drift) -> Fit? {
+  require max_drift >= 0
+
+  if pairs.is_empty() { return none }
+  anchor = Moment.epoch() + weighted_mean(pairs, pair => pair.camera_time - Moment.epoch())
+  offset = weighted_mean(pairs, pair => pair.offset())
+
+  var spread = 0.0, covariance = 0.0
+  for pair in pairs {
+    elapsed = (pair.camera_time - anchor).float_seconds()
+    spread += pair.weight() * elapsed * elapsed
+    covariance += pair.weight() * elapsed * (pair.offset() - offset).float_seconds()
+  }
+
+  // Pairs that are minutes apart say almost nothing about drift, and their noise would be
+  // multiplied over the days that follow. So the slope is pulled toward 0 as in ridge regression,
+  // by an amount that's negligible once the pairs span a few days.
+  variance = (F64(max_drift) / F64(billion)).powi(2)
+  slope = covariance * variance / (spread * variance + 1.0)
+  drift_ppb = (slope * F64(billion)).round().to_int_clamped(-max_drift, max_drift)
+  Fit { anchor, offset, drift_ppb }
+}
+
+fn weighted_mean(pairs: [Pair], value: fn(Pair) -> Duration) -> Duration {
+  total = pairs.sum(pair => pair.weight() * F64(value(pair).micros()))
+  mean = total / pairs.sum(pair => pair.weight())
+  1us * (mean.round().to_int() else panic("a mean of Durations fits in an Int"))
+}

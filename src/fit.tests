@@ -1,0 +1,60 @@
+const start = Moment.from_seconds(1_777_000_000)
+const max_drift = 500_000
+
+fn pair(after: Duration, behind: Duration, stay: Duration = 0s) -> Pair {
+  Pair { camera_time: start + after, track_time: start + after + behind, stay }
+}
+
+fn fitted(pairs: [Pair]) -> Fit { fit_pairs(pairs, max_drift) else panic("no fit") }
+
+test "no pairs give no fit" { expect fit_pairs([], max_drift) is none }
+
+test "one pair gives an offset and no drift" {
+  expect fitted([pair(0s, 90s)]) == Fit { anchor: start, offset: 90s, drift_ppb: 0 }
+}
+
+test "a clock that loses two seconds a day is corrected beyond its pairs" {
+  fit = fitted([pair(0s, 60s), pair(48h, 64s), pair(120h, 70s)])
+  expect fit.seconds_lost_per_day().is_near(2.0, 0.001)
+  expect (fit.correct(start + 240h) - (start + 240h + 80s)).abs() < 10ms
+}
+
+test "any offset and drift are recovered" (offset_seconds: i32, drift_ppm: i8) {
+  offset = Duration.from_seconds(offset_seconds)
+  fit = fitted([0, 1, 2].map(n => pair(500_000s * n, offset + 500ms * n * Int(drift_ppm))))
+  expect fit.correct(start) == start + offset
+  expect (fit.drift_ppb - Int(drift_ppm) * 1000).abs() <= 1
+}
+
+test "noise between pairs that are minutes apart isn't taken for drift" {
+  fit = fitted([pair(0s, 0s, stay: 40s), pair(5m, 6s, stay: 40s)])
+
+  // Ten days on, the correction is still between the two that were seen.
+  expect 0s <= fit.correct(start + 240h) - (start + 240h) <= 6s
+}
+
+test "a pair from a long stop counts for little" {
+  fit = fitted([pair(0s, 10s, stay: 5s), pair(0s, 200s, stay: 8m)])
+  expect (fit.offset - 10s).abs() < 100ms
+}
+
+test "the drift stays within its limit" {
+  pairs = [pair(0s, 0s), pair(24h, each(1h, -1h))]
+  expect fitted(pairs).drift_ppb.abs() == max_drift
+  expect fit_pairs(pairs, 0)?.drift_ppb == 0
+}
+
+test "any pairs have a fit" (pairs: List<Pair>, limit: Drift) {
+  expect (fit_pairs(pairs, limit.abs()) is none) == pairs.is_empty()
+}
+
+test "times at both ends of a Moment's range have a fit" {
+  earliest = Moment.epoch() - 1us * (1 << 59)
+  latest = Moment.epoch() + 1us * (1 << 59)
+  pairs = [
+    Pair { camera_time: earliest, track_time: latest, stay: 1h },
+    Pair { camera_time: latest, track_time: earliest, stay: 0s },
+  ]
+
+  expect fit_pairs(pairs, 999_999_999) is not none
+}
