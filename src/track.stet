@@ -1,0 +1,121 @@
+// A location track, indexed to answer when it was near a place.
+
+import ./photo { Position }
+
+const earth_radius_meters = 6_371_000.0
+const points_per_leaf = 16
+
+pub data TrackPoint { time: Moment, position: Position }
+
+// Meters from the Earth's center, so that the poles and the 180th meridian aren't special cases.
+data Point { x: F64, y: F64, z: F64 }
+
+fn Point.at(position: Position) -> Point {
+  north = position.latitude.to_radians()
+  east = position.longitude.to_radians()
+  from_axis = earth_radius_meters * north.cos()
+  Point {
+    x: from_axis * east.cos(),
+    y: from_axis * east.sin(),
+    z: earth_radius_meters * north.sin(),
+  }
+}
+
+fn Point.distance(self, other: Point) -> F64 {
+  ((@x - other.x).powi(2) + (@y - other.y).powi(2) + (@z - other.z).powi(2)).sqrt()
+}
+
+pub fn meters_between(a: Position, b: Position) -> F64 { Point.at(a).distance(Point.at(b)) }
+
+// A ball that holds the points `start..end`. A search takes or skips them all at once if it can,
+// so a night at a hotel costs about as much as one point. The nodes form a binary tree in
+// preorder, and `after` is the index of the first node that isn't below this one.
+data Node { start: Size, end: Size, center: Point, radius: F64, after: Size }
+
+pub type Track { times: List<Moment>, points: List<Point>, nodes: List<Node> }
+
+// The points may be in any order.
+pub fn Track.new(points: [TrackPoint]) -> Track {
+  sorted = points.sorted_by(point => point.time)
+  in_space = sorted.map(point => Point.at(point.position))
+  var nodes = List<Node>()
+  if not in_space.is_empty() { add_nodes(edit nodes, in_space, 0, in_space.size) }
+  Track { times: sorted.map(point => point.time), points: in_space, nodes }
+}
+
+fn add_nodes(edit nodes: List<Node>, points: [Point], start: Size, end: Size) {
+  require start < end <= points.size
+  decreases end - start
+
+  middle = (start + end) / 2
+  center = points[middle]
+  var radius = 0.0
+  for point in points[start..end] { radius = max(radius, center.distance(point)) }
+
+  index = nodes.size
+  nodes.push(Node { start, end, center, radius, after: index + 1 })
+  if end - start > points_per_leaf {
+    add_nodes(edit nodes, points, start, middle)
+    add_nodes(edit nodes, points, middle, end)
+    nodes[index].after = nodes.size
+  }
+}
+
+// One time that the track was near a place, from its point `first` to its point `last`.
+pub data Visit { first: Size, last: Size, arrived: Moment, left: Moment }
+
+// Returns the track's visits to a place, in order. A visit ends once the track has been seen more
+// than `meters` away and hasn't come back within `max_absence`.
+pub fn Track.visits(self, place: Position, meters: F64, max_absence: Duration) -> List<Visit> {
+  target = Point.at(place)
+  var visits = List<Visit>(), index = 0
+  while index < @nodes.size {
+    node = @nodes[index]
+    distance = node.center.distance(target)
+    if distance - node.radius > meters {
+      index = node.after
+    } else if distance + node.radius <= meters {
+      @add_run(edit visits, node.start, node.end - 1, max_absence)
+      index = node.after
+    } else {
+      if node.end - node.start <= points_per_leaf {
+        for at in node.start..node.end {
+          if @points[at].distance(target) <= meters { @add_run(edit visits, at, at, max_absence) }
+        }
+      }
+
+      index += 1
+    }
+  }
+
+  visits
+}
+
+// Records that the points `first..=last` are all near the place.
+fn Track.add_run(self, edit visits: List<Visit>, first: Size, last: Size, max_absence: Duration) {
+  visit = Visit { first, last, arrived: @times[first], left: @times[last] }
+  if visits.last() is some(latest)
+      and (first == latest.last + 1 or visit.arrived - latest.left <= max_absence) {
+    visits[visits.size - 1] = Visit { ..visit, first: latest.first, arrived: latest.arrived }
+  } else {
+    visits.push(visit)
+  }
+}
+
+// Returns the time of the visit's closest point to the place. If the track stood still there, it's
+// the middle of that stop.
+pub fn Track.time_closest_to(self, place: Position, visit: Visit) -> Moment {
+  target = Point.at(place)
+  indexes = List.filled_by(visit.last + 1 - visit.first, n => visit.first + n)
+  least = indexes.map(at => @points[at].distance(target)).min() else panic("a visit has a point")
+  closest = indexes.filter(at => @points[at].distance(target) == least)
+  @times[closest[closest.size / 2]]
+}
+
+// Returns how long the track may have been at the place. That includes half of the time to the
+// points on either side of the visit, or half of `max_gap` where the next point is further off.
+pub fn Track.stay(self, visit: Visit, max_gap: Duration) -> Duration {
+  before = if visit.first > 0 { visit.arrived - @times[visit.first - 1] } else { max_gap }
+  after = if @times.get(visit.last + 1) is some(next) { next - visit.left } else { max_gap }
+  visit.left - visit.arrived + (min(before, max_gap) + min(after, max_gap)) / 2
+}

@@ -1,0 +1,66 @@
+import random
+import ./trips { start, along_road, road_track }
+
+fn spans(visits: [Visit]) -> List<(Duration, Duration)> {
+  visits.map(visit => (visit.arrived - start, visit.left - start))
+}
+
+// Goes 1 km out and comes back, at a meter a second.
+fn out_and_back() -> Track {
+  road_track(2000s, 1s, time => 1000 - (time.seconds() - 1000).abs())
+}
+
+test "an empty track visits nothing" {
+  expect Track.new([]).visits(along_road(0), 50.0, 1m).is_empty()
+}
+
+test "a walk out and back visits a place twice" {
+  track = out_and_back()
+  visits = track.visits(along_road(300), 10.5, 1m)
+  expect spans(visits) == [(290s, 310s), (1690s, 1710s)]
+  expect track.time_closest_to(along_road(300), visits[1]) == start + 1700s
+  expect track.stay(visits[1], 1m) == 21s
+}
+
+test "a short absence doesn't end a visit" {
+  expect spans(out_and_back().visits(along_road(970), 10.5, 1m)) == [(960s, 1040s)]
+}
+
+test "a night with the logger off is one visit, and a stop's time is its middle" {
+  track = road_track(20h, 10h, _ => 0)
+  visits = track.visits(along_road(5), 50.0, 1m)
+  expect spans(visits) == [(0s, 20h)]
+  expect track.time_closest_to(along_road(5), visits[0]) == start + 10h
+}
+
+test "places are near each other across the 180th meridian and the pole" {
+  east = Position { latitude: 0.0, longitude: 179.9999 }
+  expect meters_between(east, Position { ..east, longitude: -179.9999 }).is_near(22.24, 0.01)
+  north = Position { latitude: 89.9999, longitude: 0.0 }
+  expect meters_between(north, Position { ..north, longitude: 180.0 }).is_near(22.24, 0.01)
+}
+
+test "the index finds what a scan of every point does" (seed: u32, size: u8, place: i8) {
+  var rng = random.new(seed), meters = 0, road = List<Int>()
+  for _ in 0..Int(size) * 4 {
+    meters += rng.below(21) - 10
+    road.push(meters)
+  }
+
+  var expected = List<(Duration, Duration)>()
+  for at, point in road {
+    if (point - place).abs() > 30 { continue }
+    if expected.last() is some((arrived, left)) and 1s * at - left <= 5s {
+      expected[expected.size - 1] = (arrived, 1s * at)
+    } else {
+      expected.push((1s * at, 1s * at))
+    }
+  }
+
+  var points = List.filled_by(road.size, at => {
+    TrackPoint { time: start + 1s * at, position: along_road(road[at]) }
+  })
+
+  rng.shuffle(edit points)
+  expect spans(Track.new(points).visits(along_road(place), 30.5, 5s)) == expected
+}
