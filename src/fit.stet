@@ -11,9 +11,14 @@ pub data Fit { anchor: Moment, offset: Duration, drift_ppb: Drift }
 
 // Returns the true time, to the nearest millisecond.
 pub fn Fit.correct(self, camera_time: Moment) -> Moment {
+  (@apply(camera_time) + 500us).round_down(1ms)
+}
+
+// The same without rounding, so a change in `offset` changes the result by just as much.
+internal fn Fit.apply(self, camera_time: Moment) -> Moment {
   elapsed = (camera_time - @anchor).micros()
   lost = elapsed.mul_div(@drift_ppb, billion, :floor) else panic("it's less than elapsed")
-  (@anchor + (@offset + (elapsed + lost) * 1us) + 500us).round_down(1ms)
+  @anchor + (@offset + (elapsed + lost) * 1us)
 }
 
 pub proof fn keeps_order(fit: Fit, earlier: Moment, later: Moment) {
