@@ -1,6 +1,6 @@
 // Helpers for making up trips in tests.
 
-import ./photo { Position }
+import ./photo { Photo, Position }
 import ./track { Track, TrackPoint }
 
 // 2026-05-01 at midnight UTC.
@@ -16,4 +16,17 @@ pub fn road_track(length: Duration, step: Duration, meters_at: fn(Duration) -> I
   Track.new(List.filled_by(length / step + 1, n => {
     TrackPoint { time: start + step * n, position: along_road(meters_at(step * n)) }
   }))
+}
+
+// Walks along the road for ten hours at a meter a second, so that each place has one time.
+pub fn one_way_walk() -> Track { road_track(10h, 5s, time => time.seconds()) }
+
+// A photo by camera A, whose clock showed `clock` after the start.
+pub fn photo_at(clock: Duration, meters: Int? = none) -> Photo {
+  Photo {
+    name: "{clock}.jpg",
+    serial: "A",
+    camera_time: start + clock,
+    position: meters.map(along_road),
+  }
 }

@@ -1,0 +1,107 @@
+// Pairs a segment's photos with track points, and fits the segment's clock to the pairs.
+
+import ./consensus { Sighting, choose_visits }
+import ./fit { Drift, Fit, Pair, fit_pairs }
+import ./options { Options }
+import ./photo { Photo }
+import ./track { Track, Visit, meters_between }
+
+// What the track says about one photo.
+pub type Evidence =
+  | paired(Pair)
+  // It has no position, the track never came near it, or the track stayed there too long.
+  | unpaired
+  // The track passed its place, but not at a time that suits the segment's other photos. Its
+  // position may be stale, the logger may have been off, or someone may have set the clock forward.
+  | contradicted
+
+pub type NoFit = no_pairs | ambiguous
+
+// `evidence` has an item for each photo.
+pub data Pairing { fit: Fit, pairs: List<Pair>, evidence: List<Evidence> }
+
+// The photos are one segment's, in camera-time order.
+pub fn pair_segment(photos: [Photo], track: Track, options: Options) -> Pairing fails NoFit {
+  claim if succeeds { result.evidence.size == photos.size }
+
+  sightings = photos.map(photo => Sighting {
+    camera_time: photo.camera_time,
+    visits: if photo.position is some(place) {
+      track.visits(place, options.same_place_meters, options.tolerance * 2)
+    } else {
+      []
+    },
+  })
+
+  if not sightings.any(sighting => sighting.visits.any(visit => is_brief(visit, options))) {
+    fail :no_pairs
+  }
+
+  rough = rough_fit(photos, sightings, track, options) else fail :ambiguous
+  evidence = List.filled_by(photos.size, at => {
+    sighting = sightings[at]
+    visit = sighting.visit_at(rough.correct(sighting.camera_time), options.tolerance) else {
+      return if sighting.visits.is_empty() { Evidence.unpaired } else { :contradicted }
+    }
+
+    if pair_with(photos[at], visit, track, options) is some(pair) {
+      :paired(pair)
+    } else {
+      :unpaired
+    }
+  })
+
+  pairs = evidence.filter_map(item => if item is :paired(pair) { pair } else { none })
+  fit = fit_pairs(pairs, max_drift(options)) else fail :no_pairs
+  Pairing { fit, pairs, evidence }
+}
+
+// Returns a fit to the visits that the voters agree on, which is close enough to pair every photo.
+fn rough_fit(photos: [Photo], sightings: [Sighting], track: Track, options: Options) -> Fit? {
+  voters = choose_voters(photos, sightings, options)
+  visits = choose_visits(voters.map(at => sightings[at]), options.tolerance, max_drift(options))
+  var pairs = List<Pair>()
+  for index, chosen in visits {
+    if chosen is some(visit)
+        and pair_with(photos[voters[index]], visit, track, options) is some(pair) {
+      pairs.push(pair)
+    }
+  }
+
+  fit_pairs(pairs, max_drift(options))
+}
+
+// Returns the indexes of the photos that get a vote. A burst gets just one, or else a burst with a
+// stale position would outvote the rest of the trip.
+fn choose_voters(photos: [Photo], sightings: [Sighting], options: Options) -> List<Size> {
+  var voters = List<Size>()
+  for at, photo in photos {
+    if sightings[at].visits.is_empty() { continue }
+    if voters.last() is some(latest) and is_same_burst(photos[latest], photo, options) { continue }
+    voters.push(at)
+  }
+
+  voters
+}
+
+fn is_same_burst(first: Photo, later: Photo, options: Options) -> Bool {
+  first.position is some(here)
+    and later.position is some(there)
+    and meters_between(here, there) <= options.same_place_meters
+    and later.camera_time - first.camera_time <= options.tolerance * 2
+}
+
+fn pair_with(photo: Photo, visit: Visit, track: Track, options: Options) -> Pair? {
+  if not is_brief(visit, options) { return none }
+  Pair {
+    camera_time: photo.camera_time,
+    track_time: track.time_closest_to(try photo.position, visit),
+    stay: track.stay(visit, options.tolerance),
+  }
+}
+
+fn is_brief(visit: Visit, options: Options) -> Bool {
+  visit.left - visit.arrived <= options.max_stay
+}
+
+fn max_drift(options: Options) -> Drift { options.max_drift_ppm * 1000 }

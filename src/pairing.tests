@@ -1,0 +1,54 @@
+import ./trips { start, one_way_walk, photo_at, road_track }
+
+// Each photo's track time after the start, or what it has in place of a pair.
+fn paired(photos: [Photo], track: Track, options: Options = Options {}) -> List<Text> {
+  pair_segment(photos, track, options).evidence.map(item => match item {
+    :paired(pair) => "{pair.track_time - start}"
+    :unpaired => "unpaired"
+    :contradicted => "contradicted"
+  })
+}
+
+// Walks for an hour, has lunch for two, and walks on.
+fn walk_with_lunch() -> Track {
+  road_track(4h, 5s, time => min(time, 1h).seconds() + max(time - 3h, 0s).seconds())
+}
+
+test "a photo is paired with the closest track point" {
+  photos = [photo_at(0s, 1001), photo_at(1m), photo_at(2m, -5000), photo_at(1000s, 1999)]
+  expect paired(photos, one_way_walk()) == ["1000s", "unpaired", "unpaired", "2000s"]
+}
+
+test "photos that the track never came near have no fit" {
+  expect paired([photo_at(0s), photo_at(1m, -5000)], one_way_walk()) fails :no_pairs
+  expect paired([photo_at(0s, 100)], Track.new([])) fails :no_pairs
+}
+
+test "the caller chooses how near the same place is" {
+  expect paired([photo_at(0s, -80)], one_way_walk()) fails :no_pairs
+  expect paired([photo_at(0s, -80)], one_way_walk(), Options { same_place_meters: 100.0 }) == ["0s"]
+}
+
+test "a long stop agrees with its photos, but doesn't pair them" {
+  expect paired([photo_at(2h, 3600)], walk_with_lunch()) fails :no_pairs
+  expect paired([photo_at(10m, 600), photo_at(2h, 3600)], walk_with_lunch()) == ["600s", "unpaired"]
+}
+
+test "a photo from a long stop isn't pinned to a brief pass of the same place" {
+  // This passes the hotel at 1000 m, turns at 2000 m, and comes back to stay.
+  track = road_track(5h, 5s, time => {
+    if time < 2000s { time.seconds() } else { max(4000 - time.seconds(), 1000) }
+  })
+
+  expect paired([photo_at(3h, 1000)], track) fails :ambiguous
+}
+
+test "a burst with a stale position doesn't outvote two good photos" {
+  burst = List.filled_by(20, n => photo_at(5h + 1s * n, 2000))
+  expect paired([photo_at(1000s, 1000), photo_at(2000s, 2000)].list() + burst, one_way_walk())
+    == ["1000s", "2000s"] + List<Text>.filled(20, "contradicted")
+}
+
+test "every photo of a good burst is paired" {
+  expect paired([photo_at(0s, 500), photo_at(1s, 500)], one_way_walk()) == ["500s", "500s"]
+}
