@@ -16,3 +16,6 @@
 7. If the track can't tell when a segment's photos were taken, they're listed as unplaced, and no time is guessed.
 
 ## Other rules
+- A photo is paired only if it has a position of its own. Its track point is the closest one of the visit that suits the most photos in its segment, where a burst counts once.
+- Pairs that are only hours apart give little drift, since their noise would pass for a large one.
+- Photos whose corrected time would be outside the years 0 to 9999 are unplaced.

@@ -13,6 +13,8 @@ pub data Options {
   max_stay: PositiveDuration = 10m,
   // The most that a clock is believed to gain or lose. 500 is 43 seconds a day.
   max_drift_ppm: PartsPerMillion = 500,
+  // A fit isn't used this far from its pairs, where the clock has more likely been set forward.
+  max_reach: PositiveDuration = 24h * 365,
   // The dates that the cameras show after losing power.
   factory_dates: List<Date> = [
     Date { year: 1970, month: 1, day: 1 },

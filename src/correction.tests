@@ -1,0 +1,129 @@
+import random
+import ./track { TrackPoint }
+import ./trips { start, along_road, one_way_walk, photo_at, road_track }
+
+// From the start back to 2000-01-01.
+const to_factory_date = Moment.from_seconds(946_684_800) - start
+
+fn corrected(photos: [Photo]) -> Report { correct_photos(photos, one_way_walk(), Options {}) }
+
+fn times(report: Report) -> List<Duration> { report.placed().map(photo => photo.time - start) }
+
+fn reasons(report: Report) -> List<Reason> { report.unplaced().map(photo => photo.reason) }
+
+test "no photos make an empty report" { expect corrected([]).cameras.is_empty() }
+
+test "two cameras' photos are put in their true order" {
+  report = corrected([
+    Photo { ..photo_at(-2h, 2000), serial: "B" },
+    photo_at(3h, 1000),
+    Photo { ..photo_at(-2h + 2000s), serial: "B" },
+    photo_at(3h + 2000s),
+  ])
+
+  expect report.cameras.map(camera => camera.serial) == ["A", "B"]
+  expect report.placed().map(photo => photo.serial) == ["A", "B", "A", "B"]
+  expect times(report) == [1000s, 2000s, 3000s, 4000s]
+}
+
+test "a battery swap starts a new fit and leaves the old one alone" {
+  before = [photo_at(100s, 1000), photo_at(600s)].list()
+  after = [photo_at(to_factory_date + 1m), photo_at(to_factory_date + 1m + 500s, 5000)].list()
+  report = corrected(before + after)
+  expect times(report) == [1000s, 1500s, 4500s, 5000s]
+  expect report.cameras[0].segments[0] == corrected(before).cameras[0].segments[0]
+}
+
+test "a segment with no pair doesn't borrow another's fit" {
+  report = corrected([photo_at(100s, 1000), photo_at(50s)])
+  expect times(report) == [1000s]
+  expect report.unplaced().map(photo => (photo.name, photo.reason)) == [("50s.jpg", :no_pairs)]
+}
+
+test "a camera with no fit has no leftover error" {
+  out_and_back = road_track(2000s, 1s, time => 1000 - (time.seconds() - 1000).abs())
+  report = correct_photos([photo_at(0s, 300)], out_and_back, Options {})
+  expect reasons(report) == [:ambiguous]
+  expect report.cameras[0].leftover_error is none
+}
+
+test "photos from before the clock was set forward by decades aren't put decades off" {
+  photos = [photo_at(to_factory_date, 500), photo_at(1000s, 1000), photo_at(2000s, 2000)]
+  expect corrected(photos).cameras[0].segments.size == 1
+  expect times(corrected(photos)) == [1000s, 2000s]
+  expect reasons(corrected(photos)) == [:beyond_reach]
+}
+
+test "a time that a sidecar can't hold is refused" {
+  track = Track.new([TrackPoint { time: Moment.from_ms(time.max_millis), position: along_road(0) }])
+  report = correct_photos([photo_at(0s, 0), photo_at(1s)], track, Options {})
+  expect report.placed().size == 1 and reasons(report) == [:out_of_range]
+}
+
+test "the leftover error comes from the pairs, and contradictions are counted" {
+  photos = [
+    photo_at(995s, 1000),
+    photo_at(1005s, 1000),
+    photo_at(3000s, 500),
+    photo_at(4000s, 4000),
+  ]
+  expect corrected(photos).cameras[0].contradicted_count == 1
+  camera = corrected(photos[..2]).cameras[0]
+  expect camera.pair_count == 2 and camera.leftover_error == 5s
+}
+
+// Wanders up and down the road for eight hours a day, and spends the nights where it stopped.
+fn wander(edit rng: random.Rng, days: Int) -> List<(Duration, Int)> {
+  var steps = List<(Duration, Int)>(), meters = 0, speed = 1
+  for day in 0..days {
+    for step in 0..2880 {
+      if rng.below(100) == 0 { speed = rng.below(5) - 2 }
+      meters += speed * 10
+      steps.push((24h * day + 10s * step, meters))
+    }
+  }
+
+  steps
+}
+
+test "a drifting clock is recovered on a wandering trip" (seed: u32, offset_seconds: i16) {
+  var rng = random.new(seed)
+  steps = wander(edit rng, 4)
+  track = Track.new(steps.map(((time, at)) => {
+    TrackPoint { time: start + time, position: along_road(at) }
+  }))
+
+  drift_ppm = rng.below(401) - 200
+  shots = List.filled_by(96, n => steps[n * 120 + rng.below(120)])
+  photos = shots.map(((time, at)) => {
+    clock = (time + time * drift_ppm / 1_000_000 + 1s * offset_seconds).round_down(1s)
+    photo_at(clock, if rng.below(3) == 0 { none } else { at + rng.below(21) - 10 })
+  })
+
+  placed = times(correct_photos(photos, track, Options {}))
+  expect placed.size == shots.size
+  for at, (time, _) in shots { expect (placed[at] - time).abs() < 15s }
+}
+
+data Shot { is_second_camera: Bool, minutes: i8, hundreds_of_meters: u8? }
+
+test "every photo is reported once" (shots: List<Shot>) {
+  photos = List.filled_by(shots.size, at => Photo {
+    ..photo_at(1m * shots[at].minutes, shots[at].hundreds_of_meters.map(n => Int(n) * 100)),
+    name: "{at}",
+    serial: if shots[at].is_second_camera { "B" } else { "A" },
+  })
+
+  report = corrected(photos)
+  names = report.placed().map(photo => photo.name) + report.unplaced().map(photo => photo.name)
+  expect names.sorted() == photos.map(photo => photo.name).sorted()
+}
+
+test "any photos, track and options give a report" (
+  photos: List<Photo>,
+  points: List<TrackPoint>,
+  options: Options,
+) {
+  report = correct_photos(photos, Track.new(points), options)
+  expect report.placed().size + report.unplaced().size == photos.size
+}

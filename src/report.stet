@@ -1,0 +1,78 @@
+// What became of each photo and each camera.
+
+import ./fit { Fit }
+import ./pairing { Evidence }
+import ./photo { Photo }
+import ./segments { Reset }
+
+// Why a photo couldn't be placed.
+pub type Reason = no_pairs | ambiguous | beyond_reach | out_of_range
+
+Reason is Shown {
+  fn text(self) -> Text {
+    match self {
+      :no_pairs => "no photo in its segment could be paired with the track"
+      :ambiguous => "the track doesn't settle when its segment was taken"
+      :beyond_reach => "it's further than max_reach from its segment's pairs"
+      :out_of_range => "its time would be outside the years 0 to 9999"
+    }
+  }
+}
+
+pub type Outcome = placed(time: Moment, evidence: Evidence) | unplaced(Reason)
+
+pub data Entry { photo: Photo, outcome: Outcome }
+
+// A stretch of one camera's time between resets. `reset` is none for the camera's first.
+pub data Segment { reset: Reset?, fit: Fit?, entries: List<Entry> }
+
+pub data Camera {
+  serial: Text,
+  segments: List<Segment>,
+  // How many photos were paired with the track. With only one or two, any error fits away.
+  pair_count: Size,
+  // How many photos are at a place on the track, but at a time when it wasn't there.
+  contradicted_count: Size,
+  // The typical distance in time between a paired photo, once corrected, and its track point.
+  leftover_error: Duration?,
+}
+
+pub data Placed { name: Text, serial: Text, time: Moment, evidence: Evidence }
+pub data Unplaced { name: Text, reason: Reason }
+
+// The cameras are in order of their serials.
+pub data Report { cameras: List<Camera> }
+
+// Returns the photos that were placed, from every camera, in corrected order.
+pub fn Report.placed(self) -> List<Placed> {
+  var placed = List<Placed>()
+  for camera in @cameras {
+    for segment in camera.segments {
+      for entry in segment.entries {
+        if entry.outcome is :placed(time, evidence) {
+          placed.push(Placed { name: entry.photo.name, serial: camera.serial, time, evidence })
+        }
+      }
+    }
+  }
+
+  placed.sort_by(photo => photo.time)
+  placed
+}
+
+// Returns the photos that couldn't be placed, in order of their names.
+pub fn Report.unplaced(self) -> List<Unplaced> {
+  var unplaced = List<Unplaced>()
+  for camera in @cameras {
+    for segment in camera.segments {
+      for entry in segment.entries {
+        if entry.outcome is :unplaced(reason) {
+          unplaced.push(Unplaced { name: entry.photo.name, reason })
+        }
+      }
+    }
+  }
+
+  unplaced.sort_by(photo => photo.name[..])
+  unplaced
+}
