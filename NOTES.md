@@ -19,3 +19,4 @@
 - A photo is paired only if it has a position of its own. Its track point is the closest one of the visit that suits the most photos in its segment, where a burst counts once.
 - Pairs that are only hours apart give little drift, since their noise would pass for a large one.
 - Photos whose corrected time would be outside the years 0 to 9999 are unplaced.
+- A GPX point with no time is passed over, and a time with no zone is UTC. A bad position or time refuses the whole file.

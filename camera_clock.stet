@@ -5,6 +5,7 @@ pub module
 
 import ./src/correction
 import ./src/fit
+import ./src/gpx
 import ./src/options as settings
 import ./src/pairing
 import ./src/photo
@@ -12,31 +13,26 @@ import ./src/report
 import ./src/segments
 import ./src/track as tracks
 
-pub type Drift = fit.Drift
-
+// What goes in.
+pub type Photo = photo.Photo
+pub type Position = photo.Position
+pub type Latitude = photo.Latitude
+pub type Longitude = photo.Longitude
+pub type Track = tracks.Track
+pub type TrackPoint = tracks.TrackPoint
+pub type GpxError = gpx.GpxError
+pub type Options = settings.Options
+pub type Meters = settings.Meters
+pub type PositiveDuration = settings.PositiveDuration
 pub type PartsPerMillion = settings.PartsPerMillion
 
-pub type PositiveDuration = settings.PositiveDuration
-
-pub type Meters = settings.Meters
-
-pub type Visit = tracks.Visit
-
-pub type Longitude = photo.Longitude
-
-pub type Latitude = photo.Latitude
-
-pub type Position = photo.Position
-pub type Photo = photo.Photo
-pub type TrackPoint = tracks.TrackPoint
-pub type Track = tracks.Track
-pub type Options = settings.Options
-
+// What comes out.
 pub type Report = report.Report
 pub type Camera = report.Camera
 pub type Segment = report.Segment
 pub type Reset = segments.Reset
 pub type Fit = fit.Fit
+pub type Drift = fit.Drift
 pub type Entry = report.Entry
 pub type Outcome = report.Outcome
 pub type Evidence = pairing.Evidence
@@ -44,6 +40,9 @@ pub type Pair = fit.Pair
 pub type Placed = report.Placed
 pub type Unplaced = report.Unplaced
 pub type Reason = report.Reason
+
+// Returns a GPX file's timed track points, for `Track.new`. To use several files, join the lists.
+pub fn read_gpx(text: Str) -> List<TrackPoint> fails GpxError { gpx.read_points(text) }
 
 // Corrects photos that you've read yourself, and touches no file. Give each camera's photos in the
 // order that they were taken, and not sorted by camera time, which would hide a reset.

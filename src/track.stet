@@ -25,7 +25,7 @@ fn Point.distance(self, other: Point) -> F64 {
   ((@x - other.x).powi(2) + (@y - other.y).powi(2) + (@z - other.z).powi(2)).sqrt()
 }
 
-pub fn meters_between(a: Position, b: Position) -> F64 { Point.at(a).distance(Point.at(b)) }
+internal fn meters_between(a: Position, b: Position) -> F64 { Point.at(a).distance(Point.at(b)) }
 
 // A ball that holds the points `start..end`. A search takes or skips them all at once if it can,
 // so a night at a hotel costs about as much as one point. The nodes form a binary tree in
@@ -62,11 +62,11 @@ fn add_nodes(edit nodes: List<Node>, points: [Point], start: Size, end: Size) {
 }
 
 // One time that the track was near a place, from its point `first` to its point `last`.
-pub data Visit { first: Size, last: Size, arrived: Moment, left: Moment }
+internal data Visit { first: Size, last: Size, arrived: Moment, left: Moment }
 
 // Returns the track's visits to a place, in order. A visit ends once the track has been seen more
 // than `meters` away and hasn't come back within `max_absence`.
-pub fn Track.visits(self, place: Position, meters: F64, max_absence: Duration) -> List<Visit> {
+internal fn Track.visits(self, place: Position, meters: F64, max_absence: Duration) -> List<Visit> {
   target = Point.at(place)
   var visits = List<Visit>(), index = 0
   while index < @nodes.size {
@@ -104,7 +104,7 @@ fn Track.add_run(self, edit visits: List<Visit>, first: Size, last: Size, max_ab
 
 // Returns the time of the visit's closest point to the place. If the track stood still there, it's
 // the middle of that stop.
-pub fn Track.time_closest_to(self, place: Position, visit: Visit) -> Moment {
+internal fn Track.time_closest_to(self, place: Position, visit: Visit) -> Moment {
   target = Point.at(place)
   indexes = List.filled_by(visit.last + 1 - visit.first, n => visit.first + n)
   least = indexes.map(at => @points[at].distance(target)).min() else panic("a visit has a point")
@@ -114,7 +114,7 @@ pub fn Track.time_closest_to(self, place: Position, visit: Visit) -> Moment {
 
 // Returns how long the track may have been at the place. That includes half of the time to the
 // points on either side of the visit, or half of `max_gap` where the next point is further off.
-pub fn Track.stay(self, visit: Visit, max_gap: Duration) -> Duration {
+internal fn Track.stay(self, visit: Visit, max_gap: Duration) -> Duration {
   before = if visit.first > 0 { visit.arrived - @times[visit.first - 1] } else { max_gap }
   after = if @times.get(visit.last + 1) is some(next) { next - visit.left } else { max_gap }
   visit.left - visit.arrived + (min(before, max_gap) + min(after, max_gap)) / 2
