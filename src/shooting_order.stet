@@ -1,0 +1,73 @@
+// Works out the order in which photos were taken from their names. Their times can't tell it,
+// since sorting by time would hide every reset.
+
+import ./photo { Photo }
+
+// A camera's file counter goes from 9999 back to 1.
+const counter_size = 10_000
+
+// Orders each camera's photos by folder and then by file.
+pub fn in_shooting_order(photos: [Photo]) -> List<Photo> {
+  groups = photos.group_by(photo => (photo.serial, copy folder_and_stem(photo.name).0))
+  var ordered = List<Photo>()
+  for key in groups.keys().sorted_by(((serial, folder)) => (serial, natural_key(folder), folder)) {
+    group = groups[key]
+    first_counter = first_of(group.filter_map(photo => counter_in(photo.name)))
+
+    // The files of one shot are ordered by time, since a copy may have lost its fraction of a
+    // second.
+    ordered.append(group.sorted_by(photo => {
+      (shot_key(photo.name, first_counter), photo.camera_time, photo.name)
+    }))
+  }
+
+  ordered
+}
+
+// Splits "a/b/c.jpg" into "a/b" and "c".
+fn folder_and_stem(name: Str) -> (Str, Str) {
+  (before, after) = name.cut_last('/')
+  if after is some(file) { (before, file.cut_last('.').0) } else { ("", name.cut_last('.').0) }
+}
+
+// Cameras name a file with four characters and a four-digit counter. The first four don't order
+// the files, since IMG_0001 is followed by _MG_0002 if the color space is changed. An edited copy,
+// such as IMG_0001-2, keeps its original's counter.
+fn counter_in(name: Str) -> Int? {
+  stem = folder_and_stem(name).1.bytes
+  if stem.size < 8 or stem[..4].all(byte => byte.is_digit()) { return none }
+  if stem.get(8) is some(next) and next.is_digit() { return none }
+  Int(try stem[4..8].parse_digits(10))
+}
+
+// Returns the counter that was used first. That's the lowest, unless a gap of over half the range
+// shows that the counter rolled over.
+fn first_of(counters: [Int]) -> Int {
+  sorted = counters.sorted()
+  for at in 1..sorted.size {
+    if sorted[at] - sorted[at - 1] > counter_size / 2 { return sorted[at] }
+  }
+
+  0
+}
+
+// Files that have a counter come first, and then the others by name.
+fn shot_key(name: Str, first_counter: Int) -> (Int, List<(Int, List<u8>)>) {
+  counter = counter_in(name) else return (counter_size, natural_key(folder_and_stem(name).1))
+  ((counter - first_counter).floor_mod(counter_size), [])
+}
+
+// A key that puts "day 9" before "day 10". A number compares by its length and then its digits.
+fn natural_key(text: Str) -> List<(Int, List<u8>)> {
+  var key = List<(Int, List<u8>)>()
+  for run in text.bytes.chunks_by(byte => byte.is_digit()) {
+    if run[0].is_digit() {
+      digits = run[run.skip(0, "0")..]
+      key.push((digits.size, copy digits))
+    } else {
+      key.push((Int.max_value(), run.lower_ascii()))
+    }
+  }
+
+  key
+}

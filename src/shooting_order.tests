@@ -1,0 +1,56 @@
+import ./trips { photo_at }
+
+fn names_in_order(photos: [Photo]) -> List<Text> {
+  in_shooting_order(photos).map(photo => photo.name)
+}
+
+// Whether these names are put in this order, when they're given backward or forward.
+fn is_restored(names: [Str]) -> Bool {
+  photos = names.map(name => Photo { ..photo_at(0s), name })
+  expected = photos.map(photo => photo.name)
+  names_in_order(photos) == expected and names_in_order(photos.reversed()) == expected
+}
+
+test "the counter orders files, whatever comes before or after it" {
+  expect is_restored(["IMG_0001.JPG", "_MG_0002.CR2", "IMG_0003-edit.jpg", "IMG_0004.JPG"])
+}
+
+test "a counter that rolled over goes on from 9999" {
+  expect is_restored(["DSC_9998.NEF", "DSC_9999.NEF", "DSC_0001.NEF", "DSC_0700.NEF"])
+}
+
+test "folders come before counters, which may start again on each card" {
+  expect is_restored(["card 9/IMG_0500.JPG", "Card 10/IMG_0001.JPG", "card 10/b/IMG_0001.JPG"])
+}
+
+test "other names are ordered with their numbers as numbers" {
+  expect is_restored(["trip-2.jpg", "trip-010.jpg", "trip-11.jpg"])
+  expect is_restored(["20261231_235900.jpg", "20270101_000100.jpg"])
+  expect is_restored(["IMG_20261231_235900.jpg", "IMG_20270101_000100.jpg"])
+}
+
+test "time orders the files of one shot, and no others" {
+  photos = [
+    Photo { ..photo_at(1.5s), name: "IMG_0001.CR2" },
+    Photo { ..photo_at(1s), name: "IMG_0001.JPG" },
+    Photo { ..photo_at(0s), name: "IMG_0002.JPG" },
+  ]
+
+  expect names_in_order(photos) == ["IMG_0001.JPG", "IMG_0001.CR2", "IMG_0002.JPG"]
+}
+
+test "one camera's counter doesn't look like another's rollover" {
+  photos = [
+    Photo { ..photo_at(0s), name: "IMG_0100.JPG" },
+    Photo { ..photo_at(0s), name: "IMG_4000.JPG" },
+    Photo { ..photo_at(0s), name: "IMG_7000.JPG" },
+    Photo { ..photo_at(0s), name: "IMG_9900.JPG", serial: "B" },
+    Photo { ..photo_at(0s), name: "IMG_0050.JPG", serial: "B" },
+  ]
+
+  expect in_shooting_order(photos.reversed()) == photos
+}
+
+test "no photo is lost, whatever its name" (photos: List<Photo>) {
+  expect names_in_order(photos).sorted() == photos.map(photo => photo.name).sorted()
+}
