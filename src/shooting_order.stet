@@ -11,17 +11,38 @@ pub fn in_shooting_order(photos: [Photo]) -> List<Photo> {
   groups = photos.group_by(photo => (photo.serial, copy folder_and_stem(photo.name).0))
   var ordered = List<Photo>()
   for key in groups.keys().sorted_by(((serial, folder)) => (serial, natural_key(folder), folder)) {
-    group = groups[key]
-    first_counter = first_of(group.filter_map(photo => counter_in(photo.name)))
-
-    // The files of one shot are ordered by time, since a copy may have lost its fraction of a
-    // second.
-    ordered.append(group.sorted_by(photo => {
-      (shot_key(photo.name, first_counter), photo.camera_time, photo.name)
-    }))
+    ordered.append(order_folder(groups[key]))
   }
 
   ordered
+}
+
+// The files of one shot are ordered by time, since a copy may have lost its fraction of a second.
+fn order_folder(photos: [Photo]) -> List<Photo> {
+  first_counter = first_of(photos.filter_map(photo => counter_in(photo.name)))
+  uses_counters = not has_reused_counter(photos)
+  photos.sorted_by(photo => {
+    shot = if uses_counters and counter_in(photo.name) is some(counter) {
+      ((counter - first_counter).floor_mod(counter_size), natural_key(""))
+    } else {
+      (counter_size, natural_key(folder_and_stem(photo.name).1))
+    }
+
+    (shot, photo.camera_time, photo.name)
+  })
+}
+
+// Whether two prefixes have the same counter, as where P1000999 is followed by P1010001. The
+// counter alone would then shuffle the two series together.
+fn has_reused_counter(photos: [Photo]) -> Bool {
+  var prefixes = Map<Int, List<u8>>()
+  for photo in photos {
+    counter = counter_in(photo.name) else continue
+    prefix = folder_and_stem(photo.name).1.bytes[..4].lower_ascii()
+    if prefixes.get_or_insert(counter, prefix) != prefix { return true }
+  }
+
+  false
 }
 
 // Splits "a/b/c.jpg" into "a/b" and "c".
@@ -49,12 +70,6 @@ fn first_of(counters: [Int]) -> Int {
   }
 
   0
-}
-
-// Files that have a counter come first, and then the others by name.
-fn shot_key(name: Str, first_counter: Int) -> (Int, List<(Int, List<u8>)>) {
-  counter = counter_in(name) else return (counter_size, natural_key(folder_and_stem(name).1))
-  ((counter - first_counter).floor_mod(counter_size), [])
 }
 
 // A key that puts "day 9" before "day 10". A number compares by its length and then its digits.

@@ -19,6 +19,10 @@ test "a counter that rolled over goes on from 9999" {
   expect is_restored(["DSC_9998.NEF", "DSC_9999.NEF", "DSC_0001.NEF", "DSC_0700.NEF"])
 }
 
+test "two series that use the same counters aren't shuffled together" {
+  expect is_restored(["P1000001.JPG", "P1000999.JPG", "P1010001.JPG", "P1010002.JPG"])
+}
+
 test "folders come before counters, which may start again on each card" {
   expect is_restored(["card 9/IMG_0500.JPG", "Card 10/IMG_0001.JPG", "card 10/b/IMG_0001.JPG"])
 }
