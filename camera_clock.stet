@@ -3,8 +3,12 @@
 
 pub module
 
+import grants
+import io
 import ./src/correction
+import ./src/exif
 import ./src/fit
+import ./src/folder { read_folder }
 import ./src/gpx
 import ./src/options as settings
 import ./src/pairing
@@ -40,9 +44,21 @@ pub type Pair = fit.Pair
 pub type Placed = report.Placed
 pub type Unplaced = report.Unplaced
 pub type Reason = report.Reason
+pub type ExifError = exif.ExifError
 
 // Returns a GPX file's timed track points, for `Track.new`. To use several files, join the lists.
 pub fn read_gpx(text: Str) -> List<TrackPoint> fails GpxError { gpx.read_points(text) }
+
+// Works out the times of the photos in a folder and below it, and writes nothing.
+// It fails only if a folder can't be listed or the task is canceled.
+pub fn preview_folder(
+  folder: grants.Readable,
+  track: Track,
+  options: Options = Options {},
+) -> Report fails io.Error uses files.read {
+  contents = read_folder(folder)
+  Report { ..correct_photos(contents.photos, track, options), unread: contents.unread }
+}
 
 // Corrects photos that you've read yourself, and touches no file. Give each camera's photos in the
 // order that they were taken, and not sorted by camera time, which would hide a reset.

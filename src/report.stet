@@ -1,16 +1,29 @@
 // What became of each photo and each camera.
 
+import system { FsError }
+import ./exif { ExifError }
 import ./fit { Fit }
 import ./pairing { Evidence }
 import ./photo { Photo }
 import ./segments { Reset }
 
 // Why a photo couldn't be placed.
-pub type Reason = no_pairs | ambiguous | beyond_reach | out_of_range
+pub type Reason =
+  | unreadable(FsError)
+  | bad_file(ExifError)
+  | no_pairs
+  | ambiguous
+  | beyond_reach
+  | out_of_range
 
 Reason is Shown {
   fn text(self) -> Text {
     match self {
+      :unreadable(why) => "it can't be read: {why}"
+      :bad_file(:unsupported_format) => "it isn't a JPEG or a TIFF-based raw file"
+      :bad_file(:damaged) => "its Exif data is damaged"
+      :bad_file(:no_time) => "it doesn't say when it was taken"
+      :bad_file(:no_serial) => "it doesn't give its camera's serial"
       :no_pairs => "no photo in its segment could be paired with the track"
       :ambiguous => "the track doesn't settle when its segment was taken"
       :beyond_reach => "it's further than max_reach from its segment's pairs"
@@ -40,8 +53,8 @@ pub data Camera {
 pub data Placed { name: Text, serial: Text, time: Moment, evidence: Evidence }
 pub data Unplaced { name: Text, reason: Reason }
 
-// The cameras are in order of their serials.
-pub data Report { cameras: List<Camera> }
+// The cameras are in order of their serials. `unread` has the files that gave no serial and time.
+pub data Report { cameras: List<Camera>, unread: List<Unplaced> = [] }
 
 // Returns the photos that were placed, from every camera, in corrected order.
 pub fn Report.placed(self) -> List<Placed> {
@@ -62,7 +75,7 @@ pub fn Report.placed(self) -> List<Placed> {
 
 // Returns the photos that couldn't be placed, in order of their names.
 pub fn Report.unplaced(self) -> List<Unplaced> {
-  var unplaced = List<Unplaced>()
+  var unplaced = @unread
   for camera in @cameras {
     for segment in camera.segments {
       for entry in segment.entries {
