@@ -23,3 +23,5 @@
 - A position of exactly 0, 0, or one marked void, counts as no position.
 - Shooting order is by folder, and then by the four-digit counter of a name like IMG_0001, whatever its prefix. A gap of over 5,000 in a folder's counters means that the counter rolled over. Other names come after those, ordered with their numbers as numbers. So are all of a camera's names in a folder where two prefixes share a counter.
 - A file is a photo if its extension says so. Subfolders are read, and hidden files and folders aren't. A photo with no serial is unplaced, since two cameras could otherwise share a fit.
+- A sidecar is replaced only if it's exactly as this package wrote it. No sidecar is ever removed, so a photo that a later run can't place keeps its earlier time.
+- A run doesn't wait for another that's saving the same sidecar. It lists that photo as not written, because the file is busy.

@@ -15,3 +15,17 @@ pub fn fake_folder(photos: [Photo]) -> grants.Writable fails io.Error {
 
   folder
 }
+
+// Returns the time that was written for a photo, or none if it has no sidecar of this package's.
+pub fn written_time(folder: grants.Readable, photo_name: Str) -> Moment? fails io.Error {
+  name = sidecar.name_for(photo_name)
+  if folder.exists(name) { sidecar.time_in(folder.read(name)) } else { none }
+}
+
+// Gives a photo a sidecar from a photo editor, which a correction has to leave alone.
+pub fn fake_edited_sidecar(folder: grants.Writable, photo_name: Str) fails io.Error {
+  folder.save(sidecar.name_for(photo_name), `<x:xmpmeta xmlns:x="adobe:ns:meta/"/>`)
+}
+
+// Fills the disk, so that no more sidecars can be written.
+pub fn fill_fake_disk() { Fs.free_bytes = 0 }

@@ -15,6 +15,7 @@ import ./src/pairing
 import ./src/photo
 import ./src/report
 import ./src/segments
+import ./src/sidecar
 import ./src/track as tracks
 
 // What goes in.
@@ -48,6 +49,29 @@ pub type ExifError = exif.ExifError
 
 // Returns a GPX file's timed track points, for `Track.new`. To use several files, join the lists.
 pub fn read_gpx(text: Str) -> List<TrackPoint> fails GpxError { gpx.read_points(text) }
+
+// Corrects the photos in a folder and below it, and writes each one's time to a sidecar beside it,
+// such as IMG_0001.JPG.xmp. A photo is reported as placed only if its sidecar has its time.
+// It fails only if a folder can't be listed or the task is canceled, and is safe to run again.
+pub fn correct_folder(
+  folder: grants.Writable,
+  track: Track,
+  options: Options = Options {},
+) -> Report fails io.Error uses files {
+  // It changes files only by saving them through `folder`, and only under a sidecar's name.
+  claim never uses files except [files.read, grants.Writable.save, grants.Writable.save_new]
+  claim before grants.Writable.save(handle, name, _) {
+    identical(handle, folder) and name.ends_with(".xmp")
+  }
+
+  claim before grants.Writable.save_new(handle, name, _) {
+    identical(handle, folder) and name.ends_with(".xmp")
+  }
+
+  var corrected = preview_folder(folder.readable, track, options)
+  sidecar.write_all(folder, edit corrected)
+  corrected
+}
 
 // Works out the times of the photos in a folder and below it, and writes nothing.
 // It fails only if a folder can't be listed or the task is canceled.

@@ -1,5 +1,7 @@
 import file_details
-import ./src/trips { start, one_way_walk, photo_at }
+import sim
+import tasks
+import ./src/trips { start, one_way_walk, photo_at, road_track }
 
 with camera_clock
 
@@ -61,4 +63,92 @@ test "a folder that can't be listed is a failure" {
   folder = fake_folder([named("day/a.jpg", 0s, 1000)])
   Fs.denied.push("day")
   expect preview_folder(folder.readable, one_way_walk()) fails io.Error { reason: :denied, .. }
+}
+
+fn two_photos() -> List<Photo> { [named("day/a.jpg", 0s, 1000), named("day/b.jpg", 1m)] }
+
+test "each placed photo gets a sidecar beside it, and nothing else changes" {
+  folder = fake_folder(two_photos() + [named("day/c.jpg", -1h)])
+  before = Fs.files
+  report = correct_folder(folder, one_way_walk())
+  expect report == preview_folder(folder.readable, one_way_walk())
+  expect Fs.files.keys().filter(name => not before.has(name)) == ["day/a.jpg.xmp", "day/b.jpg.xmp"]
+  expect before.all((name, contents) => Fs.files[name] == contents)
+  expect written_time(folder.readable, "day/b.jpg") == start + 1060s
+  expect Fs.files["day/a.jpg.xmp"].contains(`exif:DateTimeOriginal="2026-05-01T00:16:40.000Z"`)
+}
+
+test "a second run rewrites a sidecar only if its time has changed" {
+  folder = fake_folder(two_photos())
+  first = correct_folder(folder, one_way_walk())
+  changes = Fs.changes_tried
+  expect correct_folder(folder, one_way_walk()) == first and Fs.changes_tried == changes
+
+  faster = road_track(1h, 5s, time => time.seconds() * 2)
+  expect correct_folder(folder, faster).unplaced().is_empty()
+  expect written_time(folder.readable, "day/a.jpg") == start + 500s
+}
+
+test "a sidecar that holds someone's edits is left alone, and its photo is listed" {
+  folder = fake_folder(two_photos())
+  _ = correct_folder(folder, one_way_walk())
+  fake_edited_sidecar(folder, "day/a.jpg")
+
+  // This edit keeps the file's size.
+  Fs.files["day/b.jpg.xmp"] =
+    Fs.files["day/b.jpg.xmp"].replace("DateCreated=\"2026", "DateCreated=\"1999")
+  before = Fs.files
+  expect unplaced(correct_folder(folder, one_way_walk())) == [
+    ("day/a.jpg", :sidecar_in_use(start + 1000s)),
+    ("day/b.jpg", :sidecar_in_use(start + 1060s)),
+  ]
+  expect Fs.files == before
+}
+
+test "links don't lead a write out of the folder" {
+  _ = fake_folder(two_photos() + [named("elsewhere/c.jpg", 2m)])
+  file_details.make_symlink("../elsewhere/planted", "day/a.jpg.xmp")
+  file_details.make_symlink("../elsewhere", "day/linked")
+  before = Fs.files
+  report = correct_folder(grants.writable("day"), one_way_walk())
+  expect unplaced(report) == [("a.jpg", :sidecar_in_use(start + 1000s))]
+  expect Fs.files.keys().filter(name => not before.has(name)) == ["day/b.jpg.xmp"]
+}
+
+test "a full disk leaves the photos unplaced" {
+  folder = fake_folder(two_photos())
+  fill_fake_disk()
+  expect unplaced(correct_folder(folder, one_way_walk())) == [
+    ("day/a.jpg", :sidecar_not_written(start + 1000s, :full)),
+    ("day/b.jpg", :sidecar_not_written(start + 1060s, :full)),
+  ]
+}
+
+test "whatever fails, a placed photo has its sidecar, and another run finishes the job" {
+  folder = fake_folder(two_photos())
+  track = road_track(20m, 20s, time => time.seconds())
+  simulate(() => sim.with_crashes(() => {
+    report = correct_folder(folder, track) catch _ { return }
+    expect report.placed().size + report.unplaced().size == 2
+    for photo in report.placed() {
+      expect sidecar.time_in(Fs.files["{photo.name}.xmp"]) == photo.time
+    }
+  }))
+
+  expect placed(correct_folder(folder, track)) == [("day/a.jpg", 1000s), ("day/b.jpg", 1060s)]
+}
+
+test "runs at the same time write every sidecar, and only find each other busy" {
+  folder = fake_folder(two_photos())
+  track = road_track(20m, 20s, time => time.seconds())
+  reports = simulate(only: [], () => tasks.map_index(3, _ => correct_folder(folder, track)))
+  for (name, time) in [("day/a.jpg", 1000s), ("day/b.jpg", 1060s)] {
+    expect written_time(folder.readable, name) == start + time
+    placed_by = reports.count(report => placed(report).has((name, time)))
+    busy_for = reports.count(report => {
+      unplaced(report).has((name, :sidecar_not_written(start + time, :busy)))
+    })
+
+    expect placed_by >= 1 and placed_by + busy_for == 3
+  }
 }

@@ -15,6 +15,9 @@ pub type Reason =
   | ambiguous
   | beyond_reach
   | out_of_range
+  // These two have the corrected time, which isn't in a sidecar.
+  | sidecar_in_use(Moment)
+  | sidecar_not_written(Moment, FsError)
 
 Reason is Shown {
   fn text(self) -> Text {
@@ -28,6 +31,8 @@ Reason is Shown {
       :ambiguous => "the track doesn't settle when its segment was taken"
       :beyond_reach => "it's further than max_reach from its segment's pairs"
       :out_of_range => "its time would be outside the years 0 to 9999"
+      :sidecar_in_use(time) => "its time is {time}, but its sidecar holds something else"
+      :sidecar_not_written(time, why) => "its time is {time}, but its sidecar can't be saved: {why}"
     }
   }
 }

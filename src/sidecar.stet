@@ -1,0 +1,85 @@
+// Writes corrected times to XMP sidecars. This is the only module that changes a file.
+
+import grants
+import io
+import time
+import ./report { Report }
+
+const time_attribute = `exif:DateTimeOriginal="`
+
+// The photo's extension is kept, so that a raw file and its JPEG each have their own sidecar.
+pub fn name_for(photo_name: Str) -> Text { "{photo_name}.xmp" }
+
+// A sidecar is known to be this package's by its exact text. So if that changes, `time_in` has to
+// go on accepting the old text too.
+fn render(moment: Moment) -> Text {
+  stamp = time.format_ms(moment)
+  """
+    <?xml version="1.0" encoding="UTF-8"?>
+    <x:xmpmeta xmlns:x="adobe:ns:meta/" x:xmptk="camera_clock">
+     <rdf:RDF xmlns:rdf="http://www.w3.org/1999/02/22-rdf-syntax-ns#">
+      <rdf:Description rdf:about=""
+        xmlns:exif="http://ns.adobe.com/exif/1.0/"
+        xmlns:photoshop="http://ns.adobe.com/photoshop/1.0/"
+        {time_attribute}{stamp}"
+        photoshop:DateCreated="{stamp}"/>
+     </rdf:RDF>
+    </x:xmpmeta>
+
+    """
+}
+
+// Returns the time in a sidecar that this package wrote. Returns none for any other file, or if
+// anything has been added to it.
+pub fn time_in(contents: [u8]) -> Moment? {
+  claim if result is some(moment) { contents == render(moment).bytes }
+
+  moment = try time.parse((try contents.cut_bytes(time_attribute).1).cut('"').0)
+  if contents == render(moment).bytes { moment } else { none }
+}
+
+// Writes a sidecar for each placed photo. A photo whose sidecar can't be written becomes unplaced.
+pub fn write_all(folder: grants.Writable, edit report: Report) {
+  for edit camera in report.cameras {
+    for edit segment in camera.segments {
+      for edit entry in segment.entries {
+        :placed(moment, _) = entry.outcome else continue
+        write(folder, name_for(entry.photo.name), moment) catch error {
+          if error.reason is :canceled { fail error }
+          entry.outcome = :unplaced(
+            if error.reason is :exists {
+              :sidecar_in_use(moment)
+            } else {
+              :sidecar_not_written(moment, error.reason)
+            }
+          )
+        }
+      }
+    }
+  }
+}
+
+// Fails with :exists if something other than this package's own sidecar has the name.
+fn write(folder: grants.Writable, name: Str, moment: Moment) fails io.Error {
+  // A file is replaced only if it was just read, and held nothing but a time from this package.
+  claim before grants.Writable.save(_, replaced, _) {
+    last grants.Readable.read(_, checked, _) returned contents
+      and checked == replaced
+      and time_in(contents) is not none
+  }
+
+  text = render(moment)
+  if folder.readable.stat(name) is none and create(folder, name, text) { return }
+
+  in_use = io.Error { path: name, reason: :exists }
+  stat = folder.readable.stat(name) else fail io.Error { path: name, reason: :changed }
+  if stat.kind is not :file or stat.size != text.size { fail in_use }
+  earlier = time_in(folder.readable.read(name)) else fail in_use
+  if earlier != moment { folder.save(name, text) }
+}
+
+// Returns false if another program or another run has just taken the name.
+fn create(folder: grants.Writable, name: Str, text: Str) -> Bool {
+  folder.save_new(name, text) catch io.Error { reason: :exists, .. } { return false }
+  true
+}
