@@ -127,3 +127,16 @@ test "any photos, track and options give a report" (
   report = correct_photos(photos, Track.new(points), options)
   expect report.placed().size + report.unplaced().size == photos.size
 }
+
+test "the track of another walk on the same road places nothing" {
+  // The photos are from a walk at half the speed. Two of them fit this track by chance.
+  slower = List.filled_by(20, n => photo_at(1000s * n, 500 * n))
+  report = corrected(slower + [photo_at(19_200s, 9700)])
+  expect report.placed().is_empty() and reasons(report).all(reason => reason is :ambiguous)
+}
+
+test "photos from after the logger stopped don't count against the fit" {
+  next_day = List.filled_by(5, n => photo_at(24h + 1h * n, 500))
+  report = corrected([photo_at(1000s, 1000), photo_at(2000s, 2000)].list() + next_day)
+  expect times(report) == [1000s, 2000s, 24h, 25h, 26h, 27h, 28h]
+}

@@ -37,7 +37,10 @@ pub fn pair_segment(photos: [Photo], track: Track, options: Options) -> Pairing 
     fail :no_pairs
   }
 
-  rough = rough_fit(photos, sightings, track, options) else fail :ambiguous
+  voters = choose_voters(photos, sightings, options)
+  rough = rough_fit(voters, photos, sightings, track, options) else fail :ambiguous
+  if not has_majority(rough, voters.map(at => sightings[at]), track, options) { fail :ambiguous }
+
   evidence = List.filled_by(photos.size, at => {
     sighting = sightings[at]
     visit = sighting.visit_at(rough.correct(sighting.camera_time), options.tolerance) else {
@@ -57,8 +60,13 @@ pub fn pair_segment(photos: [Photo], track: Track, options: Options) -> Pairing 
 }
 
 // Returns a fit to the visits that the voters agree on, which is close enough to pair every photo.
-fn rough_fit(photos: [Photo], sightings: [Sighting], track: Track, options: Options) -> Fit? {
-  voters = choose_voters(photos, sightings, options)
+fn rough_fit(
+  voters: [Size],
+  photos: [Photo],
+  sightings: [Sighting],
+  track: Track,
+  options: Options,
+) -> Fit? {
   visits = choose_visits(voters.map(at => sightings[at]), options.tolerance, max_drift(options))
   var pairs = List<Pair>()
   for index, chosen in visits {
@@ -69,6 +77,22 @@ fn rough_fit(photos: [Photo], sightings: [Sighting], track: Track, options: Opti
   }
 
   fit_pairs(pairs, max_drift(options))
+}
+
+// Even the track of another day suits a few photos by chance. So a fit has to put more voters at
+// their places than at times when the track shows that they were somewhere else.
+fn has_majority(fit: Fit, voters: [Sighting], track: Track, options: Options) -> Bool {
+  var lead = 0
+  for voter in voters {
+    time = fit.correct(voter.camera_time)
+    if voter.visit_at(time, options.tolerance) is not none {
+      lead += 1
+    } else if track.was_recording(time, options.tolerance) {
+      lead -= 1
+    }
+  }
+
+  lead > 0
 }
 
 // Returns the indexes of the photos that get a vote. A burst gets just one, or else a burst with a

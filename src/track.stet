@@ -119,3 +119,9 @@ internal fn Track.stay(self, visit: Visit, max_gap: Duration) -> Duration {
   after = if @times.get(visit.last + 1) is some(next) { next - visit.left } else { max_gap }
   visit.left - visit.arrived + (min(before, max_gap) + min(after, max_gap)) / 2
 }
+
+// Whether the track has a point within `tolerance` of this time.
+internal fn Track.was_recording(self, time: Moment, tolerance: Duration) -> Bool {
+  @times.get(@times.partition_point(point => point < time - tolerance)) is some(next)
+    and next <= time + tolerance
+}
