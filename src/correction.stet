@@ -11,6 +11,10 @@ import ./track { Track }
 
 // Each camera's photos are in shooting order. Those of different cameras may be mixed.
 pub fn correct_photos(photos: [Photo], track: Track, options: Options) -> Report {
+  claim every camera in result.cameras {
+    every segment in camera.segments { is_in_order(segment.entries) }
+  }
+
   by_serial = photos.group_by(photo => photo.serial)
   Report {
     cameras: by_serial.keys().sorted().map(serial => {
