@@ -57,7 +57,8 @@ trip with two cameras and a battery swap:
     python3 demo/make_trip.py tmp/trip
     tmp/demo tmp/trip/photos tmp/trip/track.gpx
 
-40,000 photos and 1.3 million track points took 2 s and 140 MB. Saving their sidecars took 19 s more.
+40,000 photos and 1.3 million track points took 2 s and 140 MB. Syncing their sidecars to the disk
+took 20 to 35 s more.
 
 ## Test your program with no disk
 

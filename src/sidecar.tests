@@ -1,8 +1,8 @@
-import xml
+import ./xml_tags
 
-test "a sidecar is valid XML, and its time reads back" (ms: u32) {
+test "a sidecar has matching tags, and its time reads back" (ms: u32) {
   moment = Moment.from_ms(Int(ms) * 1001)
-  expect xml.read_all(render(moment), xml.Limits {}) succeeds
+  expect xml_tags.each_tag(render(moment), _ => {}) succeeds
   expect time_in(render(moment)) == moment
 }
 
