@@ -1,9 +1,8 @@
 import random
 import ./track { TrackPoint }
-import ./trips { start, along_road, one_way_walk, photo_at, road_track }
-
-// From the start back to 2000-01-01.
-const to_factory_date = Moment.from_seconds(946_684_800) - start
+import ./trips {
+  start, to_factory_date, along_road, one_way_walk, photo_at, road_track, track_of, wander,
+}
 
 fn corrected(photos: [Photo]) -> Report { correct_photos(photos, one_way_walk(), Options {}) }
 
@@ -72,27 +71,10 @@ test "the leftover error comes from the pairs, and contradictions are counted" {
   expect camera.pair_count == 2 and camera.leftover_error == 5s
 }
 
-// Wanders up and down the road for eight hours a day, and spends the nights where it stopped.
-fn wander(edit rng: random.Rng, days: Int) -> List<(Duration, Int)> {
-  var steps = List<(Duration, Int)>(), meters = 0, speed = 1
-  for day in 0..days {
-    for step in 0..2880 {
-      if rng.below(100) == 0 { speed = rng.below(5) - 2 }
-      meters += speed * 10
-      steps.push((24h * day + 10s * step, meters))
-    }
-  }
-
-  steps
-}
-
 test "a drifting clock is recovered on a wandering trip" (seed: u32, offset_seconds: i16) {
   var rng = random.new(seed)
   steps = wander(edit rng, 4)
-  track = Track.new(steps.map(((time, at)) => {
-    TrackPoint { time: start + time, position: along_road(at) }
-  }))
-
+  track = track_of(steps)
   drift_ppm = rng.below(401) - 200
   shots = List.filled_by(96, n => steps[n * 120 + rng.below(120)])
   photos = shots.map(((time, at)) => {

@@ -1,0 +1,154 @@
+// Draws trips whose true times are known, and compares the report with them.
+
+import random
+import ./correction { correct_photos }
+import ./options { Options }
+import ./photo { Photo }
+import ./report { Entry }
+import ./segments { Reset }
+import ./track { Track }
+import ./trips { start, to_factory_date, photo_at, track_of, wander }
+
+// What happens to a camera's clock in the night.
+type Night = runs_on | loses_power | is_set_back
+
+// The photos that a camera took between two resets.
+data Stint { reset: Reset?, has_gps: Bool, photos: List<Photo> = [], truth: List<Moment> = [] }
+
+// One camera takes 24 photos on each day of a wander, which has a day more than `nights`.
+fn draw_stints(
+  edit rng: random.Rng,
+  serial: Str,
+  steps: [(Duration, Int)],
+  nights: [Night],
+) -> List<Stint> {
+  drift_ppm = rng.below(401) - 200
+  var ahead = 1s * (rng.below(200_001) - 100_000)
+  var stints: List<Stint> = [Stint { reset: none, has_gps: rng.below(4) != 0 }]
+  for day in 0..=nights.size {
+    if day > 0 and nights[day - 1] is not :runs_on {
+      // A clock that's still on the factory date can't land on it, and only goes backward.
+      is_landing =
+        nights[day - 1] is :loses_power and not (day > 1 and nights[day - 2] is :loses_power)
+      ahead = if nights[day - 1] is :loses_power {
+        to_factory_date + 5m - 24h * day
+      } else {
+        ahead - 2400h
+      }
+
+      reset: Reset = if is_landing { :factory_date } else { :went_backward }
+      stints.push(Stint { reset, has_gps: rng.below(4) != 0 })
+    }
+
+    edit stint = stints[stints.size - 1]
+    for shot in day * 24..(day + 1) * 24 {
+      (time, at) = steps[shot * 120 + rng.below(120)]
+      clock = (time + time * drift_ppm / 1_000_000 + ahead).round_down(1s)
+      meters: Int? = if stint.has_gps and rng.below(4) != 0 {
+        at + rng.below(21) - 10
+      } else {
+        none
+      }
+
+      stint.photos.push(Photo { ..photo_at(clock, meters), name: "{serial}-{shot}.jpg", serial })
+      stint.truth.push(start + time)
+    }
+  }
+
+  stints
+}
+
+// Mixes the cameras' photos at random, and keeps each camera's in order.
+fn mix(edit rng: random.Rng, cameras: [List<Stint>]) -> List<Photo> {
+  var left = cameras.map(stints => stints.flat_map(stint => stint.photos).reversed())
+  var mixed = List<Photo>()
+  while left.any(photos => not photos.is_empty()) {
+    if left[rng.below(left.size)].pop() is some(photo) { mixed.push(photo) }
+  }
+
+  mixed
+}
+
+fn error_of(entry: Entry, truth: Moment) -> Duration? {
+  if entry.outcome is :placed(time, _) { (time - truth).abs() } else { none }
+}
+
+test "three cameras that drift and reset get their true times, or none without GPS" (
+  seed: u32,
+  nights: [[Night; 3]; 3],
+) {
+  var rng = random.new(seed)
+  steps = wander(edit rng, 4)
+  serials = ["A", "B", "C"]
+  cameras = List.filled_by(3, n => draw_stints(edit rng, serials[n], steps, nights[n]))
+  report = correct_photos(mix(edit rng, cameras), track_of(steps), Options {})
+
+  expect report.cameras.map(camera => camera.serial) == ["A", "B", "C"]
+  for n, stints in cameras {
+    segments = report.cameras[n].segments
+    expect segments.map(segment => segment.reset) == stints.map(stint => stint.reset)
+    for at, stint in stints {
+      entries = segments[at].entries
+      expect entries.map(entry => entry.photo) == stint.photos
+      for shot, entry in entries {
+        if stint.has_gps {
+          // A photo near a turn may be paired with the other pass, a few minutes off. With only a
+          // day's pairs to outweigh it, that can cost 15 s or so.
+          expect error_of(entry, stint.truth[shot]) is some(error) and error < Options {}.tolerance
+        } else {
+          expect entry.outcome == :unplaced(:no_pairs)
+        }
+      }
+    }
+  }
+}
+
+// Geotagged photos of these steps, by a camera whose clock drifts and is up to a day off.
+fn photos_of(edit rng: random.Rng, shots: [(Duration, Int)]) -> List<Photo> {
+  drift_ppm = rng.below(401) - 200
+  ahead = 1s * (rng.below(172_801) - 86_400)
+  shots.map(((time, at)) => {
+    photo_at((time + time * drift_ppm / 1_000_000 + ahead).round_down(1s), at + rng.below(21) - 10)
+  })
+}
+
+fn entries_of(photos: [Photo], track: Track) -> List<Entry> {
+  correct_photos(photos, track, Options {}).cameras[0].segments[0].entries
+}
+
+test "a few photos of places that were passed many times are never put at the wrong visit" (
+  seed: u32,
+) {
+  var rng = random.new(seed)
+  steps = wander(edit rng, 3)
+  track = track_of(steps)
+  var placed_count = 0, unplaced_count = 0
+  for _ in 0..100 {
+    shots = List.filled_by(1 + rng.below(4), _ => steps[rng.below(steps.size)]).sorted()
+    for at, entry in entries_of(photos_of(edit rng, shots), track) {
+      if error_of(entry, start + shots[at].0) is some(error) {
+        // The track can't tell one moment of a stay from another.
+        expect error < Options {}.max_stay + Options {}.tolerance
+        placed_count += 1
+      } else {
+        unplaced_count += 1
+      }
+    }
+  }
+
+  expect placed_count > 0 and unplaced_count > 0
+}
+
+test "photos of a walk that was repeated the next day are placed only by one day's track" (
+  seed: u32,
+) {
+  var rng = random.new(seed)
+  first_day = wander(edit rng, 1)
+  shots = List.filled_by(24, n => first_day[n * 120 + rng.below(120)])
+  photos = photos_of(edit rng, shots)
+  expect entries_of(photos, track_of(first_day)).all(entry => entry.outcome is :placed(_, _))
+
+  both_days = first_day + first_day.map(((time, at)) => (time + 24h, at))
+  expect entries_of(photos, track_of(both_days))
+    .all(entry => entry.outcome == :unplaced(:ambiguous))
+}
