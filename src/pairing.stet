@@ -37,9 +37,16 @@ pub fn pair_segment(photos: [Photo], track: Track, options: Options) -> Pairing 
     fail :no_pairs
   }
 
-  voters = choose_voters(photos, sightings, options)
+  voters = one_per_burst(photos, options, at => not sightings[at].visits.is_empty())
   rough = rough_fit(voters, photos, sightings, track, options) else fail :ambiguous
-  if not has_majority(rough, voters.map(at => sightings[at]), track, options) { fail :ambiguous }
+
+  // Even the track of another trip suits a few photos by chance. So a fit has to put more photos at
+  // their places than at times when the track shows that they were somewhere else.
+  off_track = one_per_burst(photos, options, at => sightings[at].visits.is_empty())
+  elsewhere = off_track.count(at => was_elsewhere(photos[at], rough, track, options))
+  if lead_among(voters.map(at => sightings[at]), rough, track, options) <= elsewhere {
+    fail :ambiguous
+  }
 
   evidence = List.filled_by(photos.size, at => {
     sighting = sightings[at]
@@ -79,9 +86,9 @@ fn rough_fit(
   fit_pairs(pairs, max_drift(options))
 }
 
-// Even the track of another day suits a few photos by chance. So a fit has to put more voters at
-// their places than at times when the track shows that they were somewhere else.
-fn has_majority(fit: Fit, voters: [Sighting], track: Track, options: Options) -> Bool {
+// Returns how many more voters the fit puts at their places than at times when the track was
+// somewhere else.
+fn lead_among(voters: [Sighting], fit: Fit, track: Track, options: Options) -> Int {
   var lead = 0
   for voter in voters {
     time = fit.correct(voter.camera_time)
@@ -92,20 +99,26 @@ fn has_majority(fit: Fit, voters: [Sighting], track: Track, options: Options) ->
     }
   }
 
-  lead > 0
+  lead
 }
 
-// Returns the indexes of the photos that get a vote. A burst gets just one, or else a burst with a
-// stale position would outvote the rest of the trip.
-fn choose_voters(photos: [Photo], sightings: [Sighting], options: Options) -> List<Size> {
-  var voters = List<Size>()
+fn was_elsewhere(photo: Photo, fit: Fit, track: Track, options: Options) -> Bool {
+  place = photo.position else return false
+  time = fit.correct(photo.camera_time)
+  track.was_away_from(place, options.same_place_meters, time, options.tolerance)
+}
+
+// Returns the indexes of the wanted photos that have a position. A burst gets just one, or else a
+// burst with a stale position would outvote the rest of the trip.
+fn one_per_burst(photos: [Photo], options: Options, is_wanted: fn(Size) -> Bool) -> List<Size> {
+  var chosen = List<Size>()
   for at, photo in photos {
-    if sightings[at].visits.is_empty() { continue }
-    if voters.last() is some(latest) and is_same_burst(photos[latest], photo, options) { continue }
-    voters.push(at)
+    if photo.position is none or not is_wanted(at) { continue }
+    if chosen.last() is some(latest) and is_same_burst(photos[latest], photo, options) { continue }
+    chosen.push(at)
   }
 
-  voters
+  chosen
 }
 
 fn is_same_burst(first: Photo, later: Photo, options: Options) -> Bool {

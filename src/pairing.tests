@@ -52,3 +52,28 @@ test "a burst with a stale position doesn't outvote two good photos" {
 test "every photo of a good burst is paired" {
   expect paired([photo_at(0s, 500), photo_at(1s, 500)], one_way_walk()) == ["500s", "500s"]
 }
+
+test "as many photos away from the track as on it leave no fit" {
+  photos = [photo_at(0s, 1000), photo_at(10m, -5000), photo_at(1000s, 2000), photo_at(20m, -6000)]
+  expect paired(photos[..2], one_way_walk()) fails :ambiguous
+  expect paired(photos[..3], one_way_walk()) == ["1000s", "unpaired", "2000s"]
+  expect paired(photos, one_way_walk()) fails :ambiguous
+}
+
+test "a burst away from the track counts once" {
+  burst = List.filled_by(20, n => photo_at(5h + 1s * n, -5000))
+  expect paired([photo_at(1000s, 1000), photo_at(2000s, 2000)].list() + burst, one_way_walk())
+    == ["1000s", "2000s"] + List<Text>.filled(20, "unpaired")
+}
+
+test "photos away from the track don't count while the logger was off" {
+  photos = [photo_at(-5h, -5000), photo_at(1000s, 1000), photo_at(24h, -5000)]
+  expect paired(photos, one_way_walk()) == ["unpaired", "1000s", "unpaired"]
+}
+
+test "photos from between a sparse track's points don't count against the fit" {
+  // A car at 30 m a second, with a point every 1,800 m.
+  drive = road_track(1h, 1m, time => time.seconds() * 30)
+  photos = [photo_at(10m, 18_000), photo_at(1230s, 36_900), photo_at(1830s, 54_900)]
+  expect paired(photos, drive) == ["600s", "unpaired", "unpaired"]
+}

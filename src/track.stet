@@ -125,3 +125,26 @@ internal fn Track.was_recording(self, time: Moment, tolerance: Duration) -> Bool
   @times.get(@times.partition_point(point => point < time - tolerance)) is some(next)
     and next <= time + tolerance
 }
+
+// Whether the track shows that it was more than `meters` from the place, within `tolerance` of this
+// time. A sparse track may have passed the place between two points, so each point has to be
+// further off by the longer of its two steps.
+internal fn Track.was_away_from(
+  self,
+  place: Position,
+  meters: F64,
+  time: Moment,
+  tolerance: Duration,
+) -> Bool {
+  target = Point.at(place)
+  first = @times.partition_point(point => point < time - tolerance)
+  end = @times.partition_point(point => point <= time + tolerance)
+  for at in first..end {
+    point = @points[at]
+    before = point.distance(@points[max(at - 1, 0)])
+    after = point.distance(@points[min(at + 1, @points.size - 1)])
+    if point.distance(target) <= meters + max(before, after) { return false }
+  }
+
+  first < end
+}

@@ -3,11 +3,11 @@
 import random
 import ./correction { correct_photos }
 import ./options { Options }
-import ./photo { Photo }
+import ./photo { Photo, Position }
 import ./report { Entry }
 import ./segments { Reset }
 import ./track { Track }
-import ./trips { start, to_factory_date, photo_at, track_of, wander }
+import ./trips { start, to_factory_date, along_road, one_way_walk, photo_at, track_of, wander }
 
 // What happens to a camera's clock in the night.
 type Night = runs_on | loses_power | is_set_back
@@ -151,4 +151,18 @@ test "photos of a walk that was repeated the next day are placed only by one day
   both_days = first_day + first_day.map(((time, at)) => (time + 24h, at))
   expect entries_of(photos, track_of(both_days))
     .all(entry => entry.outcome == :unplaced(:ambiguous))
+}
+
+test "the track of another trip, which crosses this one once, places nothing" (seed: u32) {
+  // The photos are from a walk to the east, some 300 m apart. One is on the track's road.
+  var rng = random.new(seed)
+  count = 2 + rng.below(30)
+  on_road = rng.below(count)
+  crossing = along_road(12_000 + rng.below(12_000))
+  photos = List.filled_by(count, n => Photo {
+    ..photo_at(5m * n),
+    position: Position { ..crossing, longitude: crossing.longitude + F64(n - on_road) * 0.003 },
+  })
+
+  expect entries_of(photos, one_way_walk()).all(entry => entry.outcome == :unplaced(:ambiguous))
 }
