@@ -8,15 +8,34 @@ pub type Reset = went_backward | factory_date
 // The reset check, for two photos that were taken one after the other.
 pub fn reset_between(previous: Photo, next: Photo, factory_dates: [Date]) -> Reset? {
   claim (result is not none) == is_reset(previous, next, factory_dates)
+  claim is_reason(result, previous, next, factory_dates)
 
   date = next.shown_date()
   if date != previous.shown_date() and factory_dates.has(date) { return :factory_date }
   if next.camera_time < previous.camera_time { :went_backward } else { none }
 }
 
-spec fn is_reset(previous: Photo, next: Photo, factory_dates: [Date]) -> Bool {
-  next.camera_time < previous.camera_time
-    or any date in factory_dates { next.shown_date() == date and previous.shown_date() != date }
+pub spec fn is_reset(previous: Photo, next: Photo, factory_dates: [Date]) -> Bool {
+  next.camera_time < previous.camera_time or lands_on(factory_dates, previous, next)
+}
+
+// Whether `reset` says truly what the clock did between two photos. One that went backward to a
+// factory date is said to have landed on it.
+pub spec fn is_reason(reset: Reset?, previous: Photo, next: Photo, factory_dates: [Date]) -> Bool {
+  match reset {
+    some(:factory_date) => lands_on(factory_dates, previous, next)
+    some(:went_backward) =>
+      next.camera_time < previous.camera_time and not lands_on(factory_dates, previous, next)
+    none => not is_reset(previous, next, factory_dates)
+  }
+}
+
+// This doesn't call `shown_date`, so that a slip there can't change the rule too.
+spec fn lands_on(dates: [Date], previous: Photo, next: Photo) -> Bool {
+  any date in dates {
+    time.date(next.camera_time + next.utc_offset) == date
+      and time.date(previous.camera_time + previous.utc_offset) != date
+  }
 }
 
 // A segment is `photos[start..end]`. `reset` is why it starts there, and is none for the first.
@@ -41,6 +60,15 @@ pub fn split(photos: [Photo], factory_dates: [Date]) -> List<Span> {
 
   claim every span in result {
     every i in span.start + 1..span.end { not is_reset(photos[i - 1], photos[i], factory_dates) }
+  }
+
+  // Each segment but the first gives the true reason for its start.
+  claim every span in result {
+    if span.start == 0 {
+      span.reset is none
+    } else {
+      is_reason(span.reset, photos[span.start - 1], photos[span.start], factory_dates)
+    }
   }
 
   var spans = List<Span>(), start = 0
