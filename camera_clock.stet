@@ -14,6 +14,7 @@ import ./src/options as settings
 import ./src/pairing
 import ./src/photo
 import ./src/report
+import ./src/rules
 import ./src/segments
 import ./src/sidecar
 import ./src/track as tracks
@@ -87,5 +88,18 @@ pub fn preview_folder(
 // Corrects photos that you've read yourself, and touches no file. Give each camera's photos in the
 // order that they were taken, and not sorted by camera time, which would hide a reset.
 pub fn correct_photos(photos: [Photo], track: Track, options: Options = Options {}) -> Report {
+  // Each photo is in the report once, under its own serial, and in the order that it was given.
+  claim rules.has_each_photo_once(result.cameras, photos) and result.unread.is_empty()
+
+  // A segment is in camera-time order. It starts at a reset and nowhere else, and says truly why.
+  claim every camera in result.cameras {
+    rules.is_split_at_resets(camera.segments, options.factory_dates)
+  }
+
+  // Within a segment, corrected times keep the order of the camera times.
+  claim every camera in result.cameras {
+    every segment in camera.segments { rules.is_in_order(segment.entries) }
+  }
+
   correction.correct_photos(photos, track, options)
 }

@@ -1,16 +1,26 @@
 // Corrects photos that have already been read. Nothing here touches a file.
 
-import time
+part proofs/correction
+
+import time { Date }
 import ./fit { Fit, Pair, leftover_error }
 import ./options { Options }
 import ./pairing { Pairing, pair_segment }
 import ./photo { Photo }
 import ./report { Camera, Entry, Outcome, Reason, Report, Segment }
-import ./segments { Reset, split }
+import ./rules {
+  has_each_photo_once, is_in_order, is_one_run, follows_reset, is_split_at_resets, photos_in,
+}
+import ./segments { Reset, Span, is_reset, split, tiles }
 import ./track { Track }
 
 // Each camera's photos are in shooting order. Those of different cameras may be mixed.
 pub fn correct_photos(photos: [Photo], track: Track, options: Options) -> Report {
+  claim has_each_photo_once(result.cameras, photos) and result.unread.is_empty()
+  claim every camera in result.cameras {
+    is_split_at_resets(camera.segments, options.factory_dates)
+  }
+
   claim every camera in result.cameras {
     every segment in camera.segments { is_in_order(segment.entries) }
   }
@@ -32,27 +42,32 @@ fn correct_camera(photos: [Photo], track: Track, options: Options) -> List<Segme
     identical(result[at], correct_segment(photos[span.start..span.end], span.reset, track, options))
   }
 
+  claim identical(result.flat_map(segment => photos_in(segment)), photos)
+  claim is_split_at_resets(result, options.factory_dates)
+
   // Within a segment, corrected times keep the order of the camera times.
   claim every segment in result { is_in_order(segment.entries) }
 
-  split(photos, options.factory_dates).map(span => {
+  segments = split(photos, options.factory_dates).map(span => {
     correct_segment(photos[span.start..span.end], span.reset, track, options)
   })
-}
 
-spec fn is_in_order(entries: [Entry]) -> Bool {
-  every a in entries {
-    every b in entries {
-      if a.photo.camera_time <= b.photo.camera_time
-          and a.outcome is :placed(earlier, _)
-          and b.outcome is :placed(later, _) {
-        earlier <= later
-      }
-    }
+  prove are_made_from(segments, spans, photos)
+  proof join_up(segments, spans, photos, spans.size)
+  prove every at, segment in segments { is_one_run(segment.entries, options.factory_dates) } by {
+    has_no_reset(segment, spans[at], photos, options.factory_dates)
   }
+
+  prove every at in 1..segments.size {
+    follows_reset(segments[at - 1], segments[at], options.factory_dates)
+  }
+
+  segments
 }
 
 fn correct_segment(photos: [Photo], reset: Reset?, track: Track, options: Options) -> Segment {
+  claim result.reset == reset
+
   // Each photo has one entry.
   claim result.entries.size == photos.size
   claim every at, photo in photos { identical(result.entries[at].photo, photo) }
@@ -97,6 +112,8 @@ fn place(camera_time: Moment, at: Size, pairing: Pairing, max_reach: Duration) -
 }
 
 fn summarize(serial: Str, take segments: List<Segment>) -> Camera {
+  claim result.serial == serial and identical(result.segments, old segments)
+
   var fitted = List<(Fit, Pair)>(), contradicted_count = 0
   for segment in segments {
     fit = segment.fit else continue

@@ -1,0 +1,46 @@
+// Lemmas that carry what `split` says of its spans over to the segments that are made from them.
+
+part of correction
+
+spec fn is_made_from(segment: Segment, span: Span, photos: [Photo]) -> Bool {
+  span.start < span.end <= photos.size
+    and segment.reset == span.reset
+    and segment.entries.size == span.end - span.start
+    and every at, entry in segment.entries { identical(entry.photo, photos[span.start + at]) }
+}
+
+spec fn are_made_from(segments: [Segment], spans: [Span], photos: [Photo]) -> Bool {
+  segments.size == spans.size
+    and every at, span in spans { is_made_from(segments[at], span, photos) }
+}
+
+proof fn holds_its_span(segment: Segment, span: Span, photos: [Photo]) {
+  require is_made_from(segment, span, photos)
+
+  claim identical(photos_in(segment), photos[span.start..span.end])
+}
+
+// The first `count` segments hold the photos up to where the last of them ends.
+proof fn join_up(segments: [Segment], spans: [Span], photos: [Photo], count: Int) {
+  require tiles(spans, photos.size),
+    are_made_from(segments, spans, photos),
+    0 <= count <= spans.size
+  decreases count
+
+  claim identical(
+    segments[..count].flat_map(segment => photos_in(segment)),
+    photos[..if count == 0 { 0 } else { spans[count - 1].end }],
+  )
+
+  if count > 0 {
+    join_up(segments, spans, photos, count - 1)
+    holds_its_span(segments[count - 1], spans[count - 1], photos)
+  }
+}
+
+proof fn has_no_reset(segment: Segment, span: Span, photos: [Photo], dates: [Date]) {
+  require is_made_from(segment, span, photos)
+  require every i in span.start + 1..span.end { not is_reset(photos[i - 1], photos[i], dates) }
+
+  claim is_one_run(segment.entries, dates)
+}

@@ -1,0 +1,65 @@
+// The terms of the claims about a report. They call none of the code that they judge.
+
+import time { Date }
+import ./photo { Photo }
+import ./report { Camera, Entry, Segment }
+import ./segments { is_reason, is_reset }
+
+pub spec fn photos_in(segment: Segment) -> [Photo] { segment.entries.map(entry => entry.photo) }
+
+// Whether each serial has one camera, whose segments hold just its photos, in the order given.
+pub spec fn has_each_photo_once(cameras: [Camera], photos: [Photo]) -> Bool {
+  (every photo in photos {
+    any camera in cameras { camera.serial == photo.serial }
+  })
+    and (every j in 0..cameras.size {
+      every i in 0..j { cameras[i].serial < cameras[j].serial }
+    })
+    and every camera in cameras {
+      camera.segments.size > 0
+        and identical(
+          camera.segments.flat_map(segment => photos_in(segment)),
+          photos.filter(photo => photo.serial == camera.serial),
+        )
+    }
+}
+
+// Whether a camera's segments start at each reset and nowhere else, and say truly why.
+pub spec fn is_split_at_resets(segments: [Segment], factory_dates: [Date]) -> Bool {
+  (every segment in segments { is_one_run(segment.entries, factory_dates) })
+    and (segments.size == 0 or segments[0].reset is none)
+    and every at in 1..segments.size {
+      follows_reset(segments[at - 1], segments[at], factory_dates)
+    }
+}
+
+// Whether there are some photos, in camera-time order and with no reset among them.
+pub spec fn is_one_run(entries: [Entry], factory_dates: [Date]) -> Bool {
+  entries.size > 0
+    and (every i in 1..entries.size {
+      not is_reset(entries[i - 1].photo, entries[i].photo, factory_dates)
+    })
+    and every j in 0..entries.size {
+      every i in 0..j { entries[i].photo.camera_time <= entries[j].photo.camera_time }
+    }
+}
+
+pub spec fn follows_reset(earlier: Segment, later: Segment, factory_dates: [Date]) -> Bool {
+  earlier.entries.last() is some(previous)
+    and later.entries.first() is some(next)
+    and later.reset is not none
+    and is_reason(later.reset, previous.photo, next.photo, factory_dates)
+}
+
+// Whether the corrected times keep the order of the camera times.
+pub spec fn is_in_order(entries: [Entry]) -> Bool {
+  every a in entries {
+    every b in entries {
+      if a.photo.camera_time <= b.photo.camera_time
+          and a.outcome is :placed(earlier, _)
+          and b.outcome is :placed(later, _) {
+        earlier <= later
+      }
+    }
+  }
+}
