@@ -25,6 +25,13 @@ pub fn correct_photos(photos: [Photo], track: Track, options: Options) -> Report
     every segment in camera.segments { is_in_order(segment.entries) }
   }
 
+  // A segment's times depend on its own photos, and on no others.
+  claim every camera in result.cameras {
+    every segment in camera.segments {
+      identical(segment, correct_segment(photos_in(segment), segment.reset, track, options))
+    }
+  }
+
   by_serial = photos.group_by(photo => photo.serial)
   Report {
     cameras: by_serial.keys().sorted().map(serial => {
@@ -42,6 +49,10 @@ fn correct_camera(photos: [Photo], track: Track, options: Options) -> List<Segme
     identical(result[at], correct_segment(photos[span.start..span.end], span.reset, track, options))
   }
 
+  claim every segment in result {
+    identical(segment, correct_segment(photos_in(segment), segment.reset, track, options))
+  }
+
   claim identical(result.flat_map(segment => photos_in(segment)), photos)
   claim is_split_at_resets(result, options.factory_dates)
 
@@ -53,6 +64,12 @@ fn correct_camera(photos: [Photo], track: Track, options: Options) -> List<Segme
   })
 
   prove are_made_from(segments, spans, photos)
+  prove every at, span in spans {
+    identical(photos_in(segments[at]), photos[span.start..span.end])
+  } by {
+    holds_its_span(segments[at], span, photos)
+  }
+
   proof join_up(segments, spans, photos, spans.size)
   prove every at, segment in segments { is_one_run(segment.entries, options.factory_dates) } by {
     has_no_reset(segment, spans[at], photos, options.factory_dates)
