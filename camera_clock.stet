@@ -69,6 +69,13 @@ pub fn correct_folder(
     identical(handle, folder) and name.ends_with(".xmp")
   }
 
+  // The report is the preview's, apart from marks on the photos whose sidecars weren't written.
+  claim if succeeds {
+    last preview_folder(previewed, used_track, used_options) returned preview
+      and identical((previewed, used_track, used_options), (folder.readable, track, options))
+      and rules.only_marks_unwritten(preview, result)
+  }
+
   var corrected = preview_folder(folder.readable, track, options)
   sidecar.write_all(folder, edit corrected)
   corrected
@@ -81,6 +88,14 @@ pub fn preview_folder(
   track: Track,
   options: Options = Options {},
 ) -> Report fails io.Error uses files.read {
+  // The report is that of `correct_photos` on the photos that were read, and lists the others.
+  claim if succeeds {
+    last read_folder(listed) returned found
+      and identical(listed, folder)
+      and identical(result.cameras, correct_photos(found.photos, track, options).cameras)
+      and result.unread == found.unread
+  }
+
   contents = read_folder(folder)
   Report { ..correct_photos(contents.photos, track, options), unread: contents.unread }
 }

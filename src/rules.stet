@@ -2,7 +2,7 @@
 
 import time { Date }
 import ./photo { Photo }
-import ./report { Camera, Entry, Segment }
+import ./report { Camera, Entry, Report, Segment }
 import ./segments { is_reason, is_reset }
 
 pub spec fn photos_in(segment: Segment) -> [Photo] { segment.entries.map(entry => entry.photo) }
@@ -61,5 +61,33 @@ pub spec fn is_in_order(entries: [Entry]) -> Bool {
         earlier <= later
       }
     }
+  }
+}
+
+// Whether `written` is `planned`, apart from marks on photos whose sidecars weren't written.
+pub spec fn only_marks_unwritten(planned: Report, written: Report) -> Bool {
+  identical(written.unread, planned.unread)
+    and written.cameras.size == planned.cameras.size
+    and every at, camera in planned.cameras { is_marked_camera(camera, written.cameras[at]) }
+}
+
+pub spec fn is_marked_camera(planned: Camera, written: Camera) -> Bool {
+  identical(written, Camera { ..planned, segments: written.segments })
+    and written.segments.size == planned.segments.size
+    and every at, segment in planned.segments { is_marked_segment(segment, written.segments[at]) }
+}
+
+pub spec fn is_marked_segment(planned: Segment, written: Segment) -> Bool {
+  identical(written, Segment { ..planned, entries: written.entries })
+    and written.entries.size == planned.entries.size
+    and every at, entry in planned.entries { is_marked_entry(entry, written.entries[at]) }
+}
+
+// A mark keeps the time that was worked out.
+pub spec fn is_marked_entry(planned: Entry, written: Entry) -> Bool {
+  identical(written.photo, planned.photo) and match written.outcome {
+    :unplaced(:sidecar_in_use(time)) | :unplaced(:sidecar_not_written(time, _))
+      if planned.outcome is :placed(planned_time, _) => time == planned_time
+    else => written.outcome == planned.outcome
   }
 }

@@ -4,6 +4,7 @@ import grants
 import io
 import time
 import ./report { Report }
+import ./rules
 
 const time_attribute = `exif:DateTimeOriginal="`
 
@@ -40,6 +41,8 @@ pub fn time_in(contents: [u8]) -> Moment? {
 
 // Writes a sidecar for each placed photo. A photo whose sidecar can't be written becomes unplaced.
 pub fn write_all(folder: grants.Writable, edit report: Report) {
+  claim if succeeds { rules.only_marks_unwritten(old report, report) }
+
   for edit camera in report.cameras {
     for edit segment in camera.segments {
       for edit entry in segment.entries {
