@@ -69,6 +69,23 @@ pub fn correct_folder(
     identical(handle, folder) and name.ends_with(".xmp")
   }
 
+  // What it saves is a placed photo's own sidecar, with that photo's time.
+  claim before grants.Writable.save(_, name, contents) {
+    last preview_folder returned preview and sidecar.is_sidecar_in(preview, name, contents)
+  }
+
+  claim before grants.Writable.save_new(_, name, contents) {
+    last preview_folder returned preview and sidecar.is_sidecar_in(preview, name, contents)
+  }
+
+  // A file is replaced only if it was just read, and held nothing but a time from this package.
+  claim before grants.Writable.save(_, replaced, _) {
+    last grants.Readable.read(source, checked, _) returned contents
+      and identical(source, folder.readable)
+      and checked == replaced
+      and sidecar.time_in(contents) is not none
+  }
+
   // The report is the preview's, apart from marks on the photos whose sidecars weren't written.
   claim if succeeds {
     last preview_folder(previewed, used_track, used_options) returned preview

@@ -13,7 +13,7 @@ pub fn name_for(photo_name: Str) -> Text { "{photo_name}.xmp" }
 
 // A sidecar is known to be this package's by its exact text. So if that changes, `time_in` has to
 // go on accepting the old text too.
-fn render(moment: Moment) -> Text {
+pub fn render(moment: Moment) -> Text {
   stamp = time.format_ms(moment)
   """
     <?xml version="1.0" encoding="UTF-8"?>
@@ -39,13 +39,38 @@ pub fn time_in(contents: [u8]) -> Moment? {
   if contents == render(moment).bytes { moment } else { none }
 }
 
+// Whether this is a placed photo's name with .xmp added, and the text for that photo's time.
+pub spec fn is_sidecar_in(report: Report, name: [u8], contents: [u8]) -> Bool {
+  any camera in report.cameras {
+    any segment in camera.segments {
+      any entry in segment.entries {
+        entry.outcome is :placed(moment, _)
+          and name == entry.photo.name + ".xmp"
+          and contents == render(moment).bytes
+      }
+    }
+  }
+}
+
 // Writes a sidecar for each placed photo. A photo whose sidecar can't be written becomes unplaced.
 pub fn write_all(folder: grants.Writable, edit report: Report) {
   claim if succeeds { rules.only_marks_unwritten(old report, report) }
 
-  for edit camera in report.cameras {
-    for edit segment in camera.segments {
-      for edit entry in segment.entries {
+  for c, edit camera in report.cameras {
+    invariant report.cameras.size == (old report).cameras.size
+    invariant identical(report.cameras[c..], (old report).cameras[c..])
+
+    spec planned_camera = camera
+    for s, edit segment in camera.segments {
+      invariant camera.segments.size == planned_camera.segments.size
+      invariant identical(camera.segments[s..], planned_camera.segments[s..])
+
+      spec planned_segment = segment
+      for e, edit entry in segment.entries {
+        invariant segment.entries.size == planned_segment.entries.size
+        invariant identical(segment.entries[e..], planned_segment.entries[e..])
+
+        prove identical(entry, (old report).cameras[c].segments[s].entries[e])
         :placed(moment, _) = entry.outcome else continue
         write(folder, name_for(entry.photo.name), moment) catch error {
           if error.reason is :canceled { fail error }

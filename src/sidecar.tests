@@ -9,3 +9,30 @@ test "a sidecar has matching tags, and its time reads back" (ms: u32) {
 test "a sidecar that anything was added to isn't this package's" {
   expect time_in(render(Moment.epoch()).replace("/>", ` xmp:Rating="5"/>`)) is none
 }
+
+// Earlier runs' sidecars are known by this text, so a change to it would lock them out.
+test "a sidecar's exact text doesn't change" {
+  saved = """
+    <?xml version="1.0" encoding="UTF-8"?>
+    <x:xmpmeta xmlns:x="adobe:ns:meta/" x:xmptk="camera_clock">
+     <rdf:RDF xmlns:rdf="http://www.w3.org/1999/02/22-rdf-syntax-ns#">
+      <rdf:Description rdf:about=""
+        xmlns:exif="http://ns.adobe.com/exif/1.0/"
+        xmlns:photoshop="http://ns.adobe.com/photoshop/1.0/"
+        exif:DateTimeOriginal="2026-05-01T13:04:05.678Z"
+        photoshop:DateCreated="2026-05-01T13:04:05.678Z"/>
+     </rdf:RDF>
+    </x:xmpmeta>
+
+    """
+
+  moment = Moment.from_ms(1_777_640_645_678)
+  expect render(moment) == saved
+  expect time_in(saved) == moment
+}
+
+type Millis = Int where time.min_millis <= it <= time.max_millis
+
+test "any time in the years 0 to 9999 reads back" (ms: Millis) {
+  expect time_in(render(Moment.from_ms(ms))) == Moment.from_ms(ms)
+}
