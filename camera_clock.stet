@@ -91,6 +91,16 @@ pub fn correct_folder(
     last preview_folder(previewed, used_track, used_options) returned preview
       and identical((previewed, used_track, used_options), (folder.readable, track, options))
       and rules.only_marks_unwritten(preview, result)
+      and (sidecar.write failed _ or identical(result, preview))
+  }
+
+  // A photo stays placed only if its sidecar was saved with its time, or had that already.
+  claim if succeeds {
+    every camera in result.cameras {
+      every segment in camera.segments {
+        every entry in segment.entries { sidecar.has_its_sidecar(entry) }
+      }
+    }
   }
 
   var corrected = preview_folder(folder.readable, track, options)

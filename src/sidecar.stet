@@ -3,7 +3,7 @@
 import grants
 import io
 import time
-import ./report { Report }
+import ./report { Entry, Report }
 import ./rules
 
 const time_attribute = `exif:DateTimeOriginal="`
@@ -52,23 +52,60 @@ pub spec fn is_sidecar_in(report: Report, name: [u8], contents: [u8]) -> Bool {
   }
 }
 
+// Whether a placed photo's sidecar has been saved with its time, or was read and had that already.
+pub spec fn has_its_sidecar(entry: Entry) -> Bool {
+  if entry.outcome is :placed(moment, _) { is_on_disk(entry.photo.name + ".xmp", moment) }
+}
+
+spec fn is_on_disk(wanted: [u8], moment: Moment) -> Bool {
+  (any grants.Writable.save_new(_, name, contents) returned _ {
+    name == wanted and contents == render(moment).bytes
+  })
+    or (any grants.Writable.save(_, name, contents) returned _ {
+      name == wanted and contents == render(moment).bytes
+    })
+    or (any grants.Readable.read(_, name, _) returned contents {
+      name == wanted and contents == render(moment).bytes
+    })
+}
+
 // Writes a sidecar for each placed photo. A photo whose sidecar can't be written becomes unplaced.
 pub fn write_all(folder: grants.Writable, edit report: Report) {
   claim if succeeds { rules.only_marks_unwritten(old report, report) }
+  claim if succeeds and write never failed { identical(report, old report) }
+  claim if succeeds {
+    every camera in report.cameras {
+      every segment in camera.segments {
+        every entry in segment.entries { has_its_sidecar(entry) }
+      }
+    }
+  }
 
   for c, edit camera in report.cameras {
     invariant report.cameras.size == (old report).cameras.size
     invariant identical(report.cameras[c..], (old report).cameras[c..])
+
+    invariant every done in report.cameras[..c] {
+      every segment in done.segments {
+        every entry in segment.entries { has_its_sidecar(entry) }
+      }
+    }
 
     spec planned_camera = camera
     for s, edit segment in camera.segments {
       invariant camera.segments.size == planned_camera.segments.size
       invariant identical(camera.segments[s..], planned_camera.segments[s..])
 
+      invariant every done in camera.segments[..s] {
+        every entry in done.entries { has_its_sidecar(entry) }
+      }
+
       spec planned_segment = segment
       for e, edit entry in segment.entries {
         invariant segment.entries.size == planned_segment.entries.size
         invariant identical(segment.entries[e..], planned_segment.entries[e..])
+
+        invariant every done in segment.entries[..e] { has_its_sidecar(done) }
 
         prove identical(entry, (old report).cameras[c].segments[s].entries[e])
         :placed(moment, _) = entry.outcome else continue
@@ -95,6 +132,8 @@ fn write(folder: grants.Writable, name: Str, moment: Moment) fails io.Error {
       and checked == replaced
       and time_in(contents) is not none
   }
+
+  claim if succeeds { is_on_disk(name, moment) }
 
   text = render(moment)
   if folder.readable.stat(name) is none and create(folder, name, text) { return }
