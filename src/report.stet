@@ -63,6 +63,15 @@ pub data Report { cameras: List<Camera>, unread: List<Unplaced> = [] }
 
 // Returns the photos that were placed, from every camera, in corrected order.
 pub fn Report.placed(self) -> List<Placed> {
+  // Each placed photo is listed once, with its own time.
+  claim is_permutation(
+    result,
+    @cameras.flat_map(
+      camera => camera.segments.flat_map(segment => placed_in(segment.entries, camera.serial))
+    ),
+  )
+  claim every at in 1..result.size { result[at - 1].time <= result[at].time }
+
   var placed = List<Placed>()
   for camera in @cameras {
     for segment in camera.segments {
@@ -80,6 +89,14 @@ pub fn Report.placed(self) -> List<Placed> {
 
 // Returns the photos that couldn't be placed, in order of their names.
 pub fn Report.unplaced(self) -> List<Unplaced> {
+  // Each other photo is listed once, with its own reason, and so is each file that wasn't read.
+  claim is_permutation(
+    result,
+    @unread + @cameras.flat_map(
+      camera => camera.segments.flat_map(segment => unplaced_in(segment.entries))
+    ),
+  )
+
   var unplaced = @unread
   for camera in @cameras {
     for segment in camera.segments {
@@ -93,4 +110,18 @@ pub fn Report.unplaced(self) -> List<Unplaced> {
 
   unplaced.sort_by(photo => photo.name[..])
   unplaced
+}
+
+spec fn placed_in(entries: [Entry], serial: Text) -> [Placed] {
+  entries.filter_map(entry => match entry.outcome {
+    :placed(time, evidence) => Placed { name: entry.photo.name, serial, time, evidence }
+    :unplaced(_) => none
+  })
+}
+
+spec fn unplaced_in(entries: [Entry]) -> [Unplaced] {
+  entries.filter_map(entry => match entry.outcome {
+    :placed(_, _) => none
+    :unplaced(reason) => Unplaced { name: entry.photo.name, reason }
+  })
 }
