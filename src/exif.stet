@@ -33,6 +33,8 @@ const exif_signature = "Exif\0\0"
 // `read(at, size)` returns the file's bytes, and fewer than `size` only at its end.
 pub fn read_photo<E>(name: Str, read: fn(Size, Size) -> List<u8> fails E) -> Photo
     fails E | ExifError {
+  claim if succeeds { result.name == name }
+
   {
     header = read(0, 8)
     if tiff.byte_order(header) is not none { return read_tags(name, read) }

@@ -19,8 +19,16 @@ pub data Contents { photos: List<Photo>, unread: List<Unplaced> }
 
 // Reads the photos in a folder and below it. One bad file doesn't stop the others from being read.
 pub fn read_folder(folder: grants.Readable) -> Contents {
+  // Each photo file that the folder lists is either read or reported, and only once.
+  claim if succeeds {
+    last grants.Readable.walk returned listed and accounts_for(listed, result.photos, result.unread)
+  }
+
   var photos = List<Photo>(), unread = List<Unplaced>()
-  for entry in folder.walk(below => not is_hidden(below)) {
+  entries = folder.walk(below => not is_hidden(below))
+  for done, entry in entries {
+    invariant accounts_for(entries[..done], photos, unread)
+
     name = entry.name
     if entry.stat.kind is :folder or not is_photo_name(name) { continue }
     photo = exif.read_photo(name, (at, size) => folder.read_bytes_at(name, at, size)) catch e {
@@ -40,6 +48,15 @@ pub fn read_folder(folder: grants.Readable) -> Contents {
   }
 
   Contents { photos: in_shooting_order(photos), unread }
+}
+
+spec fn accounts_for(entries: [io.Entry], photos: [Photo], unread: [Unplaced]) -> Bool {
+  every name: Text {
+    photos.count(photo => photo.name == name) + unread.count(file => file.name == name)
+      == entries.count(
+        entry => entry.name == name and entry.stat.kind is not :folder and is_photo_name(entry.name)
+      )
+  }
 }
 
 fn is_photo_name(name: Str) -> Bool {

@@ -8,17 +8,36 @@ const counter_size = 10_000
 
 // Orders each camera's photos by folder and then by file.
 pub fn in_shooting_order(photos: [Photo]) -> List<Photo> {
-  groups = photos.group_by(photo => (photo.serial, copy folder_and_stem(photo.name).0))
+  claim is_permutation(result, photos)
+
+  groups = photos.group_by(photo => group_of(photo))
+  keys = groups.keys().sorted_by(((serial, folder)) => (serial, natural_key(folder), folder))
   var ordered = List<Photo>()
-  for key in groups.keys().sorted_by(((serial, folder)) => (serial, natural_key(folder), folder)) {
+  prove every j in 0..keys.size {
+    every i in 0..j { keys[i] != keys[j] }
+  }
+
+  prove every photo in photos { keys.has(group_of(photo)) }
+  for at, key in keys {
+    invariant every photo in photos {
+      ordered.count_of(photo)
+        == if keys[..at].has(group_of(photo)) { photos.count_of(photo) } else { 0 }
+    }
+
+    invariant every photo in ordered { photos.count_of(photo) > 0 }
+
     ordered.append(order_folder(groups[key]))
   }
 
   ordered
 }
 
+fn group_of(photo: Photo) -> (Text, Text) { (photo.serial, copy folder_and_stem(photo.name).0) }
+
 // The files of one shot are ordered by time, since a copy may have lost its fraction of a second.
 fn order_folder(photos: [Photo]) -> List<Photo> {
+  claim is_permutation(result, photos)
+
   first_counter = first_of(photos.filter_map(photo => counter_in(photo.name)))
   uses_counters = not has_reused_counter(photos)
   photos.sorted_by(photo => {
