@@ -143,5 +143,17 @@ pub fn correct_photos(photos: [Photo], track: Track, options: Options = Options 
     every segment in camera.segments { rules.is_in_order(segment.entries) }
   }
 
+  // A time comes from the segment's own fit, and only where geotagged photos are there to back it.
+  claim every camera in result.cameras {
+    every segment in camera.segments {
+      rules.uses_its_fit(segment) and rules.is_near_geotags(segment.entries, options.max_reach)
+    }
+  }
+
+  // A sidecar can hold each time exactly.
+  claim every camera in result.cameras {
+    every segment in camera.segments { rules.fits_sidecars(segment.entries) }
+  }
+
   correction.correct_photos(photos, track, options)
 }

@@ -8,17 +8,15 @@ import ./options { Options }
 import ./pairing { Pairing, pair_segment }
 import ./photo { Photo }
 import ./report { Camera, Entry, Outcome, Reason, Report, Segment }
-import ./rules {
-  has_each_photo_once, is_in_order, is_one_run, follows_reset, is_split_at_resets, photos_in,
-}
+import ./rules { is_in_order, photos_in }
 import ./segments { Reset, Span, is_reset, split, tiles }
 import ./track { Track }
 
 // Each camera's photos are in shooting order. Those of different cameras may be mixed.
 pub fn correct_photos(photos: [Photo], track: Track, options: Options) -> Report {
-  claim has_each_photo_once(result.cameras, photos) and result.unread.is_empty()
+  claim rules.has_each_photo_once(result.cameras, photos) and result.unread.is_empty()
   claim every camera in result.cameras {
-    is_split_at_resets(camera.segments, options.factory_dates)
+    rules.is_split_at_resets(camera.segments, options.factory_dates)
   }
 
   claim every camera in result.cameras {
@@ -54,7 +52,7 @@ fn correct_camera(photos: [Photo], track: Track, options: Options) -> List<Segme
   }
 
   claim identical(result.flat_map(segment => photos_in(segment)), photos)
-  claim is_split_at_resets(result, options.factory_dates)
+  claim rules.is_split_at_resets(result, options.factory_dates)
 
   // Within a segment, corrected times keep the order of the camera times.
   claim every segment in result { is_in_order(segment.entries) }
@@ -71,12 +69,14 @@ fn correct_camera(photos: [Photo], track: Track, options: Options) -> List<Segme
   }
 
   proof join_up(segments, spans, photos, spans.size)
-  prove every at, segment in segments { is_one_run(segment.entries, options.factory_dates) } by {
+  prove every at, segment in segments {
+    rules.is_one_run(segment.entries, options.factory_dates)
+  } by {
     has_no_reset(segment, spans[at], photos, options.factory_dates)
   }
 
   prove every at in 1..segments.size {
-    follows_reset(segments[at - 1], segments[at], options.factory_dates)
+    rules.follows_reset(segments[at - 1], segments[at], options.factory_dates)
   }
 
   segments
@@ -97,6 +97,9 @@ fn correct_segment(photos: [Photo], reset: Reset?, track: Track, options: Option
   }
 
   claim is_in_order(result.entries)
+  claim rules.uses_its_fit(result)
+  claim rules.is_near_geotags(result.entries, options.max_reach)
+  claim rules.fits_sidecars(result.entries)
 
   pairing = pair_segment(photos, track, options) catch why {
     reason: Reason = match why {

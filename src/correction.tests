@@ -53,6 +53,15 @@ test "photos from before the clock was set forward by decades aren't put decades
   expect reasons(corrected(photos)) == [:beyond_reach]
 }
 
+test "a fit is used up to max_reach on either side of its pairs, and no further" {
+  photos = [-1h - 1ms, -1h, 0s, 1h, 1h + 1ms].map(
+    clock => photo_at(clock, if clock == 0s { 7200 } else { none })
+  )
+  report = correct_photos(photos, one_way_walk(), Options { max_reach: 1h })
+  expect times(report) == [1h, 2h, 3h]
+  expect reasons(report) == [:beyond_reach, :beyond_reach]
+}
+
 test "a time that a sidecar can't hold is refused" {
   track = Track.new([TrackPoint { time: Moment.from_ms(time.max_millis), position: along_road(0) }])
   report = correct_photos([photo_at(0s, 0), photo_at(1s)], track, Options {})

@@ -24,6 +24,15 @@ pub data Pairing { fit: Fit, pairs: List<Pair>, evidence: List<Evidence> }
 pub fn pair_segment(photos: [Photo], track: Track, options: Options) -> Pairing fails NoFit {
   claim if succeeds { result.evidence.size == photos.size }
 
+  // A fit rests on at least one pair, and each pair is a geotagged photo's.
+  claim if succeeds {
+    result.pairs.size > 0 and every pair in result.pairs {
+      any photo in photos {
+        photo.position is not none and photo.camera_time == pair.camera_time
+      }
+    }
+  }
+
   sightings = photos.map(photo => Sighting {
     camera_time: photo.camera_time,
     visits: if photo.position is some(place) {

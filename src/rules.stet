@@ -64,6 +64,44 @@ pub spec fn is_in_order(entries: [Entry]) -> Bool {
   }
 }
 
+// Whether each photo has the time that the segment's fit gives it, unless there's no fit or the
+// photo is too far off for it.
+pub spec fn uses_its_fit(segment: Segment) -> Bool {
+  every entry in segment.entries {
+    match entry.outcome {
+      :placed(moment, _) =>
+        segment.fit is some(fit) and moment == fit.correct(entry.photo.camera_time)
+      :unplaced(:no_pairs | :ambiguous) => segment.fit is none
+      :unplaced(reason) => segment.fit is not none and reason is :beyond_reach | :out_of_range
+    }
+  }
+}
+
+// Whether each placed photo is among geotagged photos of its segment, or within reach of them.
+pub spec fn is_near_geotags(entries: [Entry], max_reach: Duration) -> Bool {
+  every entry in entries {
+    if entry.outcome is :placed(_, _) {
+      (any first in entries {
+        first.photo.position is not none
+          and first.photo.camera_time - entry.photo.camera_time <= max_reach
+      })
+        and any last in entries {
+          last.photo.position is not none
+            and entry.photo.camera_time - last.photo.camera_time <= max_reach
+        }
+    }
+  }
+}
+
+// Whether each placed time is a whole millisecond in the years 0 to 9999, as a sidecar's is.
+pub spec fn fits_sidecars(entries: [Entry]) -> Bool {
+  every entry in entries {
+    if entry.outcome is :placed(moment, _) {
+      time.min_millis <= moment.ms() <= time.max_millis and moment.micros() % 1000 == 0
+    }
+  }
+}
+
 // Whether `written` is `planned`, apart from marks on photos whose sidecars weren't written.
 pub spec fn only_marks_unwritten(planned: Report, written: Report) -> Bool {
   identical(written.unread, planned.unread)

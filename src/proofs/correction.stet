@@ -42,5 +42,5 @@ proof fn has_no_reset(segment: Segment, span: Span, photos: [Photo], dates: [Dat
   require is_made_from(segment, span, photos)
   require every i in span.start + 1..span.end { not is_reset(photos[i - 1], photos[i], dates) }
 
-  claim is_one_run(segment.entries, dates)
+  claim rules.is_one_run(segment.entries, dates)
 }
