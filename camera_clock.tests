@@ -105,6 +105,51 @@ test "a sidecar that holds someone's edits is left alone, and its photo is liste
   expect Fs.files == before
 }
 
+// What has a photo's sidecar's name before a run.
+type Existing = nothing | right_time | wrong_time | edits
+data Shot { is_second_camera: Bool, follows_reset: Bool, existing: Existing }
+type Shots = List<Shot> where it.size <= 12
+
+test "each sidecar in a drawn folder gets its own photo's time, unless it holds edits" (
+  shots: Shots,
+) {
+  var photos = List<Photo>(), clock_errors = [3h, -7h]
+  for at, shot in shots {
+    camera = if shot.is_second_camera { 1 } else { 0 }
+    if shot.follows_reset { clock_errors[camera] -= 10h }
+    name = "{100 + at / 5}/IMG_{at.zero_pad(4)}.JPG"
+    photos.push(Photo {
+      ..named(name, 500s * at + clock_errors[camera], 500 * at),
+      serial: "{camera}",
+    })
+  }
+
+  folder = fake_folder(photos)
+  var expected = copy Fs.files, in_use = List<(Text, Reason)>()
+  for at, shot in shots {
+    (name, time) = ("{photos[at].name}.xmp", start + 500s * at)
+    match shot.existing {
+      :nothing => {}
+      :right_time => folder.save(name, sidecar.render(time))
+      :wrong_time => folder.save(name, sidecar.render(time + 1ms))
+      :edits => {
+        fake_edited_sidecar(folder, photos[at].name)
+        in_use.push((photos[at].name, :sidecar_in_use(time)))
+      }
+    }
+
+    expected[name] = if shot.existing is :edits {
+      Fs.files[name]
+    } else {
+      copy sidecar.render(time).bytes
+    }
+  }
+
+  report = correct_folder(folder, one_way_walk())
+  expect Fs.files == expected
+  expect unplaced(report) == in_use and report.placed().size == shots.size - in_use.size
+}
+
 test "links don't lead a write out of the folder" {
   _ = fake_folder(two_photos() + [named("elsewhere/c.jpg", 2m)])
   file_details.make_symlink("../elsewhere/planted", "day/a.jpg.xmp")
@@ -151,4 +196,24 @@ test "runs at the same time write every sidecar, and only find each other busy" 
 
     expect placed_by >= 1 and placed_by + busy_for == 3
   }
+}
+
+// Waits a while, and then saves edits unless the name is taken. It knows nothing of a run's locks.
+fn edit_soon(name: Str) -> Bool {
+  for _ in 0..Sim.below(30) { _ = tasks.yield_now() }
+  if Fs.files.has(name) { return false }
+  Fs.files[name] = copy "my edits".bytes
+  true
+}
+
+test "a sidecar that an editor makes during a run is never overwritten" {
+  folder = fake_folder(two_photos())
+  track = road_track(20m, 20s, time => time.seconds())
+  (report, is_edited) = simulate(only: [], () => {
+    tasks.all(() => correct_folder(folder, track), () => edit_soon("day/a.jpg.xmp"))
+  })
+
+  expect (Fs.files["day/a.jpg.xmp"] == "my edits".bytes) == is_edited
+  expect placed(report).has(("day/a.jpg", 1000s)) == not is_edited
+  expect written_time(folder.readable, "day/b.jpg") == start + 1060s
 }
