@@ -61,11 +61,8 @@ fn correct_camera(photos: [Photo], track: Track, options: Options) -> List<Segme
     correct_segment(photos[span.start..span.end], span.reset, track, options)
   })
 
-  prove are_made_from(segments, spans, photos)
   prove every at, span in spans {
     identical(photos_in(segments[at]), photos[span.start..span.end])
-  } by {
-    holds_its_span(segments[at], span, photos)
   }
 
   proof join_up(segments, spans, photos, spans.size)

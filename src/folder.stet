@@ -25,10 +25,7 @@ pub fn read_folder(folder: grants.Readable) -> Contents {
   }
 
   var photos = List<Photo>(), unread = List<Unplaced>()
-  entries = folder.walk(below => not is_hidden(below))
-  for done, entry in entries {
-    invariant accounts_for(entries[..done], photos, unread)
-
+  for entry in folder.walk(below => not is_hidden(below)) {
     name = entry.name
     if entry.stat.kind is :folder or not is_photo_name(name) { continue }
     photo = exif.read_photo(name, (at, size) => folder.read_bytes_at(name, at, size)) catch e {

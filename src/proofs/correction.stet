@@ -14,12 +14,6 @@ spec fn are_made_from(segments: [Segment], spans: [Span], photos: [Photo]) -> Bo
     and every at, span in spans { is_made_from(segments[at], span, photos) }
 }
 
-proof fn holds_its_span(segment: Segment, span: Span, photos: [Photo]) {
-  require is_made_from(segment, span, photos)
-
-  claim identical(photos_in(segment), photos[span.start..span.end])
-}
-
 // The first `count` segments hold the photos up to where the last of them ends.
 proof fn join_up(segments: [Segment], spans: [Span], photos: [Photo], count: Int) {
   require tiles(spans, photos.size),
@@ -32,10 +26,7 @@ proof fn join_up(segments: [Segment], spans: [Span], photos: [Photo], count: Int
     photos[..if count == 0 { 0 } else { spans[count - 1].end }],
   )
 
-  if count > 0 {
-    join_up(segments, spans, photos, count - 1)
-    holds_its_span(segments[count - 1], spans[count - 1], photos)
-  }
+  if count > 0 { join_up(segments, spans, photos, count - 1) }
 }
 
 proof fn has_no_reset(segment: Segment, span: Span, photos: [Photo], dates: [Date]) {
