@@ -95,13 +95,7 @@ pub fn correct_folder(
   }
 
   // A photo stays placed only if its sidecar was saved with its time, or had that already.
-  claim if succeeds {
-    every camera in result.cameras {
-      every segment in camera.segments {
-        every entry in segment.entries { sidecar.has_its_sidecar(entry) }
-      }
-    }
-  }
+  claim if succeeds { sidecar.have_their_sidecars(result.cameras) }
 
   var corrected = preview_folder(folder.readable, track, options)
   sidecar.write_all(folder, edit corrected)

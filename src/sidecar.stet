@@ -3,7 +3,7 @@
 import grants
 import io
 import time
-import ./report { Entry, Report }
+import ./report { Camera, Entry, Report }
 import ./rules
 
 const time_attribute = `exif:DateTimeOriginal="`
@@ -52,8 +52,16 @@ pub spec fn is_sidecar_in(report: Report, name: [u8], contents: [u8]) -> Bool {
   }
 }
 
+pub spec fn have_their_sidecars(cameras: [Camera]) -> Bool {
+  every camera in cameras {
+    every segment in camera.segments {
+      every entry in segment.entries { has_its_sidecar(entry) }
+    }
+  }
+}
+
 // Whether a placed photo's sidecar has been saved with its time, or was read and had that already.
-pub spec fn has_its_sidecar(entry: Entry) -> Bool {
+spec fn has_its_sidecar(entry: Entry) -> Bool {
   if entry.outcome is :placed(moment, _) { is_on_disk(entry.photo.name + ".xmp", moment) }
 }
 
@@ -73,29 +81,18 @@ spec fn is_on_disk(wanted: [u8], moment: Moment) -> Bool {
 pub fn write_all(folder: grants.Writable, edit report: Report) {
   claim if succeeds { rules.only_marks_unwritten(old report, report) }
   claim if succeeds and write never failed { identical(report, old report) }
-  claim if succeeds {
-    every camera in report.cameras {
-      every segment in camera.segments {
-        every entry in segment.entries { has_its_sidecar(entry) }
-      }
-    }
-  }
+  claim if succeeds { have_their_sidecars(report.cameras) }
 
+  // In each loop, the photos that are done have their sidecars, and the rest are as they came.
   for c, edit camera in report.cameras {
     invariant report.cameras.size == (old report).cameras.size
     invariant identical(report.cameras[c..], (old report).cameras[c..])
-
-    invariant every done in report.cameras[..c] {
-      every segment in done.segments {
-        every entry in segment.entries { has_its_sidecar(entry) }
-      }
-    }
+    invariant have_their_sidecars(report.cameras[..c])
 
     spec planned_camera = camera
     for s, edit segment in camera.segments {
       invariant camera.segments.size == planned_camera.segments.size
       invariant identical(camera.segments[s..], planned_camera.segments[s..])
-
       invariant every done in camera.segments[..s] {
         every entry in done.entries { has_its_sidecar(entry) }
       }
@@ -104,7 +101,6 @@ pub fn write_all(folder: grants.Writable, edit report: Report) {
       for e, edit entry in segment.entries {
         invariant segment.entries.size == planned_segment.entries.size
         invariant identical(segment.entries[e..], planned_segment.entries[e..])
-
         invariant every done in segment.entries[..e] { has_its_sidecar(done) }
 
         prove identical(entry, (old report).cameras[c].segments[s].entries[e])
