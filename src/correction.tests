@@ -25,6 +25,11 @@ test "two cameras' photos are put in their true order" {
   expect times(report) == [1000s, 2000s, 3000s, 4000s]
 }
 
+test "photos with the same time are listed in the order that they were taken" {
+  burst = List.filled_by(50, n => Photo { ..photo_at(0s, 1000), name: "{100 - n}.jpg" })
+  expect corrected(burst).placed().map(photo => photo.name) == burst.map(photo => photo.name)
+}
+
 test "a battery swap starts a new fit and leaves the old one alone" {
   before = [photo_at(100s, 1000), photo_at(600s)].list()
   after = [photo_at(to_factory_date + 1m), photo_at(to_factory_date + 1m + 500s, 5000)].list()
