@@ -74,21 +74,46 @@ A test that says `with camera_clock` gets an in-memory disk and these helpers.
 
 ## What's proved
 
-- Splitting a camera's photos puts each in exactly one segment, and each segment is in camera-time
-  order. A segment starts where time goes backward or lands on a factory date, and nowhere else.
+The rules about a report hold for every call that returns one. The main claims are in
+[camera_clock.stet](camera_clock.stet), and their terms are in [src/rules.stet](src/rules.stet).
+
+**The report**
+- Each photo is in it once, under its own serial, and in the order given. For a folder, each file
+  that's listed and taken for a photo is either read into it or reported as unread. Which files count
+  as photos, and their shooting order, are only tested.
+- Each segment is in camera-time order. It starts where time goes backward or lands on a factory
+  date, and nowhere else, and its `reset` says which. If both happened, that's `:factory_date`.
 - Each segment is corrected from its own photos alone, so a battery swap can't bend earlier times.
-- Each photo of a segment has one outcome. If it's placed, its time comes from that segment's fit.
-- Within a segment, corrected times keep the order of the camera times. Two may become equal.
-- `correct_folder` changes files only by saving names that end in .xmp, through the folder handle
-  that it was given. Stet's handle is what keeps those names inside the folder, and that's tested
-  with planted links.
+- A placed photo's time comes from its segment's fit, and is a whole millisecond in the years 0 to
+  9999. Within a segment, corrected times keep the order of the camera times. Two may become equal.
+- A photo is placed only if its segment has geotagged photos, and it's between them or within
+  `max_reach` of one. That the track settles their times, and that a good trip is placed at all, are
+  only tested.
+- `placed()` and `unplaced()` between them list each photo once, with its own time or reason, and
+  `placed()` is in time order.
+
+**The sidecars**
+- `correct_folder` changes files only by saving them through the folder handle that it was given.
+  Stet's handle is what keeps names inside the folder, and that's tested with planted links.
+- Each save has a placed photo's name with .xmp added, and this package's text for that photo's time.
+  That this text is XMP, and that the time reads back from it, are only tested.
+- A photo stays placed only if that text was saved during the call, or was read from its sidecar.
+- Writing leaves the report as the preview had it, apart from marking photos whose sidecars weren't
+  written. A mark keeps the photo's time, and there's none unless some write failed. That writes
+  succeed, and which of the two marks a photo gets, are only tested.
 - A file is replaced only if, when it was just read, it was exactly a sidecar as this package writes
   them. Another program could still save over it between that read and the write.
 
 ## What's only tested
 
-Reading Exif and GPX, the shooting order, grouping by serial, pairing, the accuracy of the fits, the
-leftover error, the report's lists, and that a sidecar holds the reported time. Writing is also
-tested with disk faults, crashes and runs at the same time. The Exif reader has been tried on
-generated files only, and on none from a real camera. Indexes and arithmetic that the compiler
-couldn't prove safe are checked at run time.
+- **That the times are right, and that none is guessed.** Drawn trips with three cameras, drift and
+  resets are compared with their true times. Others check that a few photos are never put at the
+  wrong visit, and that a repeated walk or a track that only crosses the trip places nothing. A wrong
+  track can still suit a segment by chance, as [NOTES.md](NOTES.md) explains.
+- Reading Exif and GPX, pairing, the arithmetic of a fit, a photo's `evidence`, which reason an
+  unplaced photo gets, and each camera's counts and leftover error. The Exif reader has been tried on
+  generated files only, and on none from a real camera.
+- Writing with disk faults, crashes, runs at the same time, and an editor that makes a sidecar during
+  a run.
+
+Indexes and arithmetic that the compiler couldn't prove safe are checked at run time.
