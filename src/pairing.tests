@@ -77,3 +77,20 @@ test "photos from between a sparse track's points don't count against the fit" {
   photos = [photo_at(10m, 18_000), photo_at(1230s, 36_900), photo_at(1830s, 54_900)]
   expect paired(photos, drive) == ["600s", "unpaired", "unpaired"]
 }
+
+// An hour out and an hour back at 25 m a second, with a point every 250 m. Those of the way back
+// lie halfway between those of the way out.
+fn drive_out_and_back() -> Track {
+  road_track(2h, 10s, time => 25 * min(time.seconds(), 7205 - time.seconds()))
+}
+
+test "a photo isn't pinned to the one pass that happens to have a point at its place" {
+  expect paired([photo_at(6205s, 25_000)], drive_out_and_back()) fails :ambiguous
+}
+
+test "photos from between two points don't count against the fit, though another pass has one" {
+  way_out = [photo_at(1000s, 25_000), photo_at(2000s, 50_000)].list()
+  way_back = [photo_at(4205s, 75_000), photo_at(5705s, 37_500)].list()
+  expect paired(way_out + way_back, drive_out_and_back())
+    == ["1000s", "2000s", "unpaired", "unpaired"]
+}
