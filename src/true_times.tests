@@ -166,3 +166,48 @@ test "the track of another trip, which crosses this one once, places nothing" (s
 
   expect entries_of(photos, one_way_walk()).all(entry => entry.outcome == :unplaced(:ambiguous))
 }
+
+// Goes up and down one road, an hour each way, at a speed that changes each minute. Returns the
+// place for each second.
+fn shuttle(edit rng: random.Rng, hours: Int, usual_speed: Int) -> List<(Duration, Int)> {
+  var steps = List<(Duration, Int)>(), centimeters = 0, speed = 0
+  for second in 0..hours * 3600 {
+    if second % 60 == 0 { speed = usual_speed * (70 + rng.below(61)) }
+    centimeters += if second / 3600 % 2 == 0 { speed } else { -speed }
+    steps.push((1s * second, centimeters / 100))
+  }
+
+  steps
+}
+
+fn logged_every(interval: Duration, steps: [(Duration, Int)]) -> Track {
+  track_of(steps.filter(((time, _)) => time % interval == 0s))
+}
+
+test "however seldom the logger saves a point, no photo is put at another pass" (seed: u32) {
+  var rng = random.new(seed)
+  for interval in [1s, 10s, 1m, 5m] {
+    // The photos keep to the hours of the track, which ends up to an interval early.
+    steps = shuttle(edit rng, 2 + rng.below(5), [1, 5, 25][rng.below(3)])
+    track = logged_every(interval, steps)
+    for _ in 0..40 {
+      shots = List.filled_by(1 + rng.below(6), _ => steps[rng.below(steps.size - 300)]).sorted()
+      for at, entry in entries_of(photos_of(edit rng, shots), track) {
+        if error_of(entry, start + shots[at].0) is some(error) {
+          // Near a turn, two passes that are a few points apart can't be told from each other.
+          expect error < Options {}.max_stay + interval * 4
+        }
+      }
+    }
+  }
+}
+
+test "a drive with its points far apart places its photos, and contradicts none" (seed: u32) {
+  var rng = random.new(seed)
+  steps = shuttle(edit rng, 2 + rng.below(7), 25)
+  shots = List.filled_by(100, _ => steps[rng.below(steps.size - 10)]).sorted()
+  for at, entry in entries_of(photos_of(edit rng, shots), logged_every(10s, steps)) {
+    expect error_of(entry, start + shots[at].0) is some(error) and error < 15s
+    expect entry.outcome is not :placed(_, :contradicted)
+  }
+}
