@@ -21,6 +21,12 @@ pub fn Sighting.visit_at(self, time: Moment, tolerance: Duration) -> Visit? {
   if visit.arrived - tolerance <= time { visit } else { none }
 }
 
+// Keeps just the visits that are part of the pass, and so none if there's no pass.
+pub fn Sighting.during(self, chosen: Visit?) -> Sighting {
+  visits = @visits.filter(visit => chosen is some(pass) and pass.first <= visit.first <= pass.last)
+  Sighting { camera_time: @camera_time, visits }
+}
+
 // Returns each sighting's visit. That's none if the clock that suits the most sightings doesn't
 // suit this one, or if several clocks are equally good and they differ about it.
 // The sightings are in camera-time order.

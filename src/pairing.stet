@@ -3,13 +3,13 @@
 import ./consensus { Sighting, choose_visits }
 import ./fit { Drift, Fit, Pair, fit_pairs }
 import ./options { Options }
-import ./photo { Photo }
+import ./photo { Photo, Position }
 import ./track { Track, Visit, meters_between }
 
 // What the track says about one photo.
 pub type Evidence =
   | paired(Pair)
-  // It has no position, the track never came near it, or the track stayed there too long.
+  // It has no position, the track has no point near it on that pass, or it stayed there too long.
   | unpaired
   // The track passed its place, but not at a time that suits the segment's other photos. Its
   // position may be stale, the logger may have been off, or someone may have set the clock forward.
@@ -33,34 +33,37 @@ pub fn pair_segment(photos: [Photo], track: Track, options: Options) -> Pairing 
     }
   }
 
-  sightings = photos.map(photo => Sighting {
-    camera_time: photo.camera_time,
-    visits: if photo.position is some(place) {
-      track.visits(place, options.same_place_meters, options.tolerance * 2)
-    } else {
-      []
-    },
-  })
-
+  (meters, max_absence) = (options.same_place_meters, options.tolerance * 2)
+  sightings = sightings_of(photos, place => track.visits(place, meters, max_absence))
   if not sightings.any(sighting => sighting.visits.any(visit => is_brief(visit, options))) {
     fail :no_pairs
   }
 
-  voters = one_per_burst(photos, options, at => not sightings[at].visits.is_empty())
-  rough = rough_fit(voters, photos, sightings, track, options) else fail :ambiguous
+  // Only photos that are on the track can be paired, but the others have a say in the fit too.
+  on_track = one_per_burst(photos, options, at => not sightings[at].visits.is_empty())
+  off_track = one_per_burst(photos, options, at => sightings[at].visits.is_empty())
+  voters = (on_track + off_track).sorted()
+  passes = sightings_of(photos, place => track.passes(place, meters, max_absence))
+  rough = rough_fit(voters, photos, sightings, passes, track, options) else fail :ambiguous
 
   // Even the track of another trip suits a few photos by chance. So a fit has to put more photos at
   // their places than at times when the track shows that they were somewhere else.
-  off_track = one_per_burst(photos, options, at => sightings[at].visits.is_empty())
-  elsewhere = off_track.count(at => was_elsewhere(photos[at], rough, track, options))
-  if lead_among(voters.map(at => sightings[at]), rough, track, options) <= elsewhere {
-    fail :ambiguous
-  }
+  confirmed = voters.count(at => visit_by(rough, sightings[at], options) is not none)
+  elsewhere = voters.count(at => {
+    visit_by(rough, sightings[at], options) is none
+      and was_elsewhere(photos[at], rough, track, options)
+  })
+
+  if confirmed <= elsewhere { fail :ambiguous }
 
   evidence = List.filled_by(photos.size, at => {
-    sighting = sightings[at]
-    visit = sighting.visit_at(rough.correct(sighting.camera_time), options.tolerance) else {
-      return if sighting.visits.is_empty() { Evidence.unpaired } else { :contradicted }
+    visit = visit_by(rough, sightings[at], options) else {
+      is_possible = visit_by(rough, passes[at], options) is not none
+      return if sightings[at].visits.is_empty() or is_possible {
+        Evidence.unpaired
+      } else {
+        :contradicted
+      }
     }
 
     if pair_with(photos[at], visit, track, options) is some(pair) {
@@ -75,40 +78,42 @@ pub fn pair_segment(photos: [Photo], track: Track, options: Options) -> Pairing 
   Pairing { fit, pairs, evidence }
 }
 
+fn sightings_of(photos: [Photo], find: fn(Position) -> List<Visit>) -> List<Sighting> {
+  photos.map(photo => Sighting {
+    camera_time: photo.camera_time,
+    visits: if photo.position is some(place) { find(place) } else { [] },
+  })
+}
+
 // Returns a fit to the visits that the voters agree on, which is close enough to pair every photo.
+// It's luck which passes of a sparse track have a point at the place. So the voters first choose
+// among all the passes, and then among the visits of the passes that they chose.
 fn rough_fit(
   voters: [Size],
   photos: [Photo],
   sightings: [Sighting],
+  passes: [Sighting],
   track: Track,
   options: Options,
 ) -> Fit? {
-  visits = choose_visits(voters.map(at => sightings[at]), options.tolerance, max_drift(options))
+  (tolerance, drift) = (options.tolerance, max_drift(options))
+  chosen_passes = choose_visits(voters.map(at => passes[at]), tolerance, drift)
+  narrowed =
+    List.filled_by(voters.size, index => sightings[voters[index]].during(chosen_passes[index]))
   var pairs = List<Pair>()
-  for index, chosen in visits {
+  for index, chosen in choose_visits(narrowed, tolerance, drift) {
     if chosen is some(visit)
         and pair_with(photos[voters[index]], visit, track, options) is some(pair) {
       pairs.push(pair)
     }
   }
 
-  fit_pairs(pairs, max_drift(options))
+  fit_pairs(pairs, drift)
 }
 
-// Returns how many more voters the fit puts at their places than at times when the track was
-// somewhere else.
-fn lead_among(voters: [Sighting], fit: Fit, track: Track, options: Options) -> Int {
-  var lead = 0
-  for voter in voters {
-    time = fit.correct(voter.camera_time)
-    if voter.visit_at(time, options.tolerance) is not none {
-      lead += 1
-    } else if track.was_recording(time, options.tolerance) {
-      lead -= 1
-    }
-  }
-
-  lead
+// Returns the visit that the track was making at the time that the fit gives a photo.
+fn visit_by(fit: Fit, sighting: Sighting, options: Options) -> Visit? {
+  sighting.visit_at(fit.correct(sighting.camera_time), options.tolerance)
 }
 
 fn was_elsewhere(photo: Photo, fit: Fit, track: Track, options: Options) -> Bool {

@@ -5,6 +5,11 @@ import ./photo { Position }
 const earth_radius_meters = 6_371_000.0
 const points_per_leaf = 16
 
+// A step between two points that takes longer than this means that the logger was off. One that's
+// faster than an airliner is a bad fix. Neither says where the track went in between.
+const longest_step = 15m
+const top_meters_per_second = 350.0
+
 pub data TrackPoint { time: Moment, position: Position }
 
 // Meters from the Earth's center, so that the poles and the 180th meridian aren't special cases.
@@ -29,34 +34,55 @@ internal fn meters_between(a: Position, b: Position) -> F64 { Point.at(a).distan
 
 // A ball that holds the points `start..end`. A search takes or skips them all at once if it can,
 // so a night at a hotel costs about as much as one point. The nodes form a binary tree in
-// preorder, and `after` is the index of the first node that isn't below this one.
-data Node { start: Size, end: Size, center: Point, radius: F64, after: Size }
+// preorder, and `after` is the index of the first node that isn't below this one. `leeway` is the
+// greatest of its points'.
+data Node { start: Size, end: Size, center: Point, radius: F64, leeway: F64, after: Size }
 
-pub type Track { times: List<Moment>, points: List<Point>, nodes: List<Node> }
+// A point's leeway is how far from it the track may have gone unseen: the longer of its two steps.
+pub type Track { times: List<Moment>, points: List<Point>, leeways: List<F64>, nodes: List<Node> }
 
 // The points may be in any order.
 pub fn Track.new(points: [TrackPoint]) -> Track {
   sorted = points.sorted_by(point => point.time)
   in_space = sorted.map(point => Point.at(point.position))
+  times = sorted.map(point => point.time)
+  leeways = leeways_of(times, in_space)
   var nodes = List<Node>()
-  if not in_space.is_empty() { add_nodes(edit nodes, in_space, 0, in_space.size) }
-  Track { times: sorted.map(point => point.time), points: in_space, nodes }
+  if not in_space.is_empty() { add_nodes(edit nodes, in_space, leeways, 0, in_space.size) }
+  Track { times, points: in_space, leeways, nodes }
 }
 
-fn add_nodes(edit nodes: List<Node>, points: [Point], start: Size, end: Size) {
+fn leeways_of(times: [Moment], points: [Point]) -> List<F64> {
+  var leeways = List.filled(points.size, 0.0)
+  for at in 1..points.size {
+    meters = points[at].distance(points[at - 1])
+    elapsed = times[at] - times[at - 1]
+    if elapsed <= longest_step and meters <= top_meters_per_second * elapsed.float_seconds() {
+      leeways[at - 1] = max(leeways[at - 1], meters)
+      leeways[at] = meters
+    }
+  }
+
+  leeways
+}
+
+fn add_nodes(edit nodes: List<Node>, points: [Point], leeways: [F64], start: Size, end: Size) {
   require start < end <= points.size
   decreases end - start
 
   middle = (start + end) / 2
   center = points[middle]
-  var radius = 0.0
-  for point in points[start..end] { radius = max(radius, center.distance(point)) }
+  var radius = 0.0, leeway = 0.0
+  for at in start..end {
+    radius = max(radius, center.distance(points[at]))
+    leeway = max(leeway, leeways[at])
+  }
 
   index = nodes.size
-  nodes.push(Node { start, end, center, radius, after: index + 1 })
+  nodes.push(Node { start, end, center, radius, leeway, after: index + 1 })
   if end - start > points_per_leaf {
-    add_nodes(edit nodes, points, start, middle)
-    add_nodes(edit nodes, points, middle, end)
+    add_nodes(edit nodes, points, leeways, start, middle)
+    add_nodes(edit nodes, points, leeways, middle, end)
     nodes[index].after = nodes.size
   }
 }
@@ -67,12 +93,28 @@ internal data Visit { first: Size, last: Size, arrived: Moment, left: Moment }
 // Returns the track's visits to a place, in order. A visit ends once the track has been seen more
 // than `meters` away and hasn't come back within `max_absence`.
 internal fn Track.visits(self, place: Position, meters: F64, max_absence: Duration) -> List<Visit> {
-  target = Point.at(place)
+  @search(Point.at(place), meters, max_absence, uses_leeway: false)
+}
+
+// Returns each time that the track may have been at the place, even if that was between two of its
+// points. Each of the `visits` is part of one of these.
+internal fn Track.passes(self, place: Position, meters: F64, max_absence: Duration) -> List<Visit> {
+  @search(Point.at(place), meters, max_absence, uses_leeway: true)
+}
+
+fn Track.search(
+  self,
+  target: Point,
+  meters: F64,
+  max_absence: Duration,
+  uses_leeway: Bool,
+) -> List<Visit> {
+  share = if uses_leeway { 1.0 } else { 0.0 }
   var visits = List<Visit>(), index = 0
   while index < @nodes.size {
     node = @nodes[index]
     distance = node.center.distance(target)
-    if distance - node.radius > meters {
+    if distance - node.radius > meters + share * node.leeway {
       index = node.after
     } else if distance + node.radius <= meters {
       @add_run(edit visits, node.start, node.end - 1, max_absence)
@@ -80,7 +122,9 @@ internal fn Track.visits(self, place: Position, meters: F64, max_absence: Durati
     } else {
       if node.end - node.start <= points_per_leaf {
         for at in node.start..node.end {
-          if @points[at].distance(target) <= meters { @add_run(edit visits, at, at, max_absence) }
+          if @points[at].distance(target) <= meters + share * @leeways[at] {
+            @add_run(edit visits, at, at, max_absence)
+          }
         }
       }
 
@@ -118,12 +162,6 @@ internal fn Track.stay(self, visit: Visit, max_gap: Duration) -> Duration {
   before = if visit.first > 0 { visit.arrived - @times[visit.first - 1] } else { max_gap }
   after = if @times.get(visit.last + 1) is some(next) { next - visit.left } else { max_gap }
   visit.left - visit.arrived + (min(before, max_gap) + min(after, max_gap)) / 2
-}
-
-// Whether the track has a point within `tolerance` of this time.
-internal fn Track.was_recording(self, time: Moment, tolerance: Duration) -> Bool {
-  @times.get(@times.partition_point(point => point < time - tolerance)) is some(next)
-    and next <= time + tolerance
 }
 
 // Whether the track shows that it was more than `meters` from the place, within `tolerance` of this

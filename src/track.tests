@@ -64,3 +64,35 @@ test "the index finds what a scan of every point does" (seed: u32, size: u8, pla
   rng.shuffle(edit points)
   expect spans(Track.new(points).visits(along_road(place), 30.5, 5s)) == expected
 }
+
+test "a place between two points may have been passed, unless the logger was off or had a bad fix" {
+  for (step, meters, count) in [
+    (15m, 2000, 1),
+    (15m + 1s, 2000, 0),
+    (10s, 3400, 1),
+    (10s, 3600, 0),
+  ] {
+    track = road_track(step, step, time => if time == 0s { 0 } else { meters })
+    expect track.visits(along_road(1000), 50.0, 1m).is_empty()
+    expect track.passes(along_road(1000), 50.0, 1m).size == count
+  }
+}
+
+test "the index finds the passes that a scan of every step does" (seed: u32, size: u8, place: i8) {
+  var rng = random.new(seed), road: List<Int> = [0]
+  for at in 0..Int(size) * 4 {
+    road.push(road[at] + (rng.below(21) - 10) * if rng.below(20) == 0 { 20 } else { 1 })
+  }
+
+  expected = List.filled_by(road.size, at => at).filter(at => {
+    road[max(at - 1, 0)..].first_items(if at == 0 { 2 } else { 3 })
+      .any(neighbor => { (road[at] - place).abs() <= 30 + (road[at] - neighbor).abs() })
+  })
+
+  track = road_track(1s * (road.size - 1), 1s, time => road[time.seconds()])
+  found = track.passes(along_road(place), 30.5, 0s).flat_map(pass => {
+    List.filled_by(pass.last + 1 - pass.first, n => pass.first + n)
+  })
+
+  expect found == expected
+}
