@@ -1,4 +1,4 @@
-import ./trips { start, one_way_walk, photo_at, road_track }
+import ./trips { start, beside_road, one_way_walk, photo_at, road_track }
 
 // Each photo's track time after the start, or what it has in place of a pair.
 fn paired(photos: [Photo], track: Track, options: Options = Options {}) -> List<Text> {
@@ -93,4 +93,18 @@ test "photos from between two points don't count against the fit, though another
   way_back = [photo_at(4205s, 75_000), photo_at(5705s, 37_500)].list()
   expect paired(way_out + way_back, drive_out_and_back())
     == ["1000s", "2000s", "unpaired", "unpaired"]
+}
+
+test "a geotag that's barely in range of the track doesn't outweigh good ones" {
+  good = List.filled_by(20, n => photo_at(1000s * (n + 1), 1000 * (n + 1)))
+  poor = Photo { ..photo_at(10_540s), position: beside_road(10_500.0, 49.9) }
+  photos = (good + [poor]).sorted_by(photo => photo.camera_time)
+  fit = pair_segment(photos, one_way_walk(), Options {}).fit
+  expect (fit.correct(start + 10_000s) - (start + 10_000s)).abs() < 3s
+}
+
+test "a stray point from a long stop doesn't pair a photo that was taken beside the stop" {
+  // The track stands still for two hours, and one point is 10 m off.
+  track = road_track(2h, 5s, time => if time == 10m { 10 } else { 0 })
+  expect paired([photo_at(90m, 55)], track) fails :ambiguous
 }

@@ -15,6 +15,11 @@ pub fn along_road(meters: Int) -> Position {
   Position { latitude: 10.0 + F64(meters) / 111_194.9, longitude: 20.0 }
 }
 
+// A place that's `east` meters off the road.
+pub fn beside_road(north: F64, east: F64) -> Position {
+  Position { latitude: 10.0 + north / 111_194.9, longitude: 20.0 + east / 109_470.0 }
+}
+
 // A track with a point at every `step`, each at the place on the road that `meters_at` gives.
 pub fn road_track(length: Duration, step: Duration, meters_at: fn(Duration) -> Int) -> Track {
   Track.new(List.filled_by(length / step + 1, n => {
