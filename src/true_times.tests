@@ -6,8 +6,10 @@ import ./options { Options }
 import ./photo { Photo, Position }
 import ./report { Entry }
 import ./segments { Reset }
-import ./track { Track }
-import ./trips { start, to_factory_date, along_road, one_way_walk, photo_at, track_of, wander }
+import ./track { Track, TrackPoint }
+import ./trips {
+  start, to_factory_date, along_road, beside_road, one_way_walk, photo_at, track_of, wander,
+}
 
 // What happens to a camera's clock in the night.
 type Night = runs_on | loses_power | is_set_back
@@ -209,5 +211,36 @@ test "a drive with its points far apart places its photos, and contradicts none"
   for at, entry in entries_of(photos_of(edit rng, shots), logged_every(10s, steps)) {
     expect error_of(entry, start + shots[at].0) is some(error) and error < 15s
     expect entry.outcome is not :placed(_, :contradicted)
+  }
+}
+
+// A place on the road as a receiver gives it, typically `error` meters off in each direction.
+fn fix_of(edit rng: random.Rng, meters: Int, error: F64) -> Position {
+  beside_road(F64(meters) + noise(edit rng) * error, noise(edit rng) * error)
+}
+
+// Nearly a normal distribution, with a standard deviation of 1.
+fn noise(edit rng: random.Rng) -> F64 { (rng.float() + rng.float() + rng.float() - 1.5) * 2.0 }
+
+test "many geotags that are tens of meters off still give the time to within seconds" (seed: u32) {
+  // Each hour of walking at a meter a second is followed by an hour's stop.
+  var rng = random.new(seed)
+  steps = List.filled_by(7200, n => (4s * n, n / 1800 * 3600 + min(n % 1800, 900) * 4))
+  track = Track.new(steps.map(((time, at)) => TrackPoint {
+    time: start + time,
+    position: fix_of(edit rng, at, 4.0),
+  }))
+
+  error = F64(5 + rng.below(21))
+  shots = List.filled_by(400, n => steps[n * 18 + rng.below(18)])
+  photos = shots.map(((time, at)) => Photo {
+    ..photo_at(time + 3h),
+    position: fix_of(edit rng, at, error),
+  })
+
+  // A geotag is `error` seconds' walk off, and the mean of some 200 should be several times better.
+  for at, entry in entries_of(photos, track) {
+    off = error_of(entry, start + shots[at].0) else panic("the photo is unplaced")
+    expect off.float_seconds() < 2.0 + error / 2.0
   }
 }
