@@ -18,6 +18,7 @@
 
 ## Other rules
 - A photo is paired only if it has a position of its own. Its track point is the closest one of the visit that suits the most photos in its segment, where a burst counts once.
+- A pair counts for less the longer the track stayed near the photo or near the track point, and there's no pair if either stay is over `max_stay`. The leftover error uses the same weights.
 - A place counts as passed if it's within a step's length of a track point, so a sparse track's other passes can make a photo ambiguous, though they can't pair it. A step of over 15 minutes means that the logger was off, and one of over 350 m a second is a bad fix. Neither passes anything.
 - A segment is unplaced if equally good fits disagree about all its pairs, or if the track shows at least as many of its photos to have been elsewhere as it confirms. That includes photos of places that the track never came near. No photo counts against a fit if the logger was off, or may have passed the place between two points.
 - Pairs that are only hours apart give little drift, since their noise would pass for a large one.

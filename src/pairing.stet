@@ -144,10 +144,16 @@ fn is_same_burst(first: Photo, later: Photo, options: Options) -> Bool {
 
 fn pair_with(photo: Photo, visit: Visit, track: Track, options: Options) -> Pair? {
   if not is_brief(visit, options) { return none }
+  point = track.closest_to(try photo.position, visit)
+
+  // The track only grazes a geotag that's far off, so that visit is short however slowly it went.
+  // How long it stayed near its own point doesn't depend on the geotag.
+  around = track.visit_around(point, options.same_place_meters, options.tolerance * 2)
+  if not is_brief(around, options) { return none }
   Pair {
     camera_time: photo.camera_time,
-    track_time: track.time_closest_to(try photo.position, visit),
-    stay: track.stay(visit, options.tolerance),
+    track_time: track.time_of(point),
+    stay: max(track.stay(visit, options.tolerance), track.stay(around, options.tolerance)),
   }
 }
 

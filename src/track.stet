@@ -146,14 +146,22 @@ fn Track.add_run(self, edit visits: List<Visit>, first: Size, last: Size, max_ab
   }
 }
 
-// Returns the time of the visit's closest point to the place. If the track stood still there, it's
+// Returns the index of the visit's closest point to the place. If the track stood still there, it's
 // the middle of that stop.
-internal fn Track.time_closest_to(self, place: Position, visit: Visit) -> Moment {
+internal fn Track.closest_to(self, place: Position, visit: Visit) -> Size {
   target = Point.at(place)
   indexes = List.filled_by(visit.last + 1 - visit.first, n => visit.first + n)
   least = indexes.map(at => @points[at].distance(target)).min() else panic("a visit has a point")
   closest = indexes.filter(at => @points[at].distance(target) == least)
-  @times[closest[closest.size / 2]]
+  closest[closest.size / 2]
+}
+
+internal fn Track.time_of(self, point: Size) -> Moment { @times[point] }
+
+// Returns the visit that the track was making to one of its own points.
+internal fn Track.visit_around(self, point: Size, meters: F64, max_absence: Duration) -> Visit {
+  visits = @search(@points[point], meters, max_absence, uses_leeway: false)
+  visits.first_where(visit => point <= visit.last) else panic("a point is near itself")
 }
 
 // Returns how long the track may have been at the place. That includes half of the time to the

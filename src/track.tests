@@ -18,7 +18,7 @@ test "a walk out and back visits a place twice" {
   track = out_and_back()
   visits = track.visits(along_road(300), 10.5, 1m)
   expect spans(visits) == [(290s, 310s), (1690s, 1710s)]
-  expect track.time_closest_to(along_road(300), visits[1]) == start + 1700s
+  expect track.time_of(track.closest_to(along_road(300), visits[1])) == start + 1700s
   expect track.stay(visits[1], 1m) == 21s
 }
 
@@ -30,7 +30,7 @@ test "a night with the logger off is one visit, and a stop's time is its middle"
   track = road_track(20h, 10h, _ => 0)
   visits = track.visits(along_road(5), 50.0, 1m)
   expect spans(visits) == [(0s, 20h)]
-  expect track.time_closest_to(along_road(5), visits[0]) == start + 10h
+  expect track.time_of(track.closest_to(along_road(5), visits[0])) == start + 10h
 }
 
 test "places are near each other across the 180th meridian and the pole" {
