@@ -58,3 +58,29 @@ test "one camera's counter doesn't look like another's rollover" {
 test "no photo is lost, whatever its name" (photos: List<Photo>) {
   expect names_in_order(photos).sorted() == photos.map(photo => photo.name).sorted()
 }
+
+// Whether these names, of photos that were taken a minute apart, are put in this order.
+fn is_restored_with_times(names: [Text]) -> Bool {
+  photos = List.filled_by(names.size, at => Photo { ..photo_at(1m * at), name: names[at] })
+  in_shooting_order(photos.reversed()) == photos
+}
+
+test "a counter that rolled over is followed through more than 5,000 photos" {
+  counters = List.filled_by(6000, n => (7000 + n) % 9999 + 1)
+  expect is_restored_with_times(counters.map(counter => "DSC_{counter.zero_pad(4)}.NEF"))
+}
+
+test "a series that ends at 999 is followed by the next, though they share no counter" {
+  expect is_restored_with_times(["P1000998.JPG", "P1000999.JPG", "P1010001.JPG", "P1010002.JPG"])
+}
+
+test "copies that lost their fractions of a second don't make a burst go backward" {
+  photos = [
+    Photo { ..photo_at(1.2s), name: "IMG_0001.CR2" },
+    Photo { ..photo_at(1s), name: "IMG_0001.JPG" },
+    Photo { ..photo_at(1.4s), name: "IMG_0002.CR2" },
+    Photo { ..photo_at(1s), name: "IMG_0002.JPG" },
+  ]
+
+  expect names_in_order(photos) == ["IMG_0001.JPG", "IMG_0002.JPG", "IMG_0001.CR2", "IMG_0002.CR2"]
+}
