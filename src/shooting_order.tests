@@ -1,4 +1,6 @@
-import ./trips { photo_at }
+import random
+import time
+import ./trips { start, to_factory_date, photo_at }
 
 fn names_in_order(photos: [Photo]) -> List<Text> {
   in_shooting_order(photos).map(photo => photo.name)
@@ -84,3 +86,57 @@ test "copies that lost their fractions of a second don't make a burst go backwar
 
   expect names_in_order(photos) == ["IMG_0001.JPG", "IMG_0002.JPG", "IMG_0001.CR2", "IMG_0002.CR2"]
 }
+
+// Olympus puts the month and the day that its clock shows before the counter.
+type Make = nikon | panasonic | olympus
+
+// The name of a camera's file, after it has taken `count` others in its life.
+fn stem_of(make: Make, count: Int, clock: Moment) -> Text {
+  counter = (count % 9999 + 1).zero_pad(4)
+  date = time.date(clock)
+  match make {
+    :nikon => "DSC_{counter}"
+    :panasonic => "P{100 + count / 999}{(count % 999 + 1).zero_pad(4)}"
+    :olympus => "P{date.month}{Int(date.day).zero_pad(2)}{counter}"
+  }
+}
+
+test "a card's files go back in time where the clock did, and nowhere else" (seed: u32) {
+  var rng = random.new(seed)
+  make = each(Make.all)
+  period = if make is :panasonic { 999 } else { 9999 }
+  set_back = each(0s, 3h, -to_factory_date)
+  for _ in 0..10 {
+    // Up to 90 shots are taken for each one that's kept, some of them in bursts.
+    (size, most_skipped) = (2 + rng.below(99), 1 + rng.below(90))
+    var count = rng.below(9999), clock = start, reset_at = 1 + rng.below(size - 1)
+    var stints = [List<Photo>(), List<Photo>()]
+    for shot in 0..size {
+      clock += if rng.below(2) == 0 { 200ms } else { 1ms * rng.below(3_600_000) }
+      before = count
+      count += 1 + rng.below(most_skipped)
+
+      // Nothing can tell of a reset just where the counter starts again, as NOTES.md says.
+      if shot == reset_at and count / period != before / period { reset_at += 1 }
+      if shot == reset_at { clock -= set_back }
+
+      raw = Photo { name: "{stem_of(make, count, clock)}.RAW", serial: "A", camera_time: clock }
+      exported = Photo {
+        ..raw,
+        name: raw.name.replace("RAW", "JPG"),
+        camera_time: clock.round_down(1s),
+      }
+
+      edit stint = stints[if shot >= reset_at and set_back > 0s { 1 } else { 0 }]
+      stint.push(raw)
+      if rng.below(2) == 0 { stint.push(exported) }
+    }
+
+    var files = stints[0] + stints[1]
+    rng.shuffle(edit files)
+    expect times_of(in_shooting_order(files))
+      == times_of(stints[0]).sorted() + times_of(stints[1]).sorted()
+  }
+}
+
+fn times_of(photos: [Photo]) -> List<Moment> { photos.map(photo => photo.camera_time) }
