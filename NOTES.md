@@ -25,7 +25,10 @@
 - Photos whose corrected time would be outside the years 0 to 9999 are unplaced.
 - A GPX point with no time is passed over, and a time with no zone is UTC. A bad position or time refuses the whole file.
 - A position of exactly 0, 0, or one marked void, counts as no position.
-- Shooting order is by folder, and then by the four-digit counter of a name like IMG_0001, whatever its prefix. A gap of over 5,000 in a folder's counters means that the counter rolled over. Other names come after those, ordered with their numbers as numbers. So are all of a camera's names in a folder where two prefixes share a counter.
+- Shooting order is by folder, and then by the four-digit counter of a name like IMG_0001, whatever its prefix. Other names come after those, ordered with their numbers as numbers. So are all of a camera's names in a folder where two prefixes share a counter.
+- The counter rolled over if a folder's counters have a gap of over 5,000, or if starting after their widest gap leaves the clock fewer jumps. So in a folder that spans over 5,000 shots, a reset just at the rollover is missed.
+- Names that run on as P1000999, P1010001 are ordered by the number before the counter too, unless over 500 shots in a row are missing.
+- Neighboring files from the same second are in time order, so a step back within one second isn't a reset.
 - A file is a photo if its extension says so. Subfolders are read, and hidden files and folders aren't. A photo with no serial is unplaced, since two cameras could otherwise share a fit.
 - A sidecar is replaced only if it's exactly as this package wrote it. No sidecar is ever removed, so a photo that a later run can't place keeps its earlier time.
 - A run doesn't wait for another that's saving the same sidecar. It lists that photo as not written, because the file is busy.

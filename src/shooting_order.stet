@@ -1,10 +1,12 @@
-// Works out the order in which photos were taken from their names. Their times can't tell it,
-// since sorting by time would hide every reset.
+// Works out the order in which photos were taken from their names. Their times alone can't tell
+// it, since sorting by time would hide every reset.
 
 import ./photo { Photo }
 
-// A camera's file counter goes from 9999 back to 1.
+// A camera's file counter goes from 9999 back to 1, or on some cameras from 999.
 const counter_size = 10_000
+const series_size = 1000
+const year = 24h * 365
 
 // Orders each camera's photos by folder and then by file.
 pub fn in_shooting_order(photos: [Photo]) -> List<Photo> {
@@ -34,25 +36,91 @@ pub fn in_shooting_order(photos: [Photo]) -> List<Photo> {
 
 fn group_of(photo: Photo) -> (Text, Text) { (photo.serial, copy folder_and_stem(photo.name).0) }
 
-// The files of one shot are ordered by time, since a copy may have lost its fraction of a second.
+// How a folder's names give the order of its shots.
+type Numbering = counter_from(Int) | series_and_counter | whole_names
+
 fn order_folder(photos: [Photo]) -> List<Photo> {
   claim is_permutation(result, photos)
 
-  first_counter = first_of(photos.filter_map(photo => counter_in(photo.name)))
-  uses_counters = not has_reused_counter(photos)
-  photos.sorted_by(photo => {
-    shot = if uses_counters and counter_in(photo.name) is some(counter) {
-      ((counter - first_counter).floor_mod(counter_size), natural_key(""))
+  if has_reused_counter(photos) { return ordered_by(:whole_names, photos) }
+  if are_short_series(photos) { return ordered_by(:series_and_counter, photos) }
+
+  // A gap of over half the range shows where the counter began. A narrower one may just be where
+  // photos were deleted, so there the clock has to bear it out.
+  (gap, after_gap) = widest_gap(photos.filter_map(photo => counter_in(photo.name)).sorted())
+  from_gap = ordered_by(:counter_from(after_gap), photos)
+  if gap > counter_size / 2 { return from_gap }
+  from_lowest = ordered_by(:counter_from(0), photos)
+  if jumps_in(from_gap) < jumps_in(from_lowest) { from_gap } else { from_lowest }
+}
+
+fn ordered_by(numbering: Numbering, photos: [Photo]) -> List<Photo> {
+  claim is_permutation(result, photos)
+
+  // A copy may have lost its fraction of a second. So time orders the files of one shot, and then
+  // those of a burst that share a second.
+  var ordered = photos.sorted_by(photo => {
+    shot = if shot_number(photo.name, numbering) is some(number) {
+      (number, natural_key(""))
     } else {
-      (counter_size, natural_key(folder_and_stem(photo.name).1))
+      (Int.max_value(), natural_key(folder_and_stem(photo.name).1))
     }
 
     (shot, photo.camera_time, photo.name)
   })
+
+  for next in 1..ordered.size {
+    for at in reverse 1..=next {
+      (before, after) = (ordered[at - 1].camera_time, ordered[at].camera_time)
+      if not (before.round_down(1s) <= after < before) { break }
+      ordered.swap(at - 1, at)
+    }
+  }
+
+  ordered
 }
 
-// Whether two prefixes have the same counter, as where P1000999 is followed by P1010001. The
-// counter alone would then shuffle the two series together.
+fn shot_number(name: Str, numbering: Numbering) -> Int? {
+  counter = try counter_in(name)
+  match numbering {
+    :counter_from(first) => (counter - first).floor_mod(counter_size)
+    :series_and_counter => {
+      series = try folder_and_stem(name).1.bytes[1..4].parse_digits(10)
+      if counter < series_size { Int(series) * series_size + counter } else { none }
+    }
+    :whole_names => none
+  }
+}
+
+// Counts the times that the clock goes back, or leaps ahead as if a reset had been undone.
+fn jumps_in(photos: [Photo]) -> Int {
+  var jumps = 0
+  for at in 1..photos.size {
+    if not (0s <= photos[at].camera_time - photos[at - 1].camera_time <= year) { jumps += 1 }
+  }
+
+  jumps
+}
+
+// Whether the names are one run of numbered series that each end at 999, as where P1000999 is
+// followed by P1010001. Names like P5010120 and P5020121, which have a date there, leave wide gaps.
+fn are_short_series(photos: [Photo]) -> Bool {
+  var shots = List<Int>()
+  for photo in photos {
+    if counter_in(photo.name) is none { continue }
+    shots.push(shot_number(photo.name, :series_and_counter) else return false)
+  }
+
+  shots.sort()
+  for at in 1..shots.size {
+    if shots[at] - shots[at - 1] > series_size / 2 { return false }
+  }
+
+  true
+}
+
+// Whether two prefixes have the same counter, as P1000001 and P1010001 do. The counter alone would
+// then shuffle the two series together.
 fn has_reused_counter(photos: [Photo]) -> Bool {
   var prefixes = Map<Int, List<u8>>()
   for photo in photos {
@@ -80,15 +148,17 @@ fn counter_in(name: Str) -> Int? {
   Int(try stem[4..8].parse_digits(10))
 }
 
-// Returns the counter that was used first. That's the lowest, unless a gap of over half the range
-// shows that the counter rolled over.
-fn first_of(counters: [Int]) -> Int {
-  sorted = counters.sorted()
-  for at in 1..sorted.size {
-    if sorted[at] - sorted[at - 1] > counter_size / 2 { return sorted[at] }
+// Returns the widest gap in sorted counters, and the counter after it, which is the likeliest to
+// have been used first. The gap from the highest around to the lowest counts too.
+fn widest_gap(counters: [Int]) -> (Int, Int) {
+  lowest = counters.first() else return (0, 0)
+  var widest = (lowest + counter_size - counters[counters.size - 1], lowest)
+  for at in 1..counters.size {
+    gap = counters[at] - counters[at - 1]
+    if gap > widest.0 { widest = (gap, counters[at]) }
   }
 
-  0
+  widest
 }
 
 // A key that puts "day 9" before "day 10". A number compares by its length and then its digits.
