@@ -54,3 +54,15 @@ test "a file that's cut off is refused" {
     `<gpx><trkpt lat="0" lon="0"><time>2026-05-01T01:00:00Z</time></trkpt>`
   ) fails :not_xml(_)
 }
+
+test "a time in CDATA, or with a comment in it, is read whole" {
+  stamp = each("<![CDATA[2026-05-01T00:00:00Z]]>", "2026-05-01T02:00:00<!-- local -->+02:00")
+  expect read_points(gpx_with("<trkpt lat='1' lon='2'><time>{stamp}</time></trkpt>"))
+    == [point(0s, 1.0, 2.0)]
+}
+
+// GPX 1.0 has no <extensions>, and lets a point hold other namespaces' elements directly.
+test "another namespace's time isn't the point's" {
+  times = "<time>2026-05-01T00:00:00Z</time><x:time>{each("3", "2026-05-01T02:00:00")}</x:time>"
+  expect read_points(gpx_with("<trkpt lat='1' lon='2'>{times}</trkpt>")) == [point(0s, 1.0, 2.0)]
+}
