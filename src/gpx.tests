@@ -66,3 +66,26 @@ test "another namespace's time isn't the point's" {
   times = "<time>2026-05-01T00:00:00Z</time><x:time>{each("3", "2026-05-01T02:00:00")}</x:time>"
   expect read_points(gpx_with("<trkpt lat='1' lon='2'>{times}</trkpt>")) == [point(0s, 1.0, 2.0)]
 }
+
+type Spelling = plain | in_cdata | after_comment | after_instruction
+
+test "a point reads the same however XML lets it be spelled" (
+  spellings: [Spelling; 5],
+  has_prefix: Bool,
+  has_other_time: Bool,
+) {
+  var stamp = ""
+  for at, piece in [" ", "2026-05-01", "T02:00:00", "+02:00", "\n"] {
+    stamp.add(match spellings[at] {
+      :plain => "{piece}"
+      :in_cdata => "<![CDATA[{piece}]]>"
+      :after_comment => "<!-- <time>1</time> -->{piece}"
+      :after_instruction => "<?x > ?>{piece}"
+    })
+  }
+
+  g = if has_prefix { "g:" } else { "" }
+  other = if has_other_time { "<x:time>2020-01-01T00:00:00Z</x:time>" } else { "" }
+  text = "<{g}gpx><{g}trkpt lat='1' lon='2'><{g}time>{stamp}</{g}time>{other}</{g}trkpt></{g}gpx>"
+  expect read_points(text) == [point(0s, 1.0, 2.0)]
+}
