@@ -23,8 +23,8 @@
 - A segment is unplaced if equally good fits disagree about all its pairs, or if the track shows at least as many of its photos to have been elsewhere as it confirms. That includes photos of places that the track never came near. No photo counts against a fit if the logger was off, or may have passed the place between two points.
 - Pairs that are only hours apart give little drift, since their noise would pass for a large one.
 - Photos whose corrected time would be outside the years 0 to 9999 are unplaced.
-- A GPX point with no time is passed over, and a time with no zone is UTC. A bad position or time refuses the whole file.
-- A position of exactly 0, 0, or one marked void, counts as no position.
+- A GPX point with no time is passed over, and a time with no zone is UTC. A bad position or time refuses the whole file, and so does one that is spelled with character references.
+- A photo's position of exactly 0, 0, or one marked void, counts as no position. If its GPS data is cut off, the photo is unplaced as damaged.
 - Shooting order is by folder, and then by the four-digit counter of a name like IMG_0001, whatever its prefix. Other names come after those, ordered with their numbers as numbers. So are all of a camera's names in a folder where two prefixes share a counter.
 - The counter rolled over if a folder's counters have a gap of over 5,000, or if starting after their widest gap leaves the clock fewer jumps. So in a folder that spans over 5,000 shots, a reset just at the rollover is missed.
 - Names that run on as P1000999, P1010001 are ordered by the number before the counter too, unless over 500 shots in a row are missing.

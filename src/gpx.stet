@@ -29,20 +29,24 @@ pub fn read_points(text: Str) -> List<TrackPoint> fails GpxError {
   points
 }
 
+// A <time> with another prefix than its point's is a logger's own addition.
+data OpenPoint { position: Position, depth: Size, prefix: Text }
+
 // GPX lets a point leave out its time. Such a point can't date a photo, so it's passed over.
 fn timed_points(text: Str) -> List<TrackPoint> {
   var points = List<TrackPoint>(), number = 0
-  var open_point: (Position, Size)? = none
+  var open_point: OpenPoint? = none
   each_tag(text, tag => {
     if tag.name == "trkpt" {
       number += 1
-      open_point = (position_of(tag) else fail GpxError.bad_position(number), tag.depth)
-    } else if open_point is some((position, depth)) {
-      if tag.depth <= depth {
+      position = position_of(tag) else fail GpxError.bad_position(number)
+      open_point = OpenPoint { position, depth: tag.depth, prefix: tag.prefix }
+    } else if open_point is some(open) {
+      if tag.depth <= open.depth {
         open_point = none
-      } else if tag.depth == depth + 1 and tag.name == "time" {
-        moment = parse_time(tag.text.trim()) else fail GpxError.bad_time(number)
-        points.push(TrackPoint { time: moment, position })
+      } else if tag.depth == open.depth + 1 and tag.name == "time" and tag.prefix == open.prefix {
+        moment = parse_time(tag.text().trim()) else fail GpxError.bad_time(number)
+        points.push(TrackPoint { time: moment, position: open.position })
       }
     }
   })

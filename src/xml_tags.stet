@@ -5,20 +5,22 @@
 pub data Malformed { offset: Size }
 
 pub data Tag {
-  // The name without its prefix.
+  // For <g:time> these are "g" and "time". The prefix is empty if there's none.
+  prefix: Str,
   name: Str,
   attributes: Str,
   // How many elements are around this one.
   depth: Size,
-  // The text from this tag to the next markup.
-  text: Str,
+  // The rest of the source, or nothing if the element is empty.
+  following: Str,
 }
 
 const name_end = ascii_set(" \t\r\n/")
 const quote_or_end = ascii_set("\"'>")
 
 // Markup that isn't an element: comments, CDATA, instructions and declarations.
-const passed_over = [("<!--", "-->"), ("<![CDATA[", "]]>"), ("<?", "?>"), ("<!", ">")]
+const cdata = "<![CDATA["
+const passed_over = [("<!--", "-->"), (cdata, "]]>"), ("<?", "?>"), ("<!", ">")]
 
 // Calls `visit` with each opening tag, in order.
 pub fn each_tag<E>(source: Str, visit: fn(Tag) fails E) fails E | Malformed {
@@ -33,8 +35,7 @@ pub fn each_tag<E>(source: Str, visit: fn(Tag) fails E) fails E | Malformed {
       tag_size(rest) else fail malformed
     }
 
-    text = rest[size..].cut('<').0
-    at += size + text.size
+    at += size + rest[size..].find_or_end('<')
     if other is not none { continue }
 
     inside = rest[1..size - 1]
@@ -45,11 +46,13 @@ pub fn each_tag<E>(source: Str, visit: fn(Tag) fails E) fails E | Malformed {
 
     name = inside[..inside.find_in(name_end) else inside.size]
     is_empty = inside.ends_with("/")
+    (before_colon, after_colon) = name.cut(':')
     visit(Tag {
-      name: name.cut(':').1 else name,
+      prefix: if after_colon is none { "" } else { before_colon },
+      name: after_colon else name,
       attributes: inside[name.size..],
       depth: open.size,
-      text: if is_empty { "" } else { text },
+      following: if is_empty { "" } else { rest[size..] },
     })
 
     if not is_empty { open.push(name) }
@@ -65,6 +68,21 @@ fn tag_size(rest: Str) -> Size? {
     at += try rest[at..].find_in(quote_or_end)
     if rest[at] == '>' { return at + 1 }
     at += (try rest.bytes[at + 1..].find(rest[at])) + 2
+  }
+}
+
+// Returns the text from this tag to the next one, with its CDATA and without its comments.
+pub fn Tag.text(self) -> Text {
+  var text = "", rest = @following
+  loop {
+    plain = rest.cut('<').0
+    text.add(plain)
+    markup = rest[plain.size..]
+    (opening, closing) =
+      passed_over.first_where(((start, _)) => markup.starts_with(start)) else return text
+    (inside, after) = markup[opening.size..].cut_text(closing)
+    if opening == cdata { text.add(inside) }
+    rest = after else return text
   }
 }
 

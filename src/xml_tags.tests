@@ -2,7 +2,7 @@ fn outline(source: Str) -> List<Text> {
   var lines = List<Text>()
   each_tag(
     source,
-    tag => lines.push("{tag.depth} {tag.name} {tag.attribute("k") else "-"} {tag.text}"),
+    tag => lines.push("{tag.depth} {tag.name} {tag.attribute("k") else "-"} {tag.text()}"),
   )
   lines
 }
@@ -14,7 +14,7 @@ test "tags come with their depth, attributes and text" {
 
 test "other markup is passed over" {
   source = `<?xml version="1.0"?><!DOCTYPE a><a><!-- <b> it's --><![CDATA[<c>]]></a>`
-  expect outline("\u{feff}{source}") == ["0 a - "]
+  expect outline("\u{feff}{source}") == ["0 a - <c>"]
 }
 
 test "markup that's cut off or doesn't match is refused" {
