@@ -58,3 +58,8 @@ test "times at both ends of a Moment's range have a fit" {
 
   expect fit_pairs(pairs, 999_999_999) is not none
 }
+
+test "two seconds of noise in an hour's drive don't put photos minutes off two weeks later" {
+  fit = fitted([pair(0s, 0s, stay: 4s), pair(1h, 2s, stay: 4s)])
+  expect (fit.correct(start + 336h) - (start + 336h)).abs() < 10s
+}
