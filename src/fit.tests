@@ -1,3 +1,5 @@
+import random
+
 const start = Moment.from_seconds(1_777_000_000)
 const max_drift = 500_000
 
@@ -62,4 +64,14 @@ test "times at both ends of a Moment's range have a fit" {
 test "two seconds of noise in an hour's drive don't put photos minutes off two weeks later" {
   fit = fitted([pair(0s, 0s, stay: 4s), pair(1h, 2s, stay: 4s)])
   expect (fit.correct(start + 336h) - (start + 336h)).abs() < 10s
+}
+
+test "however a few pairs are spaced, a second of noise isn't taken for a large drift" (seed: u32) {
+  var rng = random.new(seed)
+  span_seconds = 3600 * each(1, 2, 4, 8, 24, 100)
+  pairs = List.filled_by(2 + rng.below(4), _ => {
+    pair(1s * rng.below(span_seconds), 1s * (rng.below(3) - 1), stay: 1s * (4 + rng.below(60)))
+  })
+
+  expect fitted(pairs).seconds_lost_per_day().abs() < 10.0
 }
