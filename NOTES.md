@@ -21,7 +21,7 @@
 - A pair counts for less the longer the track stayed near the photo or near the track point, and there's no pair if either stay is over `max_stay`. The leftover error uses the same weights.
 - A place counts as passed if it's within a step's length of a track point, so a sparse track's other passes can make a photo ambiguous, though they can't pair it. A step of over 15 minutes means that the logger was off, and one of over 350 m a second is a bad fix. Neither passes anything.
 - A segment is unplaced if equally good fits disagree about all its pairs, or if the track shows at least as many of its photos to have been elsewhere as it confirms. That includes photos of places that the track never came near. No photo counts against a fit if the logger was off, or may have passed the place between two points.
-- Pairs that are only hours apart give little drift, since their noise would pass for a large one.
+- Pairs that span less than a day give little drift, unless they're many and precise, since their noise would pass for a large one. So a clock that does drift fast is corrected less well days after such pairs.
 - Photos whose corrected time would be outside the years 0 to 9999 are unplaced.
 - A GPX point with no time is passed over, and a time with no zone is UTC. A bad position or time refuses the whole file, and so does one that is spelled with character references.
 - A photo's position of exactly 0, 0, or one marked void, counts as no position. If its GPS data is cut off, the photo is unplaced as damaged.

@@ -54,10 +54,11 @@ pub fn fit_pairs(pairs: [Pair], max_drift: Drift) -> Fit? {
     covariance += pair.weight() * elapsed * (pair.offset() - offset).float_seconds()
   }
 
-  // Pairs that are minutes apart say almost nothing about drift, and their noise would be
-  // multiplied over the days that follow. So the slope is pulled toward 0 as in ridge regression,
-  // by an amount that's negligible once the pairs span a few days.
-  variance = (F64(max_drift) / F64(billion)).powi(2)
+  // Pairs that are minutes or hours apart say little about drift, and their noise would be
+  // multiplied over the days that follow. So the slope is pulled toward 0 as in ridge regression:
+  // hard if the pairs span less than a day, and negligibly once they span a few days.
+  span_in_days = 2.0 * (spread / pairs.sum(pair => pair.weight())).sqrt() / 86_400.0
+  variance = (F64(max_drift) / F64(billion) * min(span_in_days, 1.0)).powi(2)
   slope = covariance * variance / (spread * variance + 1.0)
   drift_ppb = (slope * F64(billion)).round().to_int_clamped(-max_drift, max_drift)
   Fit { anchor, offset, drift_ppb }
