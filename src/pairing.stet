@@ -33,8 +33,8 @@ pub fn pair_segment(photos: [Photo], track: Track, options: Options) -> Pairing 
     }
   }
 
-  (meters, max_absence) = (options.same_place_meters, options.tolerance * 2)
-  sightings = sightings_of(photos, place => track.visits(place, meters, max_absence))
+  meters = options.same_place_meters
+  sightings = sightings_of(photos, place => track.visits(place, meters, max_absence(options)))
   if not sightings.any(sighting => sighting.visits.any(visit => is_brief(visit, options))) {
     fail :no_pairs
   }
@@ -43,7 +43,7 @@ pub fn pair_segment(photos: [Photo], track: Track, options: Options) -> Pairing 
   on_track = one_per_burst(photos, options, at => not sightings[at].visits.is_empty())
   off_track = one_per_burst(photos, options, at => sightings[at].visits.is_empty())
   voters = (on_track + off_track).sorted()
-  passes = sightings_of(photos, place => track.passes(place, meters, max_absence))
+  passes = sightings_of(photos, place => track.passes(place, meters, max_absence(options)))
   rough = rough_fit(voters, photos, sightings, passes, track, options) else fail :ambiguous
 
   // Even the track of another trip suits a few photos by chance. So a fit has to put more photos at
@@ -148,7 +148,7 @@ fn pair_with(photo: Photo, visit: Visit, track: Track, options: Options) -> Pair
 
   // The track only grazes a geotag that's far off, so that visit is short however slowly it went.
   // How long it stayed near its own point doesn't depend on the geotag.
-  around = track.visit_around(point, options.same_place_meters, options.tolerance * 2)
+  around = track.visit_around(point, options.same_place_meters, max_absence(options))
   if not is_brief(around, options) { return none }
   Pair {
     camera_time: photo.camera_time,
@@ -160,5 +160,8 @@ fn pair_with(photo: Photo, visit: Visit, track: Track, options: Options) -> Pair
 fn is_brief(visit: Visit, options: Options) -> Bool {
   visit.left - visit.arrived <= options.max_stay
 }
+
+// Visits that are closer together than this are one, so that a time agrees with at most one visit.
+fn max_absence(options: Options) -> Duration { options.tolerance * 2 }
 
 fn max_drift(options: Options) -> Drift { options.max_drift_ppm * 1000 }

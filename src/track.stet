@@ -174,7 +174,8 @@ internal fn Track.stay(self, visit: Visit, max_gap: Duration) -> Duration {
 
 // Whether the track shows that it was more than `meters` from the place, within `tolerance` of this
 // time. A sparse track may have passed the place between two points, so each point has to be
-// further off by the longer of its two steps.
+// further off by the longer of its two steps. Unlike in a leeway, any step counts, since a photo
+// next to a gap or a bad fix isn't shown to be elsewhere.
 internal fn Track.was_away_from(
   self,
   place: Position,

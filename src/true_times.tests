@@ -205,6 +205,14 @@ test "however seldom the logger saves a point, no photo is put at another pass" 
 }
 
 test "a drive with its points far apart places its photos, and contradicts none" (seed: u32) {
+  expect_drive_is_placed(seed)
+}
+
+test "a drive is placed though another lap has more points at its photos' places" {
+  expect_drive_is_placed(2_006_392_459)
+}
+
+fn expect_drive_is_placed(seed: u32) {
   var rng = random.new(seed)
   steps = shuttle(edit rng, 2 + rng.below(7), 25)
   shots = List.filled_by(100, _ => steps[rng.below(steps.size - 10)]).sorted()
