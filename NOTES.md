@@ -1,11 +1,11 @@
 # Notes
 
 ## Open questions about the spec
-- **Should a clock that's set forward start a segment?** SPEC.md says that only a backward jump or the factory date does, so it doesn't. But people often set the clock soon after a reset, and one fit can't suit both sides of that jump. The side with more agreeing photos gets the fit. So that the other side isn't put decades off, a photo that's more than a year (`Options.max_reach`) from its segment's pairs is listed as unplaced. After a smaller jump, the other side uses the fit, and those of its photos that contradict the track are reported.
-- **How much does the track have to show before a segment is placed?** One pair is enough if nothing speaks against it, and photos from when the logger was off count neither way. So a wrong track can still place a segment that has one geotagged photo, or whose other photos would fall outside the track's hours. On the other hand, a segment is unplaced if a running logger was left behind for half of its geotagged photos.
-- **Does every photo on the factory date start a segment?** Here only the one that lands on it does, or else each photo of that day would be alone in its segment. So a second reset on that same day is noticed only if time goes backward.
+- **Should a clock that's set forward start a segment?** SPEC.md says that only a backward jump or the factory date does, so it doesn't. But people often set the clock soon after a reset, and one fit can't suit both sides of that jump. The side with more agreeing photos gets the fit. So that the other side isn't put decades off, a photo that's more than a year (`Options.max_reach`) before or after all of its segment's pairs is listed as unplaced. After a smaller jump, the other side uses the fit, so its sidecars are off by the jump, and those of its photos that contradict the track are reported. The alternative is to start a segment there, or to leave such photos unplaced.
+- **How much does the track have to show before a segment is placed?** One pair is enough if nothing speaks against it, and photos from when the logger was off count neither way. So a wrong track can still place a segment that has one geotagged photo, or whose other photos would fall outside the track's hours. So can the right track, if the logger was off for those photos: one taken hours after it was switched off at a hotel gets the time of arrival. Asking for two or three pairs would prevent most of that, and leave more short segments unplaced. On the other hand, a segment is unplaced if a running logger was left behind for half of its geotagged photos.
+- **Does every photo on the factory date start a segment?** Here only the one that lands on it does, or else each photo of that day would be alone in its segment. So a second reset on that same day is noticed only if time goes backward. If it isn't, the photos after it can be hours off.
 - **Which date is the factory default?** It differs among cameras, so it's an option. It isn't every January 1, since that would split a trip over New Year.
-- **Backward compared with what?** Camera time can't give the order in which photos were taken, so file names do.
+- **Backward compared with what?** Camera time can't give the order in which photos were taken, so file names do. Folders are taken one after another, so if a camera's files are sorted into raw/ and jpg/, or by subject, photos from both sides of a reset can share a segment, and one side is then unplaced. Ordering by the counter across folders would mend that, but would shuffle cards whose counters start again.
 
 ## Rules that must always hold
 1. No photo is lost: each is in exactly one segment, in camera-time order, and is reported once, as placed or as unplaced.

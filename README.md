@@ -57,8 +57,9 @@ trip with two cameras and a battery swap:
     python3 demo/make_trip.py tmp/trip
     tmp/demo tmp/trip/photos tmp/trip/track.gpx
 
-40,000 photos and 1.3 million track points took 2 s and 140 MB. Syncing their sidecars to the disk
-took 20 to 35 s more.
+40,000 photos and 1.3 million track points took 3.5 s and 140 MB. Syncing their sidecars to the
+disk took 20 to 35 s more. A long track that keeps passing the same places is much slower: ten photos
+a day of one daily walk took 2 s for 90 days, and 2 minutes for a year.
 
 ## Test your program with no disk
 
@@ -107,9 +108,12 @@ The rules about a report hold for every call that returns one. The main claims a
 ## What's only tested
 
 - **That the times are right, and that none is guessed.** Drawn trips with three cameras, drift and
-  resets are compared with their true times. Others check that a few photos are never put at the
-  wrong visit, and that a repeated walk or a track that only crosses the trip places nothing. A wrong
-  track can still suit a segment by chance, as [NOTES.md](NOTES.md) explains.
+  resets are compared with their true times, and so are trips with noisy geotags and long stops.
+  Others check that a few photos aren't put at the wrong visit, with track points up to 5 minutes
+  apart, and that a repeated walk or a track that only crosses the trip places nothing. A wrong
+  track, or one with gaps, can still suit a segment by chance, as [NOTES.md](NOTES.md) explains.
+- **That a folder's resets are the clock's own.** The proofs take the shooting order as given. Drawn
+  cards with rollovers, deleted shots, bursts and resets are compared with their true order.
 - Reading Exif and GPX, pairing, the arithmetic of a fit, a photo's `evidence`, which reason an
   unplaced photo gets, and each camera's counts and leftover error. The Exif reader has been tried on
   generated files only, and on none from a real camera.
