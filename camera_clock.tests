@@ -1,7 +1,7 @@
 import file_details
 import sim
 import tasks
-import ./src/trips { start, one_way_walk, photo_at, road_track }
+import ./src/trips { start, to_factory_date, along_road, one_way_walk, photo_at, road_track }
 
 with camera_clock
 
@@ -216,4 +216,86 @@ test "a sidecar that an editor makes during a run is never overwritten" {
   expect (Fs.files["day/a.jpg.xmp"] == "my edits".bytes) == is_edited
   expect placed(report).has(("day/a.jpg", 1000s)) == not is_edited
   expect written_time(folder.readable, "day/b.jpg") == start + 1060s
+}
+
+// The tests below are of one walk north at a meter a second, from 8:00 to 18:00 on this day.
+const june_1 = start + 24h * 31
+
+fn day_walk() -> Track {
+  Track.new(List.filled_by(10h / 5s + 1, n => {
+    TrackPoint { time: june_1 + 8h + 5s * n, position: along_road(5 * n) }
+  }))
+}
+
+// A photo from this time of day, by a clock that's `ahead`.
+fn taken(time: Duration, ahead: Duration = 0s) -> Photo {
+  photo_at(june_1 - start + time + ahead, (time - 8h).seconds())
+}
+
+fn untagged(photo: Photo) -> Photo { Photo { ..photo, position: none } }
+
+// How far ahead a clock is if it starts from 2000-01-01 at this time of day.
+fn reset_at(time: Duration) -> Duration { start + to_factory_date - (june_1 + time) }
+
+fn numbered(photos: [Photo], folder: Str = "", first: Int = 1) -> List<Photo> {
+  List.filled_by(photos.size, at => Photo {
+    ..photos[at],
+    name: "{folder}IMG_{(first + at).zero_pad(4)}.JPG",
+  })
+}
+
+// Corrects a folder of one camera's photos. Checks that the first of `times` is the first photo's
+// time of day, both in the report and in its sidecar, and so on. None is for a changed clock.
+fn expect_times(photos: [Photo], times: [Duration?]) -> Camera {
+  folder = fake_folder(photos)
+  report = correct_folder(folder, day_walk())
+  reported = Map.of(report.placed(), photo => (photo.name, photo.time - june_1))
+  expect photos.map(photo => reported.get(photo.name)) == times
+  expect photos.map(photo => written_time(folder.readable, photo.name).map(time => time - june_1))
+    == times
+  expect report.unplaced().map(photo => "{photo.reason}") == List<Text>.filled(
+    photos.size - reported.size,
+    "its camera's clock seems to have been changed",
+  )
+  report.cameras[0]
+}
+
+fn morning() -> List<Photo> {
+  [taken(9h), taken(9.5h), untagged(taken(9.75h)), taken(10h), taken(10.5h), taken(11h)]
+}
+
+const morning_times: List<Duration?> = [9h, 9.5h, 9.75h, 10h, 10.5h, 11h]
+
+fn set_forward_before_noon() -> List<Photo> {
+  afternoon = [taken(12h, 1h), untagged(taken(12.25h, 1h)), taken(12.5h, 1h), taken(13h, 1h)]
+  numbered(morning() + [untagged(taken(11h + 10m))] + afternoon)
+}
+
+test "photos after a clock was set forward get no time, from the last pair before it" {
+  camera = expect_times(set_forward_before_noon(), morning_times + [none, none, none, none, none])
+  expect camera.segments.size == 1 and camera.contradicted_count == 0
+}
+
+test "photos before a clock was set forward get no time, if more come after it" {
+  before = [9h, 9.5h, 10h].map(time => taken(time))
+  after = [12h, 12.5h, 13h, 13.5h, 14h].map(time => taken(time, 1h))
+  _ = expect_times(numbered(before + after), [none, none, none, 12h, 12.5h, 13h, 13.5h, 14h])
+}
+
+test "photos after a second reset on the factory date get no time" {
+  first = [0m, 10m, 20m, 30m].map(time => taken(9h + time, reset_at(8h + 50m)))
+  second = [12h, 12.5h, 13h].map(time => taken(time, reset_at(11h)))
+  camera = expect_times(numbered(first + second), [9h, 9h + 10m, 9h + 20m, 9.5h, none, none, none])
+  expect camera.segments.size == 1
+}
+
+test "a change of the clock with only two pairs goes unnoticed" {
+  times = morning_times + [11h + 10m, 13h, 13.25h, 13.5h]
+  expect expect_times(set_forward_before_noon()[..10], times).contradicted_count == 2
+}
+
+test "photos with one stale position aren't taken for a changed clock" {
+  stale = [12h, 12.5h, 13h].map(time => Photo { ..taken(time), position: taken(11.25h).position })
+  camera = expect_times(numbered(morning() + stale), morning_times + [12h, 12.5h, 13h])
+  expect camera.contradicted_count == 3
 }
