@@ -8,7 +8,8 @@ import ./report { Entry }
 import ./segments { Reset }
 import ./track { Track, TrackPoint }
 import ./trips {
-  start, to_factory_date, along_road, beside_road, one_way_walk, photo_at, track_of, wander,
+  start, to_factory_date, along_road, beside_road, one_way_walk, photo_at, road_track, track_of,
+  wander,
 }
 
 // What happens to a camera's clock in the night.
@@ -250,5 +251,54 @@ test "many geotags that are tens of meters off still give the time to within sec
   for at, entry in entries_of(photos, track) {
     off = error_of(entry, start + shots[at].0) else panic("the photo is unplaced")
     expect off.float_seconds() < 2.0 + error / 2.0
+  }
+}
+
+// A photo, when it was really taken, and whether the camera's clock was off its usual setting.
+data Shot { photo: Photo, truth: Moment, is_changed: Bool }
+
+// Draws days of a walk at a meter a second. On every other day the clock is ahead or behind by up
+// to ten hours, which the nights hide. Those days have at least three geotags, and the rest more.
+fn draw_changed_days(edit rng: random.Rng) -> List<Shot> {
+  (usual_error, changed_parity) = (1s * rng.below(100_000), rng.below(2))
+  var shots = List<Shot>()
+  for day in 0..2 + rng.below(3) {
+    is_changed = day % 2 == changed_parity
+    change = if is_changed { 1m * (15 + rng.below(586)) * [-1, 1][rng.below(2)] } else { 0s }
+    var time = 24h * day, geotags_left = if is_changed { 3 + rng.below(3) } else { 11 }
+    while geotags_left > 0 {
+      // A photo with no position may come before or after each that has one.
+      for has_position in [false, true, false] {
+        time += 1m * (2 + rng.below(10))
+        if not has_position and rng.below(2) == 0 { continue }
+        photo =
+          photo_at(time + usual_error + change, if has_position { time.seconds() } else { none })
+        shots.push(Shot { photo, truth: start + time, is_changed })
+      }
+
+      geotags_left -= 1
+    }
+  }
+
+  shots
+}
+
+test "however a clock is changed, a photo gets its true time or none" (seed: u32) {
+  var rng = random.new(seed)
+  track = road_track(24h * 4, 20s, time => time.seconds())
+  for _ in 0..10 {
+    shots = draw_changed_days(edit rng)
+    entries = entries_of(shots.map(shot => shot.photo), track)
+    expect entries.size == shots.size
+    for at, shot in shots {
+      // The track vouches for a photo if the geotags on either side of it have the usual clock.
+      before = shots[..at + 1].last_where(other => other.photo.position is not none)
+      after = shots[at..].first_where(other => other.photo.position is not none)
+      if (before?.is_changed else false) or (after?.is_changed else false) {
+        expect entries[at].outcome is :unplaced(_)
+      } else {
+        expect error_of(entries[at], shot.truth) is some(error) and error < 1s
+      }
+    }
   }
 }
