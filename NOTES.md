@@ -1,7 +1,6 @@
 # Notes
 
 ## Open questions about the spec
-- **Should a clock that's set forward start a segment?** SPEC.md says that only a backward jump or the factory date does, so it doesn't. But people often set the clock soon after a reset, and one fit can't suit both sides of that jump. The side with more agreeing photos gets the fit. So that the other side isn't put decades off, a photo that's more than a year (`Options.max_reach`) before or after all of its segment's pairs is listed as unplaced. After a smaller jump, the other side uses the fit, so its sidecars are off by the jump, and those of its photos that contradict the track are reported. The alternative is to start a segment there, or to leave such photos unplaced.
 - **How much does the track have to show before a segment is placed?** One pair is enough if nothing speaks against it, and photos from when the logger was off count neither way. So a wrong track can still place a segment that has one geotagged photo, or whose other photos would fall outside the track's hours. So can the right track, if the logger was off for those photos: one taken hours after it was switched off at a hotel gets the time of arrival. Asking for two or three pairs would prevent most of that, and leave more short segments unplaced. On the other hand, a segment is unplaced if a running logger was left behind for half of its geotagged photos.
 - **Does every photo on the factory date start a segment?** Here only the one that lands on it does, or else each photo of that day would be alone in its segment. So a second reset on that same day is noticed only if time goes backward. If it isn't, the photos after it can be hours off.
 - **Which date is the factory default?** It differs among cameras, so it's an option. It isn't every January 1, since that would split a trip over New Year.
@@ -15,12 +14,15 @@
 5. Nothing is written outside the folder that I gave.
 6. My photos, and the sidecars that hold my edits, are never overwritten.
 7. If the track can't tell when a segment's photos were taken, they're listed as unplaced, and no time is guessed.
+8. No photo in a stretch that shows a changed clock is given a time or a new sidecar.
 
 ## Other rules
 - A photo is paired only if it has a position of its own. Its track point is the closest one of the visit that suits the most photos in its segment, where a burst counts once.
 - A pair counts for less the longer the track stayed near the photo or near the track point, and there's no pair if either stay is over `max_stay`. The leftover error uses the same weights.
 - A place counts as passed if it's within a step's length of a track point, so a sparse track's other passes can make a photo ambiguous, though they can't pair it. A step of over 15 minutes means that the logger was off, and one of over 350 m a second is a bad fix. Neither passes anything.
 - A segment is unplaced if equally good fits disagree about all its pairs, or if the track shows at least as many of its photos to have been elsewhere as it confirms. That includes photos of places that the track never came near. No photo counts against a fit if the logger was off, or may have passed the place between two points.
+- A clock that's changed without going backward starts no segment, and the side with more agreeing photos gets the fit. A stretch is all of a segment's photos between two neighboring paired photos, or before its first, or after its last. It shows a changed clock if, as a segment by itself, it would be placed from three pairs whose photos' positions are each over `same_place_meters` from the other two. Then all its photos are unplaced, with or without a position.
+- A photo that's further than `max_reach` from its segment's pairs, or whose time is out of range, has that reason even in such a stretch. The changed clock outranks a sidecar that's in use or can't be saved, since those reasons give a time.
 - Pairs that span less than a day give little drift, unless they're many and precise, since their noise would pass for a large one. So a clock that does drift fast is corrected less well days after such pairs.
 - Photos whose corrected time would be outside the years 0 to 9999 are unplaced.
 - A GPX point with no time is passed over, and a time with no zone is UTC. A bad position or time refuses the whole file, and so does one that is spelled with character references.

@@ -3,7 +3,9 @@
 A Stet package that corrects photo times against a location track. For each camera serial it pairs
 geotagged photos with track points at the same place, fits an offset and a drift rate, and writes
 each photo's true time to a sidecar. A clock that jumps backward or lands on a factory date starts
-a new segment with a fit of its own. Photos with no position use their segment's fit.
+a new segment with a fit of its own. Photos with no position use their segment's fit. Where the
+track shows that a clock was changed within a segment, the photos that don't suit the fit are listed
+as unplaced.
 
 ## Use it
 
@@ -47,6 +49,15 @@ fn main() {
   photos before you rename them.
 - **Sidecars** are XMP files named like IMG_0001.JPG.xmp, with the time in UTC. If a photo already
   has one from another program, it's left alone and the photo is listed as unplaced.
+
+## Limits
+
+- **A changed clock** is noticed only where the photos that it affects would by themselves be placed
+  from three pairs at different places, each more than the same-place distance from the other two.
+  A change with fewer than three such pairs goes unnoticed, and its photos are off by the change. So
+  do two changes in a row that have equally many pairs, since neither would place those photos.
+- **No sidecar is ever removed.** If a photo that an earlier run placed is now listed as unplaced,
+  delete its sidecar yourself.
 
 ## Try the demo
 

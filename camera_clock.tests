@@ -289,6 +289,16 @@ test "photos after a second reset on the factory date get no time" {
   expect camera.segments.size == 1
 }
 
+test "a changed clock leaves a photo's old sidecar as it is, and reports no time for it" {
+  folder = fake_folder(set_forward_before_noon())
+  folder.save("IMG_0010.JPG.xmp", sidecar.render(start))
+  fake_edited_sidecar(folder, "IMG_0011.JPG")
+  before = Fs.files
+  expect correct_folder(folder, day_walk()).unplaced().map(photo => photo.reason)
+    == List<Reason>.filled(5, :clock_changed)
+  expect before.all((name, contents) => Fs.files[name] == contents)
+}
+
 test "a change of the clock with only two pairs goes unnoticed" {
   times = morning_times + [11h + 10m, 13h, 13.25h, 13.5h]
   expect expect_times(set_forward_before_noon()[..10], times).contradicted_count == 2

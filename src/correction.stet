@@ -3,6 +3,7 @@
 part proofs/correction
 
 import time { Date }
+import ./changed_clock { mark_changed_stretches }
 import ./fit { Fit, Pair, leftover_error }
 import ./options { Options }
 import ./pairing { Pairing, pair_segment }
@@ -108,15 +109,22 @@ fn correct_segment(photos: [Photo], reset: Reset?, track: Track, options: Option
     return Segment { reset, fit: none, entries }
   }
 
+  is_changed = mark_changed_stretches(photos, pairing.evidence, track, options)
   entries = List.filled_by(photos.size, at => Entry {
     photo: photos[at],
-    outcome: place(photos[at].camera_time, at, pairing, options.max_reach),
+    outcome: place(photos[at].camera_time, at, pairing, is_changed[at], options.max_reach),
   })
 
   Segment { reset, fit: pairing.fit, entries }
 }
 
-fn place(camera_time: Moment, at: Size, pairing: Pairing, max_reach: Duration) -> Outcome {
+fn place(
+  camera_time: Moment,
+  at: Size,
+  pairing: Pairing,
+  is_changed: Bool,
+  max_reach: Duration,
+) -> Outcome {
   first = pairing.pairs[0].camera_time
   last = pairing.pairs[pairing.pairs.size - 1].camera_time
   if first - camera_time > max_reach or camera_time - last > max_reach {
@@ -125,6 +133,7 @@ fn place(camera_time: Moment, at: Size, pairing: Pairing, max_reach: Duration) -
 
   corrected = pairing.fit.correct(camera_time)
   if not (time.min_millis <= corrected.ms() <= time.max_millis) { return :unplaced(:out_of_range) }
+  if is_changed { return :unplaced(:clock_changed) }
   :placed(corrected, pairing.evidence[at])
 }
 

@@ -15,6 +15,7 @@ pub type Reason =
   | ambiguous
   | beyond_reach
   | out_of_range
+  | clock_changed
   // These two have the corrected time, which isn't in a sidecar.
   | sidecar_in_use(Moment)
   | sidecar_not_written(Moment, FsError)
@@ -31,6 +32,7 @@ Reason is Shown {
       :ambiguous => "the track doesn't settle when its segment was taken"
       :beyond_reach => "it's further than max_reach from its segment's pairs"
       :out_of_range => "its time would be outside the years 0 to 9999"
+      :clock_changed => "its camera's clock seems to have been changed"
       :sidecar_in_use(time) => "its time is {time}, but its sidecar holds something else"
       :sidecar_not_written(time, why) => "its time is {time}, but its sidecar can't be saved: {why}"
     }

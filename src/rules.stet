@@ -64,15 +64,16 @@ pub spec fn is_in_order(entries: [Entry]) -> Bool {
   }
 }
 
-// Whether each photo has the time that the segment's fit gives it, unless there's no fit or the
-// photo is too far off for it.
+// Whether each photo has the time that the segment's fit gives it, unless there's no fit, the
+// photo is too far off for it, or the clock was changed.
 pub spec fn uses_its_fit(segment: Segment) -> Bool {
   every entry in segment.entries {
     match entry.outcome {
       :placed(moment, _) =>
         segment.fit is some(fit) and moment == fit.correct(entry.photo.camera_time)
       :unplaced(:no_pairs | :ambiguous) => segment.fit is none
-      :unplaced(reason) => segment.fit is not none and reason is :beyond_reach | :out_of_range
+      :unplaced(reason) =>
+        segment.fit is not none and reason is :beyond_reach | :out_of_range | :clock_changed
     }
   }
 }

@@ -32,6 +32,34 @@ fn Point.distance(self, other: Point) -> F64 {
 
 internal fn meters_between(a: Position, b: Position) -> F64 { Point.at(a).distance(Point.at(b)) }
 
+// Whether some three of the places are each more than `meters` from the other two.
+internal fn has_three_apart(places: [Position], meters: F64) -> Bool {
+  points = places.map(Point.at)
+  for at, point in points {
+    if has_two_apart(points[at + 1..].filter(other => other.distance(point) > meters), meters) {
+      return true
+    }
+  }
+
+  false
+}
+
+// Two points are no further apart than their distances from the center add up to. So only the
+// outer ones are compared, and a burst at one place doesn't cost the square of its size.
+fn has_two_apart(points: [Point], meters: F64) -> Bool {
+  if points.is_empty() { return false }
+  count = F64(points.size)
+  center = Point {
+    x: points.sum(point => point.x) / count,
+    y: points.sum(point => point.y) / count,
+    z: points.sum(point => point.z) / count,
+  }
+
+  radius = points.map(point => point.distance(center)).max() else panic("there's a point")
+  outer = points.filter(point => point.distance(center) + radius > meters)
+  outer.any(a => outer.any(b => a.distance(b) > meters))
+}
+
 // A ball that holds the points `start..end`. A search takes or skips them all at once if it can,
 // so a night at a hotel costs about as much as one point. The nodes form a binary tree in
 // preorder, and `after` is the index of the first node that isn't below this one. `leeway` is the

@@ -1,5 +1,5 @@
 import random
-import ./trips { start, along_road, road_track }
+import ./trips { beside_road, start, along_road, road_track }
 
 fn spans(visits: [Visit]) -> List<(Duration, Duration)> {
   visits.map(visit => (visit.arrived - start, visit.left - start))
@@ -95,4 +95,21 @@ test "the index finds the passes that a scan of every step does" (seed: u32, siz
   })
 
   expect found == expected
+}
+
+test "three places that are apart are found whenever trying every three finds them" (seed: u32) {
+  var rng = random.new(seed), found_count = 0
+  for _ in 0..200 {
+    width = 40.0 + rng.float() * 80.0
+    places =
+      List.filled_by(rng.below(12), _ => beside_road(rng.float() * width, rng.float() * width))
+    is_found = places.any(a => places.any(b => places.any(c => {
+      meters_between(a, b) > 50.0 and meters_between(b, c) > 50.0 and meters_between(a, c) > 50.0
+    })))
+
+    expect has_three_apart(places, 50.0) == is_found
+    if is_found { found_count += 1 }
+  }
+
+  expect 0 < found_count < 200
 }

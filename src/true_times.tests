@@ -295,7 +295,7 @@ test "however a clock is changed, a photo gets its true time or none" (seed: u32
       before = shots[..at + 1].last_where(other => other.photo.position is not none)
       after = shots[at..].first_where(other => other.photo.position is not none)
       if (before?.is_changed else false) or (after?.is_changed else false) {
-        expect entries[at].outcome is :unplaced(_)
+        expect entries[at].outcome == :unplaced(:clock_changed)
       } else {
         expect error_of(entries[at], shot.truth) is some(error) and error < 1s
       }
