@@ -309,3 +309,31 @@ test "photos with one stale position aren't taken for a changed clock" {
   camera = expect_times(numbered(morning() + stale), morning_times + [12h, 12.5h, 13h])
   expect camera.contradicted_count == 3
 }
+
+const swap_times: List<Duration?> = [9h, 9.5h, 10h, 11h, 11.5h, 12h]
+
+fn before_swap() -> List<Photo> { [9h, 9.5h, 10h].map(time => taken(time, 5m)) }
+
+fn after_swap() -> List<Photo> {
+  [11h, 11.5h, 12h].map(time => taken(time, reset_at(10h + 50m)))
+}
+
+fn sizes(camera: Camera) -> List<Int> { camera.segments.map(segment => segment.entries.size) }
+
+test "a folder for each format doesn't undo a battery swap" {
+  shots = before_swap() + after_swap()
+  raws =
+    numbered(shots, "raw/").map(photo => Photo { ..photo, name: photo.name.replace("JPG", "NEF") })
+  expect sizes(expect_times(numbered(shots, "jpg/") + raws, swap_times + swap_times)) == [6, 6]
+}
+
+test "a folder for each of the camera's dates doesn't undo a battery swap" {
+  photos = numbered(before_swap(), "2026-06-01/") + numbered(after_swap(), "2000-01-01/", first: 4)
+  expect sizes(expect_times(photos, swap_times)) == [3, 3]
+}
+
+test "cards whose counter started again are taken one after the other" {
+  photos = numbered(before_swap(), "card1/", first: each(1, 101)) + numbered(after_swap(), "card2/")
+  camera = expect_times(photos, swap_times)
+  expect sizes(camera) == [3, 3] and camera.segments[1].reset == :factory_date
+}
