@@ -140,3 +140,87 @@ test "a card's files go back in time where the clock did, and nowhere else" (see
 }
 
 fn times_of(photos: [Photo]) -> List<Moment> { photos.map(photo => photo.camera_time) }
+
+// How a photographer sorts one camera's files into folders.
+type Sorting = by_format | by_date | by_town | at_random
+
+test "however files are sorted into folders, a battery swap stays where it was" (seed: u32) {
+  var rng = random.new(seed)
+  (make, sorting) = (each(Make.all), each(Sorting.all))
+  size = 2 + rng.below(40)
+  reset_at = 1 + rng.below(size - 1)
+  var count = rng.below(200), clock = start, town = 0, files = List<Photo>()
+  for shot in 0..size {
+    count += 1 + rng.below(10)
+    clock = if shot == reset_at {
+      start + to_factory_date
+    } else {
+      clock + 1s * (1 + rng.below(30_000))
+    }
+
+    if rng.below(5) == 0 { town = rng.below(10) }
+    for format in ["JPG", "RAW"] {
+      folder = match sorting {
+        :by_format => "{format}"
+        :by_date => "{time.date(clock)}"
+        :by_town => "towns/{town}"
+        :at_random => "{rng.below(3)}"
+      }
+
+      name = "{folder}/{stem_of(make, count, clock)}.{format}"
+      files.push(Photo { name, serial: "A", camera_time: clock })
+    }
+  }
+
+  var shuffled = copy files
+  rng.shuffle(edit shuffled)
+  expect in_shooting_order(shuffled) == files
+}
+
+// The steps back and the leaps ahead of over a year, counted apart from the code's own count.
+fn backs_and_leaps(photos: [Photo]) -> (Int, Int) {
+  steps = List.filled_by(max(photos.size - 1, 0), at => {
+    photos[at + 1].camera_time - photos[at].camera_time
+  })
+
+  (steps.count(step => step < 0s), steps.count(step => step > 8760h))
+}
+
+// The rule in NOTES.md, for one camera whose folders are named 0, 1 and 2. It only asks the code
+// for the order within a single folder.
+fn expected_order(photos: [Photo]) -> List<Photo> {
+  by_folder = ["0", "1", "2"].flat_map(folder => {
+    in_shooting_order(photos.filter(photo => photo.name.starts_with(folder)))
+  })
+
+  is_reused = photos.any(a => photos.any(b => {
+    a.name[2..10] == b.name[2..10] and a.camera_time.seconds() != b.camera_time.seconds()
+  }))
+
+  if is_reused { return by_folder }
+
+  // The folder's digit moves to the end of the name, and back.
+  together = in_shooting_order(photos.map(photo => Photo {
+    ..photo,
+    name: "{photo.name[2..]}{photo.name[..1]}",
+  })).map(photo => Photo { ..photo, name: "{photo.name[12..]}/{photo.name[..12]}" })
+
+  (backs, leaps) = backs_and_leaps(by_folder)
+  (backs_together, leaps_together) = backs_and_leaps(together)
+  if backs + leaps < backs_together + leaps_together { return by_folder }
+  if backs + leaps > backs_together + leaps_together { return together }
+  if leaps < leaps_together { by_folder } else { together }
+}
+
+test "each camera gets the order with fewer jumps, unless it uses a name twice" (seed: u32) {
+  var rng = random.new(seed)
+  for _ in 0..100 {
+    cameras = ["A", "B"].map(serial => List.filled_by(rng.below(7), _ => Photo {
+      name: "{rng.below(3)}/IMG_{rng.below(10)}{rng.below(2)}00.{["JPG", "RAW"][rng.below(2)]}",
+      serial,
+      camera_time: start + 8760h * rng.below(3) + 500ms * rng.below(4),
+    }))
+
+    expect in_shooting_order(cameras[1] + cameras[0]) == cameras.flat_map(expected_order)
+  }
+}
