@@ -4,7 +4,6 @@
 - **How much does the track have to show before a segment is placed?** One pair is enough if nothing speaks against it, and photos from when the logger was off count neither way. So a wrong track can still place a segment that has one geotagged photo, or whose other photos would fall outside the track's hours. So can the right track, if the logger was off for those photos: one taken hours after it was switched off at a hotel gets the time of arrival. Asking for two or three pairs would prevent most of that, and leave more short segments unplaced. On the other hand, a segment is unplaced if a running logger was left behind for half of its geotagged photos.
 - **Does every photo on the factory date start a segment?** Here only the one that lands on it does, or else each photo of that day would be alone in its segment. So a second reset on that same day is noticed only if time goes backward. If it isn't, the photos after it can be hours off.
 - **Which date is the factory default?** It differs among cameras, so it's an option. It isn't every January 1, since that would split a trip over New Year.
-- **Backward compared with what?** Camera time can't give the order in which photos were taken, so file names do. Folders are taken one after another, so if a camera's files are sorted into raw/ and jpg/, or by subject, photos from both sides of a reset can share a segment, and one side is then unplaced. Ordering by the counter across folders would mend that, but would shuffle cards whose counters start again.
 
 ## Rules that must always hold
 1. No photo is lost: each is in exactly one segment, in camera-time order, and is reported once, as placed or as unplaced.
@@ -15,6 +14,7 @@
 6. My photos, and the sidecars that hold my edits, are never overwritten.
 7. If the track can't tell when a segment's photos were taken, they're listed as unplaced, and no time is guessed.
 8. No photo in a stretch that shows a changed clock is given a time or a new sidecar.
+9. Unless a name is used for two shots, sorting photos into folders never gives a camera more jumps than it has in one folder.
 
 ## Other rules
 - A photo is paired only if it has a position of its own. Its track point is the closest one of the visit that suits the most photos in its segment, where a burst counts once.
@@ -27,7 +27,9 @@
 - Photos whose corrected time would be outside the years 0 to 9999 are unplaced.
 - A GPX point with no time is passed over, and a time with no zone is UTC. A bad position or time refuses the whole file, and so does one that is spelled with character references.
 - A photo's position of exactly 0, 0, or one marked void, counts as no position. If its GPS data is cut off, the photo is unplaced as damaged.
-- Shooting order is by folder, and then by the four-digit counter of a name like IMG_0001, whatever its prefix. Other names come after those, ordered with their numbers as numbers. So are all of a camera's names in a folder where two prefixes share a counter.
+- Each camera's photos are taken either folder by folder or as if they were all in one folder, whichever order has fewer jumps. A jump is a step back in camera time, or a leap ahead of over 365 days. A tie goes to the order with fewer leaps ahead, and then to the one-folder order.
+- A camera's photos are always taken folder by folder if it uses one name for shots from two different seconds, even within one folder. Names are compared without their folders and extensions, and case matters.
+- Within a folder, shooting order is by the four-digit counter of a name like IMG_0001, whatever its prefix. Other names come after those, ordered with their numbers as numbers. So are all of a camera's names in a folder where two prefixes share a counter.
 - The counter rolled over if a folder's counters have a gap of over 5,000, or if starting after their widest gap leaves the clock fewer jumps. So in a folder that spans over 5,000 shots, a reset just at the rollover is missed.
 - Names that run on as P1000999, P1010001 are ordered by the number before the counter too, unless over 500 shots in a row are missing.
 - Neighboring files from the same second are in time order, so a step back within one second isn't a reset.

@@ -46,7 +46,8 @@ fn main() {
 - **Photos** are JPEGs or TIFF-based raw files, such as DNG, NEF, CR2 and ARW, with a serial in Exif's
   standard tag. Other formats (HEIC, CR3, RAF), and serials that are only in a maker note, aren't
   read, and those photos are listed as unplaced. File names give the shooting order, so correct the
-  photos before you rename them.
+  photos before you rename them. They may be sorted into folders, such as raw/ and jpg/ or one for
+  each date.
 - **Sidecars** are XMP files named like IMG_0001.JPG.xmp, with the time in UTC. If a photo already
   has one from another program, it's left alone and the photo is listed as unplaced.
 
@@ -56,6 +57,8 @@ fn main() {
   from three pairs at different places, each more than the same-place distance from the other two.
   A change with fewer than three such pairs goes unnoticed, and its photos are off by the change. So
   do two changes in a row that have equally many pairs, since neither would place those photos.
+- **Photos whose counter started again should stay in their cards' folders,** with names that sort
+  in the order that the cards were used. Otherwise their order can't be told.
 - **No sidecar is ever removed.** If a photo that an earlier run placed is now listed as unplaced,
   delete its sidecar yourself.
 

@@ -8,22 +8,44 @@ const counter_size = 10_000
 const series_size = 1000
 const year = 24h * 365
 
-// Orders each camera's photos by folder and then by file.
+// Orders the photos by camera, and each camera's as they were taken.
 pub fn in_shooting_order(photos: [Photo]) -> List<Photo> {
   claim is_permutation(result, photos)
 
-  groups = photos.group_by(photo => group_of(photo))
-  keys = groups.keys().sorted_by(((serial, folder)) => (serial, natural_key(folder), folder))
+  by_serial = photos.group_by(photo => photo.serial)
+  by_serial.keys().sorted().flat_map(serial => order_camera(by_serial[serial]))
+}
+
+// Folders may be cards that follow each other, or may split one run of shots by format, date or
+// subject. Names can't always tell which, so the order that suits the clock better is used.
+fn order_camera(photos: [Photo]) -> List<Photo> {
+  claim is_permutation(result, photos)
+
+  by_folder = folder_by_folder(photos)
+  if has_reused_name(photos) { return by_folder }
+  together = order_folder(photos)
+  if (jumps_in(by_folder), leaps_in(by_folder)) < (jumps_in(together), leaps_in(together)) {
+    by_folder
+  } else {
+    together
+  }
+}
+
+fn folder_by_folder(photos: [Photo]) -> List<Photo> {
+  claim is_permutation(result, photos)
+
+  groups = photos.group_by(photo => folder_of(photo))
+  keys = groups.keys().sorted_by(folder => (natural_key(folder), folder))
   var ordered = List<Photo>()
   prove every j in 0..keys.size {
     every i in 0..j { keys[i] != keys[j] }
   }
 
-  prove every photo in photos { keys.has(group_of(photo)) }
+  prove every photo in photos { keys.has(folder_of(photo)) }
   for at, key in keys {
     invariant every photo in photos {
       ordered.count_of(photo)
-        == if keys[..at].has(group_of(photo)) { photos.count_of(photo) } else { 0 }
+        == if keys[..at].has(folder_of(photo)) { photos.count_of(photo) } else { 0 }
     }
 
     invariant every photo in ordered { photos.count_of(photo) > 0 }
@@ -34,11 +56,23 @@ pub fn in_shooting_order(photos: [Photo]) -> List<Photo> {
   ordered
 }
 
-fn group_of(photo: Photo) -> (Text, Text) { (photo.serial, copy folder_and_stem(photo.name).0) }
+fn folder_of(photo: Photo) -> Text { folder_and_stem(photo.name).0 }
+
+// Whether shots from two different seconds have one name, so the counter has started again.
+fn has_reused_name(photos: [Photo]) -> Bool {
+  var seconds = Map<Text, Moment>()
+  for photo in photos {
+    second = photo.camera_time.round_down(1s)
+    if seconds.get_or_insert(folder_and_stem(photo.name).1, second) != second { return true }
+  }
+
+  false
+}
 
 // How a folder's names give the order of its shots.
 type Numbering = counter_from(Int) | series_and_counter | whole_names
 
+// Orders the photos as one folder's, whichever folders they're in.
 fn order_folder(photos: [Photo]) -> List<Photo> {
   claim is_permutation(result, photos)
 
@@ -66,7 +100,7 @@ fn ordered_by(numbering: Numbering, photos: [Photo]) -> List<Photo> {
       (Int.max_value(), natural_key(folder_and_stem(photo.name).1))
     }
 
-    (shot, photo.camera_time, photo.name)
+    (shot, photo.camera_time, file_name(photo.name), photo.name)
   })
 
   for next in 1..ordered.size {
@@ -102,6 +136,16 @@ fn jumps_in(photos: [Photo]) -> Int {
   jumps
 }
 
+// Counts just the leaps ahead.
+fn leaps_in(photos: [Photo]) -> Int {
+  var leaps = 0
+  for at in 1..photos.size {
+    if photos[at].camera_time - photos[at - 1].camera_time > year { leaps += 1 }
+  }
+
+  leaps
+}
+
 // Whether the names are one run of numbered series that each end at 999, as where P1000999 is
 // followed by P1010001. Names like P5010120 and P5020121, which have a date there, leave wide gaps.
 fn are_short_series(photos: [Photo]) -> Bool {
@@ -131,6 +175,8 @@ fn has_reused_counter(photos: [Photo]) -> Bool {
 
   false
 }
+
+fn file_name(name: Str) -> Str { name.cut_last('/').1 else name }
 
 // Splits "a/b/c.jpg" into "a/b" and "c".
 fn folder_and_stem(name: Str) -> (Str, Str) {

@@ -26,7 +26,15 @@ test "two series that use the same counters aren't shuffled together" {
 }
 
 test "folders come before counters, which may start again on each card" {
-  expect is_restored(["card 9/IMG_0500.JPG", "Card 10/IMG_0001.JPG", "card 10/b/IMG_0001.JPG"])
+  expect is_restored_with_times([
+    "card 9/IMG_0500.JPG",
+    "Card 10/IMG_0001.JPG",
+    "card 10/b/IMG_0001.JPG",
+  ])
+}
+
+test "counters come before folders where the clock suits both orders" {
+  expect is_restored(["b/IMG_0001.JPG", "a/IMG_0001.NEF", "b/IMG_0002.JPG", "a/IMG_0002.NEF"])
 }
 
 test "other names are ordered with their numbers as numbers" {
