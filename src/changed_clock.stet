@@ -34,11 +34,15 @@ pub fn mark_changed_stretches(
 // Whether these photos, as a segment by themselves, have pairs at three different places. Fewer
 // could come from a stale position, or suit the track by chance.
 pub fn shows_changed_clock(stretch: [Photo], track: Track, options: Options) -> Bool {
+  // Most stretches are short or from one long stay, and aren't worth a search of the track.
+  meters = options.same_place_meters
+  if not has_three_apart(stretch.filter_map(photo => photo.position), meters) { return false }
+
   own = pair_segment(stretch, track, options) catch _ { return false }
   var places = List<Position>()
   for at, photo in stretch {
     if own.evidence[at] is :paired(_) and photo.position is some(place) { places.push(place) }
   }
 
-  has_three_apart(places, options.same_place_meters)
+  has_three_apart(places, meters)
 }
