@@ -5,6 +5,7 @@ pub module
 
 import grants
 import io
+import ./src/changed_clock
 import ./src/correction
 import ./src/exif
 import ./src/fit
@@ -141,6 +142,13 @@ pub fn correct_photos(photos: [Photo], track: Track, options: Options = Options 
   claim every camera in result.cameras {
     every segment in camera.segments {
       rules.uses_its_fit(segment) and rules.is_near_geotags(segment.entries, options.max_reach)
+    }
+  }
+
+  // No photo in a stretch that shows a changed clock gets a time, and no other gets that reason.
+  claim every camera in result.cameras {
+    every segment in camera.segments {
+      changed_clock.withholds_changed_stretches(segment, track, options)
     }
   }
 

@@ -4,10 +4,44 @@
 import ./options { Options }
 import ./pairing { Evidence, pair_segment }
 import ./photo { Photo, Position }
+import ./report { Segment }
+import ./rules { photos_in }
 import ./track { Track, has_three_apart }
 
-// Returns whether each photo of a segment is in a stretch that shows a changed clock. A stretch is
-// all the photos between two neighboring paired ones, or before the first, or after the last.
+// A stretch is all the photos between two neighboring paired ones, or before the first, or after
+// the last.
+spec fn is_stretch(evidence: [Evidence], start: Int, end: Int) -> Bool {
+  0 <= start < end <= evidence.size
+    and (start == 0 or evidence[start - 1] is :paired(_))
+    and (end == evidence.size or evidence[end] is :paired(_))
+    and every at in start..end { evidence[at] is not :paired(_) }
+}
+
+// Whether no photo is placed in a stretch that shows a changed clock, and no other has that reason.
+pub spec fn withholds_changed_stretches(segment: Segment, track: Track, options: Options) -> Bool {
+  photos = photos_in(segment)
+  if pair_segment(photos, track, options) returns pairing {
+    (every at, entry in segment.entries {
+      if pairing.evidence[at] is :paired(_) { entry.outcome is not :unplaced(:clock_changed) }
+    })
+      and every start in 0..photos.size {
+        every end in start..=photos.size {
+          if is_stretch(pairing.evidence, start, end)
+              and shows_changed_clock(photos[start..end], track, options) returns is_changed {
+            every at in start..end {
+              if is_changed {
+                segment.entries[at].outcome is :unplaced(_)
+              } else {
+                segment.entries[at].outcome is not :unplaced(:clock_changed)
+              }
+            }
+          }
+        }
+      }
+  }
+}
+
+// Returns whether each photo of a segment is in a stretch that shows a changed clock.
 pub fn mark_changed_stretches(
   photos: [Photo],
   evidence: [Evidence],
@@ -16,8 +50,42 @@ pub fn mark_changed_stretches(
 ) -> List<Bool> {
   require evidence.size == photos.size
 
+  claim result.size == photos.size
+  claim every at, item in evidence {
+    if item is :paired(_) { not result[at] }
+  }
+
+  claim every first in 0..photos.size {
+    every after in first..=photos.size {
+      if is_stretch(evidence, first, after) {
+        every at in first..after {
+          result[at] == shows_changed_clock(photos[first..after], track, options)
+        }
+      }
+    }
+  }
+
   var marks = List<Bool>()
   while marks.size < photos.size {
+    invariant marks.size <= photos.size
+    invariant marks.size == 0
+      or marks.size == photos.size
+      or evidence[marks.size - 1] is :paired(_)
+      or evidence[marks.size] is :paired(_)
+    invariant every at in 0..marks.size {
+      if evidence[at] is :paired(_) { not marks[at] }
+    }
+
+    invariant every first in 0..marks.size {
+      every after in first..=marks.size {
+        if is_stretch(evidence, first, after) {
+          every at in first..after {
+            marks[at] == shows_changed_clock(photos[first..after], track, options)
+          }
+        }
+      }
+    }
+
     start = marks.size
     if evidence[start] is :paired(_) {
       marks.push(false)
@@ -33,7 +101,7 @@ pub fn mark_changed_stretches(
 
 // Whether these photos, as a segment by themselves, have pairs at three different places. Fewer
 // could come from a stale position, or suit the track by chance.
-pub fn shows_changed_clock(stretch: [Photo], track: Track, options: Options) -> Bool {
+fn shows_changed_clock(stretch: [Photo], track: Track, options: Options) -> Bool {
   // Most stretches are short or from one long stay, and aren't worth a search of the track.
   meters = options.same_place_meters
   if not has_three_apart(stretch.filter_map(photo => photo.position), meters) { return false }

@@ -3,7 +3,7 @@
 part proofs/correction
 
 import time { Date }
-import ./changed_clock { mark_changed_stretches }
+import ./changed_clock { mark_changed_stretches, withholds_changed_stretches }
 import ./fit { Fit, Pair, leftover_error }
 import ./options { Options }
 import ./pairing { Pairing, pair_segment }
@@ -22,6 +22,10 @@ pub fn correct_photos(photos: [Photo], track: Track, options: Options) -> Report
 
   claim every camera in result.cameras {
     every segment in camera.segments { is_in_order(segment.entries) }
+  }
+
+  claim every camera in result.cameras {
+    every segment in camera.segments { withholds_changed_stretches(segment, track, options) }
   }
 
   // A segment's times depend on its own photos, and on no others.
@@ -57,6 +61,7 @@ fn correct_camera(photos: [Photo], track: Track, options: Options) -> List<Segme
 
   // Within a segment, corrected times keep the order of the camera times.
   claim every segment in result { is_in_order(segment.entries) }
+  claim every segment in result { withholds_changed_stretches(segment, track, options) }
 
   segments = split(photos, options.factory_dates).map(span => {
     correct_segment(photos[span.start..span.end], span.reset, track, options)
@@ -98,6 +103,7 @@ fn correct_segment(photos: [Photo], reset: Reset?, track: Track, options: Option
   claim rules.uses_its_fit(result)
   claim rules.is_near_geotags(result.entries, options.max_reach)
   claim rules.fits_sidecars(result.entries)
+  claim withholds_changed_stretches(result, track, options)
 
   pairing = pair_segment(photos, track, options) catch why {
     reason: Reason = match why {

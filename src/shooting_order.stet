@@ -13,7 +13,25 @@ pub fn in_shooting_order(photos: [Photo]) -> List<Photo> {
   claim is_permutation(result, photos)
 
   by_serial = photos.group_by(photo => photo.serial)
-  by_serial.keys().sorted().flat_map(serial => order_camera(by_serial[serial]))
+  serials = by_serial.keys().sorted()
+  var ordered = List<Photo>()
+  prove every j in 0..serials.size {
+    every i in 0..j { serials[i] != serials[j] }
+  }
+
+  prove every photo in photos { serials.has(photo.serial) }
+  for at, serial in serials {
+    invariant every photo in photos {
+      ordered.count_of(photo)
+        == if serials[..at].has(photo.serial) { photos.count_of(photo) } else { 0 }
+    }
+
+    invariant every photo in ordered { photos.count_of(photo) > 0 }
+
+    ordered.append(order_camera(by_serial[serial]))
+  }
+
+  ordered
 }
 
 // Folders may be cards that follow each other, or may split one run of shots by format, date or
