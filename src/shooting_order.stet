@@ -11,6 +11,9 @@ const year = 24h * 365
 // Orders the photos by camera, and each camera's as they were taken.
 pub fn in_shooting_order(photos: [Photo]) -> List<Photo> {
   claim is_permutation(result, photos)
+  claim every photo in photos {
+    identical(taken_by(photo.serial, result), order_camera(taken_by(photo.serial, photos)))
+  }
 
   by_serial = photos.group_by(photo => photo.serial)
   serials = by_serial.keys().sorted()
@@ -28,16 +31,33 @@ pub fn in_shooting_order(photos: [Photo]) -> List<Photo> {
 
     invariant every photo in ordered { photos.count_of(photo) > 0 }
 
-    ordered.append(order_camera(by_serial[serial]))
+    invariant every photo in ordered { serials[..at].has(photo.serial) }
+    invariant every done in serials[..at] {
+      identical(taken_by(done, ordered), order_camera(by_serial[done]))
+    }
+
+    own = order_camera(by_serial[serial])
+    prove every photo in own { photo.serial == serial }
+    prove identical(taken_by(serial, own), own) and taken_by(serial, ordered).size == 0
+    prove every done in serials[..at] { taken_by(done, own).size == 0 }
+    ordered.append(own)
   }
 
   ordered
+}
+
+spec fn taken_by(serial: Text, photos: [Photo]) -> [Photo] {
+  photos.filter(photo => photo.serial == serial)
 }
 
 // Folders may be cards that follow each other, or may split one run of shots by format, date or
 // subject. Names can't always tell which, so the order that suits the clock better is used.
 fn order_camera(photos: [Photo]) -> List<Photo> {
   claim is_permutation(result, photos)
+
+  // Unless a name is used for two shots, folders never add to a camera's jumps.
+  claim if has_one_shot_per_name(photos) { jump_count(result) <= jump_count(order_folder(photos)) }
+  claim if not has_one_shot_per_name(photos) { identical(result, folder_by_folder(photos)) }
 
   by_folder = folder_by_folder(photos)
   if has_reused_name(photos) { return by_folder }
@@ -47,6 +67,22 @@ fn order_camera(photos: [Photo]) -> List<Photo> {
   } else {
     together
   }
+}
+
+spec fn has_one_shot_per_name(photos: [Photo]) -> Bool {
+  every a in photos {
+    every b in photos {
+      if folder_and_stem(a.name).1 == folder_and_stem(b.name).1 {
+        a.camera_time.round_down(1s) == b.camera_time.round_down(1s)
+      }
+    }
+  }
+}
+
+spec fn jump_count(photos: [Photo]) -> Int {
+  if photos.size < 2 { return 0 }
+  step = photos[photos.size - 1].camera_time - photos[photos.size - 2].camera_time
+  jump_count(photos[..photos.size - 1]) + if step < 0s or step > 8760h { 1 } else { 0 }
 }
 
 fn folder_by_folder(photos: [Photo]) -> List<Photo> {
@@ -78,8 +114,20 @@ fn folder_of(photo: Photo) -> Text { folder_and_stem(photo.name).0 }
 
 // Whether shots from two different seconds have one name, so the counter has started again.
 fn has_reused_name(photos: [Photo]) -> Bool {
+  claim result == not has_one_shot_per_name(photos)
+
   var seconds = Map<Text, Moment>()
-  for photo in photos {
+  for at, photo in photos {
+    invariant every done in photos[..at] {
+      seconds.get(folder_and_stem(done.name).1) == done.camera_time.round_down(1s)
+    }
+
+    invariant every stem, second in seconds {
+      any done in photos[..at] {
+        folder_and_stem(done.name).1 == stem and done.camera_time.round_down(1s) == second
+      }
+    }
+
     second = photo.camera_time.round_down(1s)
     if seconds.get_or_insert(folder_and_stem(photo.name).1, second) != second { return true }
   }
@@ -146,8 +194,12 @@ fn shot_number(name: Str, numbering: Numbering) -> Int? {
 
 // Counts the times that the clock goes back, or leaps ahead as if a reset had been undone.
 fn jumps_in(photos: [Photo]) -> Int {
+  claim result == jump_count(photos)
+
   var jumps = 0
   for at in 1..photos.size {
+    invariant jumps == jump_count(photos[..min(at, photos.size)])
+
     if not (0s <= photos[at].camera_time - photos[at - 1].camera_time <= year) { jumps += 1 }
   }
 
