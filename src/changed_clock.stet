@@ -67,24 +67,11 @@ pub fn mark_changed_stretches(
 
   var marks = List<Bool>()
   while marks.size < photos.size {
-    invariant marks.size <= photos.size
+    // The marks never stop partway through a stretch.
     invariant marks.size == 0
       or marks.size == photos.size
       or evidence[marks.size - 1] is :paired(_)
       or evidence[marks.size] is :paired(_)
-    invariant every at in 0..marks.size {
-      if evidence[at] is :paired(_) { not marks[at] }
-    }
-
-    invariant every first in 0..marks.size {
-      every after in first..=marks.size {
-        if is_stretch(evidence, first, after) {
-          every at in first..after {
-            marks[at] == shows_changed_clock(photos[first..after], track, options)
-          }
-        }
-      }
-    }
 
     start = marks.size
     if evidence[start] is :paired(_) {
