@@ -1,10 +1,5 @@
 # Notes
 
-## Open questions about the spec
-- **How much does the track have to show before a segment is placed?** One pair is enough if nothing speaks against it, and photos from when the logger was off count neither way. So a wrong track can still place a segment that has one geotagged photo, or whose other photos would fall outside the track's hours. So can the right track, if the logger was off for those photos: one taken hours after it was switched off at a hotel gets the time of arrival. Asking for two or three pairs would prevent most of that, and leave more short segments unplaced. On the other hand, a segment is unplaced if a running logger was left behind for half of its geotagged photos.
-- **Does every photo on the factory date start a segment?** Here only the one that lands on it does, or else each photo of that day would be alone in its segment. So a second reset on that same day is noticed only if time goes backward. If it isn't, the photos after it can be hours off.
-- **Which date is the factory default?** It differs among cameras, so it's an option. It isn't every January 1, since that would split a trip over New Year.
-
 ## Rules that must always hold
 1. No photo is lost: each is in exactly one segment, in camera-time order, and is reported once, as placed or as unplaced.
 2. A segment starts where the clock goes backward or lands on the factory date, and nowhere else.
@@ -17,10 +12,14 @@
 9. Unless a name is used for two shots, sorting photos into folders never gives a camera more jumps than it has in one folder.
 
 ## Other rules
+- Only the photo that lands on a factory date starts a segment, and not the others of that day. So a second reset on that day starts one only if time goes backward. The factory dates are an option.
+- One pair places a segment if nothing speaks against it, and photos from when the logger was off count neither way. So a wrong track can place a segment that has one geotagged photo, or whose other photos would fall outside the track's hours.
 - A photo is paired only if it has a position of its own. Its track point is the closest one of the visit that suits the most photos in its segment, where a burst counts once.
 - A pair counts for less the longer the track stayed near the photo or near the track point, and there's no pair if either stay is over `max_stay`. The leftover error uses the same weights.
-- A place counts as passed if it's within a step's length of a track point, so a sparse track's other passes can make a photo ambiguous, though they can't pair it. A step of over 15 minutes means that the logger was off, and one of over 350 m a second is a bad fix. Neither passes anything.
-- A segment is unplaced if equally good fits disagree about all its pairs, or if the track shows at least as many of its photos to have been elsewhere as it confirms. That includes photos of places that the track never came near. No photo counts against a fit if the logger was off, or may have passed the place between two points.
+- A place counts as passed if it's within a step's length of a track point, so a sparse track's other passes can make a photo ambiguous, though they can't pair it. A step of over 15 minutes means that the logger was off, and one of over 350 m a second is a bad fix. Neither passes anything. So with a logger that saves less often than that, a photo can be put at another pass.
+- A lone geotag near a U-turn can take the other pass, which was 12 minutes off with a logger that saves every 5 minutes.
+- A track that keeps passing the same places may be slow: a year of one daily walk takes minutes.
+- A segment is unplaced if equally good fits disagree about all its pairs, or if the track shows at least as many of its photos to have been elsewhere as it confirms. That includes photos of places that the track never came near. So a segment is unplaced if a running logger was left behind for half of its geotags. No photo counts against a fit if the logger was off, or may have passed the place between two points.
 - A clock that's changed without going backward starts no segment, and the side with more agreeing photos gets the fit. A stretch is all of a segment's photos between two neighboring paired photos, or before its first, or after its last. It shows a changed clock if, as a segment by itself, it would be placed from three pairs whose photos' positions are each over `same_place_meters` from the other two. Then all its photos are unplaced, with or without a position.
 - A photo that's further than `max_reach` from its segment's pairs, or whose time is out of range, has that reason even in such a stretch. The changed clock outranks a sidecar that's in use or can't be saved, since those reasons give a time.
 - Pairs that span less than a day give little drift, unless they're many and precise, since their noise would pass for a large one. So a clock that does drift fast is corrected less well days after such pairs.

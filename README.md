@@ -59,8 +59,13 @@ fn main() {
   do two changes in a row that have equally many pairs, since neither would place those photos.
 - **Photos whose counter started again should stay in their cards' folders,** with names that sort
   in the order that the cards were used. Otherwise their order can't be told.
+- **A reset can be hidden by the other order.** A camera's photos are taken folder by folder or as
+  one folder, whichever gives its clock fewer jumps. So two cards that share no name are taken in
+  the wrong order if the later one has both the lower numbers and the earlier times, within a year.
 - **No sidecar is ever removed.** If a photo that an earlier run placed is now listed as unplaced,
   delete its sidecar yourself.
+- **One pair places a segment** if nothing speaks against it. So a photo from after the logger was
+  switched off at its place can be hours early.
 
 ## Try the demo
 
@@ -95,7 +100,10 @@ The rules about a report hold for every call that returns one. The main claims a
 **The report**
 - Each photo is in it once, under its own serial, and in the order given. For a folder, each file
   that's listed and taken for a photo is either read into it or reported as unread. Which files count
-  as photos, and their shooting order, are only tested.
+  as photos, and their order within a folder, are only tested.
+- Unless a camera uses one name for shots from two seconds, its order has no more jumps than the
+  one-folder order. If it does, it's taken folder by folder. That the one-folder order is the same
+  as with the files moved into one folder, and how a tie is settled, are only tested.
 - Each segment is in camera-time order. It starts where time goes backward or lands on a factory
   date, and nowhere else, and its `reset` says which. If both happened, that's `:factory_date`.
 - Each segment is corrected from its own photos alone, so a battery swap can't bend earlier times.
@@ -104,6 +112,9 @@ The rules about a report hold for every call that returns one. The main claims a
 - A photo is placed only if its segment has geotagged photos, and it's between them or within
   `max_reach` of one. That the track settles their times, and that a good trip is placed at all, are
   only tested.
+- If a stretch between paired photos is found to show a changed clock, none of its photos is placed,
+  and no other photo is given that reason. Every stretch is tried. Whether one shows a changed clock
+  is only tested.
 - `placed()` and `unplaced()` between them list each photo once, with its own time or reason, and
   `placed()` is in time order.
 
@@ -127,7 +138,10 @@ The rules about a report hold for every call that returns one. The main claims a
   apart, and that a repeated walk or a track that only crosses the trip places nothing. A wrong
   track, or one with gaps, can still suit a segment by chance, as [NOTES.md](NOTES.md) explains.
 - **That a folder's resets are the clock's own.** The proofs take the shooting order as given. Drawn
-  cards with rollovers, deleted shots, bursts and resets are compared with their true order.
+  cards with rollovers, deleted shots, bursts and resets are compared with their true order, and so
+  are cards with a battery swap that were sorted into folders by format, date, town or at random.
+- **That a changed clock is noticed.** Drawn walks with up to three changes are compared with their
+  true times, and the search for three different places with one that tries every three.
 - Reading Exif and GPX, pairing, the arithmetic of a fit, a photo's `evidence`, which reason an
   unplaced photo gets, and each camera's counts and leftover error. The Exif reader has been tried on
   generated files only, and on none from a real camera.

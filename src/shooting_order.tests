@@ -37,6 +37,11 @@ test "counters come before folders where the clock suits both orders" {
   expect is_restored(["b/IMG_0001.JPG", "a/IMG_0001.NEF", "b/IMG_0002.JPG", "a/IMG_0002.NEF"])
 }
 
+test "cards that share no name are taken by their counters if that leaves no jump" {
+  // Nothing tells these from one card's photos that were sorted by subject.
+  expect is_restored_with_times(["card 2/IMG_0001.JPG", "card 1/IMG_0101.JPG"])
+}
+
 test "other names are ordered with their numbers as numbers" {
   expect is_restored(["trip-2.jpg", "trip-010.jpg", "trip-11.jpg"])
   expect is_restored(["20261231_235900.jpg", "20270101_000100.jpg"])
