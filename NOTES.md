@@ -1,5 +1,8 @@
 # Notes
 
+## Open questions
+- Is a photo that I've read myself, and whose serial is empty, "one with no serial"? It's taken to be, so its hints are listed as "that photo couldn't be read". The track still places it, as it does with no hints.
+
 ## Rules that must always hold
 1. No photo is lost: each is in exactly one segment, in camera-time order, and is reported once, as placed or as unplaced.
 2. A segment starts where the clock goes backward or lands on the factory date, and nowhere else.
@@ -7,25 +10,33 @@
 4. Within a segment, correcting never swaps two photos.
 5. Nothing is written outside the folder that I gave.
 6. My photos, and the sidecars that hold my edits, are never overwritten.
-7. If the track can't tell when a segment's photos were taken, they're listed as unplaced, and no time is guessed.
+7. If neither the track nor a known time can tell when a segment's photos were taken, they're listed as unplaced, and no time is guessed.
 8. No photo in a stretch that shows a changed clock is given a time or a new sidecar.
 9. Unless a name is used for two shots, sorting photos into folders never gives a camera more jumps than it has in one folder.
+10. No photo is placed further than the tolerance from a known time that I gave for it, unless that hint is listed as unused.
+11. A hint changes nothing outside its photo's segment, except its camera's totals. It never changes the shooting order or the segments.
 
 ## Other rules
 - Only the photo that lands on a factory date starts a segment, and not the others of that day. So a second reset on that day starts one only if time goes backward. The factory dates are an option.
 - One pair places a segment if nothing speaks against it, and photos from when the logger was off count neither way. So a wrong track can place a segment that has one geotagged photo, or whose other photos would fall outside the track's hours.
-- A photo is paired only if it has a position of its own. Its track point is the closest one of the visit that suits the most photos in its segment, where a burst counts once.
+- A photo is paired with the track only if it has a position of its own or a known place. Its track point is the closest one of the visit that suits the most photos in its segment, where a burst counts once.
 - A pair counts for less the longer the track stayed near the photo or near the track point, and there's no pair if either stay is over `max_stay`. The leftover error uses the same weights.
 - A place counts as passed if it's within a step's length of a track point, so a sparse track's other passes can make a photo ambiguous, though they can't pair it. A step of over 15 minutes means that the logger was off, and one of over 350 m a second is a bad fix. Neither passes anything. So with a logger that saves less often than that, a photo can be put at another pass.
 - A lone geotag near a U-turn can take the other pass, which was 12 minutes off with a logger that saves every 5 minutes.
 - A track that keeps passing the same places may be slow: a year of one daily walk takes minutes.
-- A segment is unplaced if equally good fits disagree about all its pairs, or if the track shows at least as many of its photos to have been elsewhere as it confirms. That includes photos of places that the track never came near. So a segment is unplaced if a running logger was left behind for half of its geotags. No photo counts against a fit if the logger was off, or may have passed the place between two points.
-- A clock that's changed without going backward starts no segment, and the side with more agreeing photos gets the fit. A stretch is all of a segment's photos between two neighboring paired photos, or before its first, or after its last. It shows a changed clock if, as a segment by itself, it would be placed from three pairs whose photos' positions are each over `same_place_meters` from the other two. Then all its photos are unplaced, with or without a position.
+- A segment with no known time is unplaced if equally good fits disagree about all its pairs, or if the track shows at least as many of its photos to have been elsewhere as it confirms. That includes photos of places that the track never came near. So a segment is unplaced if a running logger was left behind for half of its geotags. No photo counts against a fit if the logger was off, or may have passed the place between two points.
+- A clock that's changed without going backward starts no segment, and the side with a known time gets the fit, or else the side with more agreeing photos. A stretch is all of a segment's photos between two neighboring paired photos, which include those with known times, or before its first, or after its last. It shows a changed clock if, as a segment by itself, it would be placed from three pairs whose photos' positions are each over `same_place_meters` from the other two. Then all its photos are unplaced, with or without a position.
 - A photo that's further than `max_reach` from its segment's pairs, or whose time is out of range, has that reason even in such a stretch. The changed clock outranks a sidecar that's in use or can't be saved, since those reasons give a time.
 - Pairs that span less than a day give little drift, unless they're many and precise, since their noise would pass for a large one. So a clock that does drift fast is corrected less well days after such pairs.
+- Known times alone set a segment's offset, and geotags only help with its drift. They may take the fit at most a second further from the known times than those would be by themselves, and never past the tolerance. If they'd do more, the known times give the drift too.
+- Whether known times fit one clock is judged by their own least-squares fit, so geotags can neither cause that reason nor lift it. It outranks every other reason in its segment.
+- A known time counts like a pair whose stay is one second, so it far outweighs a walker's geotags in the leftover error. Its photo's position is ignored.
+- A photo with several known times is one pair, halfway between the earliest and the latest. Each of them has to be within the tolerance.
+- Known places are different unless their coordinates are equal. A photo that's given different places keeps its own geotag, and its known times are still used. The report always shows a photo's own geotag.
+- An unused hint that was given twice is listed once, where it first came.
 - Photos whose corrected time would be outside the years 0 to 9999 are unplaced.
 - A GPX point with no time is passed over, and a time with no zone is UTC. A bad position or time refuses the whole file, and so does one that is spelled with character references.
-- A photo's position of exactly 0, 0, or one marked void, counts as no position. If its GPS data is cut off, the photo is unplaced as damaged.
+- In a file, a position of exactly 0, 0, or one marked void, counts as no position. A known place of 0, 0 is a place. If its GPS data is cut off, the photo is unplaced as damaged.
 - Each camera's photos are taken either folder by folder or as if they were all in one folder, whichever order has fewer jumps. A jump is a step back in camera time, or a leap ahead of over 365 days. A tie goes to the order with fewer leaps ahead, and then to the one-folder order.
 - A camera's photos are always taken folder by folder if it uses one name for shots from two different seconds, even within one folder. Names are compared without their folders and extensions, and case matters.
 - Within a folder, shooting order is by the four-digit counter of a name like IMG_0001, whatever its prefix. Other names come after those, ordered with their numbers as numbers. So are all of a camera's names in a folder where two prefixes share a counter.
