@@ -11,6 +11,7 @@ import ./src/exif
 import ./src/fit
 import ./src/folder { read_folder }
 import ./src/gpx
+import ./src/hints as hinting
 import ./src/options as settings
 import ./src/pairing
 import ./src/photo
@@ -32,6 +33,8 @@ pub type Options = settings.Options
 pub type Meters = settings.Meters
 pub type PositiveDuration = settings.PositiveDuration
 pub type PartsPerMillion = settings.PartsPerMillion
+pub type Hint = hinting.Hint
+pub type Known = hinting.Known
 
 // What comes out.
 pub type Report = report.Report
@@ -48,6 +51,8 @@ pub type Placed = report.Placed
 pub type Unplaced = report.Unplaced
 pub type Reason = report.Reason
 pub type ExifError = exif.ExifError
+pub type UnusedHint = hinting.UnusedHint
+pub type HintProblem = hinting.HintProblem
 
 // Returns a GPX file's timed track points, for `Track.new`. To use several files, join the lists.
 pub fn read_gpx(text: Str) -> List<TrackPoint> fails GpxError { gpx.read_points(text) }
@@ -59,6 +64,7 @@ pub fn correct_folder(
   folder: grants.Writable,
   track: Track,
   options: Options = Options {},
+  hints: [Hint] = [],
 ) -> Report fails io.Error uses files {
   // It changes files only by saving them through `folder`, and only under a sidecar's name.
   claim never uses files except [files.read, grants.Writable.save, grants.Writable.save_new]
@@ -89,8 +95,9 @@ pub fn correct_folder(
 
   // The report is the preview's, apart from marks on the photos whose sidecars weren't written.
   claim if succeeds {
-    last preview_folder(previewed, used_track, used_options) returned preview
+    last preview_folder(previewed, used_track, used_options, used_hints) returned preview
       and identical((previewed, used_track, used_options), (folder.readable, track, options))
+      and identical(used_hints, hints)
       and rules.only_marks_unwritten(preview, result)
       and (sidecar.write failed _ or identical(result, preview))
   }
@@ -98,7 +105,7 @@ pub fn correct_folder(
   // A photo stays placed only if its sidecar was saved with its time, or had that already.
   claim if succeeds { sidecar.have_their_sidecars(result.cameras) }
 
-  var corrected = preview_folder(folder.readable, track, options)
+  var corrected = preview_folder(folder.readable, track, options, hints)
   sidecar.write_all(folder, edit corrected)
   corrected
 }
@@ -109,22 +116,33 @@ pub fn preview_folder(
   folder: grants.Readable,
   track: Track,
   options: Options = Options {},
+  hints: [Hint] = [],
 ) -> Report fails io.Error uses files.read {
   // The report is that of `correct_photos` on the photos that were read, and lists the others.
   claim if succeeds {
     last read_folder(listed) returned found
       and identical(listed, folder)
-      and identical(result.cameras, correct_photos(found.photos, track, options).cameras)
+      and identical(result.cameras, correct_photos(found.photos, track, options, hints).cameras)
       and result.unread == found.unread
   }
 
   contents = read_folder(folder)
-  Report { ..correct_photos(contents.photos, track, options), unread: contents.unread }
+  corrected = correct_photos(contents.photos, track, options, hints)
+  unread_names = Set.of(contents.unread.map(file => file.name))
+  unused_hints = hinting.explain_unread(corrected.unused_hints, unread_names)
+  Report { ..corrected, unread: contents.unread, unused_hints }
 }
 
 // Corrects photos that you've read yourself, and touches no file. Give each camera's photos in the
 // order that they were taken, and not sorted by camera time, which would hide a reset.
-pub fn correct_photos(photos: [Photo], track: Track, options: Options = Options {}) -> Report {
+pub fn correct_photos(
+  photos: [Photo],
+  track: Track,
+  options: Options = Options {},
+  hints: [Hint] = [],
+) -> Report {
+  spec checked = hinting.check_hints(hints, photos)
+
   // Each photo is in the report once, under its own serial, and in the order that it was given.
   claim rules.has_each_photo_once(result.cameras, photos) and result.unread.is_empty()
 
@@ -138,17 +156,27 @@ pub fn correct_photos(photos: [Photo], track: Track, options: Options = Options 
     every segment in camera.segments { rules.is_in_order(segment.entries) }
   }
 
-  // A time comes from the segment's own fit, and only where geotagged photos are there to back it.
+  // A time comes from the segment's own fit, and only where geotags or used hints back it.
   claim every camera in result.cameras {
     every segment in camera.segments {
-      rules.uses_its_fit(segment) and rules.is_near_geotags(segment.entries, options.max_reach)
+      rules.uses_its_fit(segment)
+        and rules.is_near_evidence(
+          segment.entries,
+          checked.about(rules.photos_in(segment)),
+          options.max_reach,
+        )
     }
   }
 
   // No photo in a stretch that shows a changed clock gets a time, and no other gets that reason.
   claim every camera in result.cameras {
     every segment in camera.segments {
-      changed_clock.withholds_changed_stretches(segment, track, options)
+      changed_clock.withholds_changed_stretches(
+        segment,
+        checked.about(rules.photos_in(segment)),
+        track,
+        options,
+      )
     }
   }
 
@@ -157,5 +185,5 @@ pub fn correct_photos(photos: [Photo], track: Track, options: Options = Options 
     every segment in camera.segments { rules.fits_sidecars(segment.entries) }
   }
 
-  correction.correct_photos(photos, track, options)
+  correction.correct_photos(photos, track, options, hints)
 }

@@ -337,3 +337,81 @@ test "cards whose counter started again are taken one after the other" {
   camera = expect_times(photos, swap_times)
   expect sizes(camera) == [3, 3] and camera.segments[1].reset == :factory_date
 }
+
+fn name_of(number: Int) -> Text { "IMG_{number.zero_pad(4)}.JPG" }
+
+// Says that the photo with this number is from where the walk was at this time of day.
+fn known_place(number: Int, time: Duration) -> Hint {
+  Hint { name: name_of(number), known: :place(along_road((time - 8h).seconds())) }
+}
+
+// Numbers the photos, and corrects a folder of them. Checks that a preview and `correct_photos` say
+// the same, and that just the placed photos have sidecars.
+fn hinted(photos: [Photo], hints: [Hint], track: Track = day_walk()) -> Report {
+  folder = fake_folder(numbered(photos))
+  for name in Fs.files.keys().filter(name => name.ends_with(".xmp")) { folder.remove(name) }
+  preview = preview_folder(folder.readable, track, hints: hints)
+  report = correct_folder(folder, track, hints: hints)
+  expect report == preview
+  expect correct_photos(read_folder(folder.readable).photos, track, hints: hints).cameras
+    == report.cameras
+  for photo in report.placed() {
+    expect written_time(folder.readable, photo.name) == photo.time
+  }
+
+  for photo in report.unplaced() { expect written_time(folder.readable, photo.name) is none }
+  report
+}
+
+// The placed photos' times of day, in order of their names.
+fn times_of(report: Report) -> List<Duration> {
+  report.placed().sorted_by(photo => photo.name[..]).map(photo => photo.time - june_1)
+}
+
+fn unused_in(report: Report) -> List<(Hint, HintProblem)> {
+  report.unused_hints.map(item => (item.hint, item.reason))
+}
+
+fn no_gps(times: [Duration], ahead: Duration) -> List<Photo> {
+  times.map(time => untagged(taken(time, ahead)))
+}
+
+test "a known place places a camera that has no GPS" {
+  report = hinted(no_gps([9h, 10h], 5m), [known_place(2, 10h)])
+  expect times_of(report) == [9h, 10h] and report.cameras[0].pair_count == 1
+  expect report.cameras[0].segments[0].entries.all(entry => entry.photo.position is none)
+}
+
+fn with_stale_position() -> List<Photo> {
+  no_gps([9h], 5m)
+    + [Photo { ..taken(10h, 5m), position: taken(9.5h).position }]
+    + no_gps([11h], 5m)
+}
+
+test "a known place stands in for a stale geotag" {
+  expect times_of(hinted(with_stale_position(), [])) == [8.5h, 9.5h, 10.5h]
+  report = hinted(with_stale_position(), [known_place(2, 10h)])
+  expect times_of(report) == [9h, 10h, 11h] and report.cameras[0].contradicted_count == 0
+}
+
+test "a known place can show a changed clock, as a geotag can" {
+  report = hinted(set_forward_before_noon()[..10], [known_place(9, 12.25h)])
+  expect unplaced(report) == [7, 8, 9, 10].map(number => (name_of(number), Reason.clock_changed))
+}
+
+test "a photo that's given different places keeps its own geotag" {
+  hints = [known_place(1, 10h), known_place(1, 11h)]
+  report = hinted([taken(9h, 5m)], hints)
+  expect times_of(report) == [9h]
+  expect unused_in(report) == hints.map(hint => (hint, HintProblem.different_places))
+}
+
+test "a hint for a file that isn't a readable photo is listed" {
+  folder = fake_folder([named("a.jpg", 0s), named(".hidden.jpg", 0s)])
+  folder.save("b.heic", "not a JPEG")
+  file_details.chmod("a.jpg", 0o200)
+  hints =
+    ["a.jpg", ".hidden.jpg", "b.heic"].map(name => Hint { name, known: :place(along_road(0)) })
+  expect correct_folder(folder, day_walk(), hints: hints).unused_hints.map(item => item.reason)
+    == [:unread_photo, :no_such_photo, :unread_photo]
+}

@@ -1,6 +1,7 @@
 // Finds the photos that their segment's fit doesn't suit, because the clock was changed in a way
 // that starts no segment: it was set forward, or set back by less than the time between two photos.
 
+import ./hints { Facts, at_known_places }
 import ./options { Options }
 import ./pairing { Evidence, pair_segment }
 import ./photo { Photo, Position }
@@ -18,8 +19,13 @@ spec fn is_stretch(evidence: [Evidence], start: Int, end: Int) -> Bool {
 }
 
 // Whether no photo is placed in a stretch that shows a changed clock, and no other has that reason.
-pub spec fn withholds_changed_stretches(segment: Segment, track: Track, options: Options) -> Bool {
-  photos = photos_in(segment)
+pub spec fn withholds_changed_stretches(
+  segment: Segment,
+  facts: [Facts],
+  track: Track,
+  options: Options,
+) -> Bool {
+  photos = at_known_places(photos_in(segment), facts)
   if pair_segment(photos, track, options) returns pairing {
     (every at, entry in segment.entries {
       if pairing.evidence[at] is :paired(_) { entry.outcome is not :unplaced(:clock_changed) }

@@ -5,6 +5,7 @@ part proofs/correction
 import time { Date }
 import ./changed_clock { mark_changed_stretches, withholds_changed_stretches }
 import ./fit { Fit, Pair, leftover_error }
+import ./hints { CheckedHints, Facts, Hint, at_known_places, check_hints }
 import ./options { Options }
 import ./pairing { Pairing, pair_segment }
 import ./photo { Photo }
@@ -14,7 +15,14 @@ import ./segments { Reset, Span, is_reset, split, tiles }
 import ./track { Track }
 
 // Each camera's photos are in shooting order. Those of different cameras may be mixed.
-pub fn correct_photos(photos: [Photo], track: Track, options: Options) -> Report {
+pub fn correct_photos(
+  photos: [Photo],
+  track: Track,
+  options: Options,
+  hints: [Hint] = [],
+) -> Report {
+  spec checked = check_hints(hints, photos)
+
   claim rules.has_each_photo_once(result.cameras, photos) and result.unread.is_empty()
   claim every camera in result.cameras {
     rules.is_split_at_resets(camera.segments, options.factory_dates)
@@ -25,35 +33,63 @@ pub fn correct_photos(photos: [Photo], track: Track, options: Options) -> Report
   }
 
   claim every camera in result.cameras {
-    every segment in camera.segments { withholds_changed_stretches(segment, track, options) }
-  }
-
-  // A segment's times depend on its own photos, and on no others.
-  claim every camera in result.cameras {
     every segment in camera.segments {
-      identical(segment, correct_segment(photos_in(segment), segment.reset, track, options))
+      withholds_changed_stretches(segment, checked.about(photos_in(segment)), track, options)
     }
   }
 
+  // A segment's times depend on its own photos and their hints, and on no others.
+  claim every camera in result.cameras {
+    every segment in camera.segments {
+      identical(
+        segment,
+        correct_segment(
+          photos_in(segment),
+          checked.about(photos_in(segment)),
+          segment.reset,
+          track,
+          options,
+        ),
+      )
+    }
+  }
+
+  checked_hints = check_hints(hints, photos)
   by_serial = photos.group_by(photo => photo.serial)
   Report {
     cameras: by_serial.keys().sorted().map(serial => {
-      summarize(serial, correct_camera(by_serial[serial], track, options))
+      summarize(serial, correct_camera(by_serial[serial], checked_hints, track, options))
     }),
+    unused_hints: checked_hints.unused,
   }
 }
 
-fn correct_camera(photos: [Photo], track: Track, options: Options) -> List<Segment> {
+fn correct_camera(
+  photos: [Photo],
+  hints: CheckedHints,
+  track: Track,
+  options: Options,
+) -> List<Segment> {
   spec spans = split(photos, options.factory_dates)
 
-  // A segment's times depend on its own photos, and on no others.
+  // A segment's times depend on its own photos and their hints, and on no others.
   claim result.size == spans.size
   claim every at, span in spans {
-    identical(result[at], correct_segment(photos[span.start..span.end], span.reset, track, options))
+    own = photos[span.start..span.end]
+    identical(result[at], correct_segment(own, hints.about(own), span.reset, track, options))
   }
 
   claim every segment in result {
-    identical(segment, correct_segment(photos_in(segment), segment.reset, track, options))
+    identical(
+      segment,
+      correct_segment(
+        photos_in(segment),
+        hints.about(photos_in(segment)),
+        segment.reset,
+        track,
+        options,
+      ),
+    )
   }
 
   claim identical(result.flat_map(segment => photos_in(segment)), photos)
@@ -61,10 +97,13 @@ fn correct_camera(photos: [Photo], track: Track, options: Options) -> List<Segme
 
   // Within a segment, corrected times keep the order of the camera times.
   claim every segment in result { is_in_order(segment.entries) }
-  claim every segment in result { withholds_changed_stretches(segment, track, options) }
+  claim every segment in result {
+    withholds_changed_stretches(segment, hints.about(photos_in(segment)), track, options)
+  }
 
   segments = split(photos, options.factory_dates).map(span => {
-    correct_segment(photos[span.start..span.end], span.reset, track, options)
+    own = photos[span.start..span.end]
+    correct_segment(own, hints.about(own), span.reset, track, options)
   })
 
   prove every at, span in spans {
@@ -85,7 +124,15 @@ fn correct_camera(photos: [Photo], track: Track, options: Options) -> List<Segme
   segments
 }
 
-fn correct_segment(photos: [Photo], reset: Reset?, track: Track, options: Options) -> Segment {
+fn correct_segment(
+  photos: [Photo],
+  facts: [Facts],
+  reset: Reset?,
+  track: Track,
+  options: Options,
+) -> Segment {
+  require facts.size == photos.size
+
   claim result.reset == reset
 
   // Each photo has one entry.
@@ -101,11 +148,12 @@ fn correct_segment(photos: [Photo], reset: Reset?, track: Track, options: Option
 
   claim is_in_order(result.entries)
   claim rules.uses_its_fit(result)
-  claim rules.is_near_geotags(result.entries, options.max_reach)
+  claim rules.is_near_evidence(result.entries, facts, options.max_reach)
   claim rules.fits_sidecars(result.entries)
-  claim withholds_changed_stretches(result, track, options)
+  claim withholds_changed_stretches(result, facts, track, options)
 
-  pairing = pair_segment(photos, track, options) catch why {
+  located = at_known_places(photos, facts)
+  pairing = pair_segment(located, track, options) catch why {
     reason: Reason = match why {
       :no_pairs => :no_pairs
       :ambiguous => :ambiguous
@@ -115,7 +163,7 @@ fn correct_segment(photos: [Photo], reset: Reset?, track: Track, options: Option
     return Segment { reset, fit: none, entries }
   }
 
-  is_changed = mark_changed_stretches(photos, pairing.evidence, track, options)
+  is_changed = mark_changed_stretches(located, pairing.evidence, track, options)
   entries = List.filled_by(photos.size, at => Entry {
     photo: photos[at],
     outcome: place(photos[at].camera_time, at, pairing, is_changed[at], options.max_reach),

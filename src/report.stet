@@ -3,6 +3,7 @@
 import system { FsError }
 import ./exif { ExifError }
 import ./fit { Fit }
+import ./hints { UnusedHint }
 import ./pairing { Evidence }
 import ./photo { Photo }
 import ./segments { Reset }
@@ -61,7 +62,12 @@ pub data Placed { name: Text, serial: Text, time: Moment, evidence: Evidence }
 pub data Unplaced { name: Text, reason: Reason }
 
 // The cameras are in order of their serials. `unread` has the files that gave no serial and time.
-pub data Report { cameras: List<Camera>, unread: List<Unplaced> = [] }
+// `unused_hints` is in the order that the hints were given, and has none twice.
+pub data Report {
+  cameras: List<Camera>,
+  unread: List<Unplaced> = [],
+  unused_hints: List<UnusedHint> = [],
+}
 
 // Returns the photos that were placed, from every camera, in corrected order.
 pub fn Report.placed(self) -> List<Placed> {

@@ -1,6 +1,7 @@
 // The terms of the claims about a report. They call none of the code that they judge.
 
 import time { Date }
+import ./hints { Facts }
 import ./photo { Photo }
 import ./report { Camera, Entry, Report, Segment }
 import ./segments { is_reason, is_reset }
@@ -78,20 +79,25 @@ pub spec fn uses_its_fit(segment: Segment) -> Bool {
   }
 }
 
-// Whether each placed photo is among geotagged photos of its segment, or within reach of them.
-pub spec fn is_near_geotags(entries: [Entry], max_reach: Duration) -> Bool {
-  every entry in entries {
+// Whether each placed photo is among photos of its segment that have a geotag or a used hint, or
+// within reach of them. `facts` has an item for each entry.
+pub spec fn is_near_evidence(entries: [Entry], facts: [Facts], max_reach: Duration) -> Bool {
+  facts.size == entries.size and every entry in entries {
     if entry.outcome is :placed(_, _) {
-      (any first in entries {
-        first.photo.position is not none
+      (any at, first in entries {
+        has_evidence(first.photo, facts[at])
           and first.photo.camera_time - entry.photo.camera_time <= max_reach
       })
-        and any last in entries {
-          last.photo.position is not none
+        and any at, last in entries {
+          has_evidence(last.photo, facts[at])
             and entry.photo.camera_time - last.photo.camera_time <= max_reach
         }
     }
   }
+}
+
+spec fn has_evidence(photo: Photo, facts: Facts) -> Bool {
+  photo.position is not none or facts.place is not none
 }
 
 // Whether each placed time is a whole millisecond in the years 0 to 9999, as a sidecar's is.
@@ -106,6 +112,7 @@ pub spec fn fits_sidecars(entries: [Entry]) -> Bool {
 // Whether `written` is `planned`, apart from marks on photos whose sidecars weren't written.
 pub spec fn only_marks_unwritten(planned: Report, written: Report) -> Bool {
   identical(written.unread, planned.unread)
+    and identical(written.unused_hints, planned.unused_hints)
     and written.cameras.size == planned.cameras.size
     and every at, camera in planned.cameras { is_marked_camera(camera, written.cameras[at]) }
 }

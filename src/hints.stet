@@ -1,0 +1,102 @@
+// What the photographer knows about single photos, and which of it can be used.
+
+import ./photo { Photo, Position }
+
+// A place stands in for the photo's geotag.
+pub type Known = place(Position)
+
+// `name` is the photo's name, exactly as the report gives it.
+pub data Hint { name: Text, known: Known }
+
+// Why a hint couldn't be used. If several apply, it's the first.
+pub type HintProblem = no_such_photo | unread_photo | shared_name | different_places
+
+HintProblem is Shown {
+  fn text(self) -> Text {
+    match self {
+      :no_such_photo => "no photo has that name"
+      :unread_photo => "that photo couldn't be read"
+      :shared_name => "several photos have that name"
+      :different_places => "that photo was given different places"
+    }
+  }
+}
+
+pub data UnusedHint { hint: Hint, reason: HintProblem }
+
+// `used` is by the photo's name. `unused` is in the order given, and has no hint twice.
+pub data CheckedHints { used: Map<Text, List<Hint>>, unused: List<UnusedHint> }
+
+pub fn check_hints(hints: [Hint], photos: [Photo]) -> CheckedHints {
+  hints_by_name = hints.group_by(hint => hint.name)
+  photos_by_name =
+    photos.filter(photo => hints_by_name.has(photo.name)).group_by(photo => photo.name)
+
+  var used = List<Hint>(), unused = List<UnusedHint>()
+  for hint in hints {
+    problem = if photos_by_name.get(hint.name) is some(named) {
+      problem_with(hint, hints_by_name[hint.name], named)
+    } else {
+      HintProblem.no_such_photo
+    }
+
+    if problem is some(reason) { unused.push(UnusedHint { hint, reason }) } else { used.push(hint) }
+  }
+
+  CheckedHints { used: used.group_by(hint => hint.name), unused: without_repeats(unused) }
+}
+
+// `hints` and `photos` are all those that have the hint's name.
+fn problem_with(hint: Hint, hints: [Hint], photos: [Photo]) -> HintProblem? {
+  if photos.any(photo => photo.serial.is_empty()) { return :unread_photo }
+  if photos.size > 1 { return :shared_name }
+  if hint.known is :place(_) and hints.any(other => other.known is :place(_) and other != hint) {
+    return :different_places
+  }
+
+  none
+}
+
+// A position can't be a Set's key, so each hint is compared with the others of its name.
+fn without_repeats(unused: [UnusedHint]) -> List<UnusedHint> {
+  var kept = List<UnusedHint>(), seen = Map<Text, List<UnusedHint>>()
+  for item in unused {
+    edit same_name = seen.get_or_insert(item.hint.name, [])
+    if same_name.has(item) { continue }
+    same_name.push(item)
+    kept.push(item)
+  }
+
+  kept
+}
+
+// `check_hints` only sees the photos that were read. This gives the others' hints their reason.
+pub fn explain_unread(unused: [UnusedHint], unread_names: Set<Text>) -> List<UnusedHint> {
+  unused.map(item => UnusedHint {
+    hint: item.hint,
+    reason: if unread_names.has(item.hint.name) { :unread_photo } else { item.reason },
+  })
+}
+
+// What the used hints say about one photo.
+pub data Facts { place: Position? = none }
+
+// Returns an item for each photo.
+pub fn CheckedHints.about(self, photos: [Photo]) -> List<Facts> {
+  photos.map(photo => if @used.get(photo.name) is some(own) { facts_in(own) } else { Facts {} })
+}
+
+fn facts_in(hints: [Hint]) -> Facts {
+  places = hints.filter_map(hint => if hint.known is :place(place) { place } else { none })
+  Facts { place: places.first() }
+}
+
+// Returns the photos with their known places as their positions.
+pub fn at_known_places(photos: [Photo], facts: [Facts]) -> List<Photo> {
+  require facts.size == photos.size
+
+  List.filled_by(photos.size, at => Photo {
+    ..photos[at],
+    position: facts[at].place else photos[at].position,
+  })
+}
