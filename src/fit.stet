@@ -30,7 +30,16 @@ pub proof fn keeps_order(fit: Fit, earlier: Moment, later: Moment) {
 pub fn Fit.seconds_lost_per_day(self) -> F64 { F64(@drift_ppb) / F64(billion) * 86_400.0 }
 
 // A photo and a track point at the same place. `stay` is how long the track was at that place.
-pub data Pair { camera_time: Moment, track_time: Moment, stay: Duration }
+// If `is_known_time`, then `track_time` came from the photo's hints, and not from the track.
+pub data Pair {
+  camera_time: Moment,
+  track_time: Moment,
+  stay: Duration,
+  is_known_time: Bool = false,
+}
+
+// A known time is trusted to the second.
+internal const known_time_precision = 1s
 
 fn Pair.offset(self) -> Duration { @track_time - @camera_time }
 
@@ -44,24 +53,54 @@ pub fn fit_pairs(pairs: [Pair], max_drift: Drift) -> Fit? {
   require max_drift >= 0
 
   if pairs.is_empty() { return none }
-  anchor = Moment.epoch() + weighted_mean(pairs, pair => pair.camera_time - Moment.epoch())
-  offset = weighted_mean(pairs, pair => pair.offset())
+  Fit { ..centered_on(pairs), drift_ppb: drift_of(pairs, span_in_days(pairs), max_drift) }
+}
 
-  var spread = 0.0, covariance = 0.0
-  for pair in pairs {
-    elapsed = (pair.camera_time - anchor).float_seconds()
-    spread += pair.weight() * elapsed * elapsed
-    covariance += pair.weight() * elapsed * (pair.offset() - offset).float_seconds()
+// Fits a line that takes its offset from the known times alone, and its drift from all the pairs.
+pub fn fit_through(known: [Pair], others: [Pair], max_drift: Drift) -> Fit {
+  require known.size > 0, max_drift >= 0
+
+  // One known time can outweigh thousands of pairs, so by weight they'd seem to span no time.
+  pairs = known + others
+  span = span_in_days(pairs.map(pair => Pair { ..pair, stay: 0s }))
+  Fit { ..centered_on(known), drift_ppb: drift_of(pairs, span, max_drift) }
+}
+
+// Returns the line with no drift through the pairs' weighted mean.
+fn centered_on(pairs: [Pair]) -> Fit {
+  Fit {
+    anchor: Moment.epoch() + weighted_mean(pairs, pair => pair.camera_time - Moment.epoch()),
+    offset: weighted_mean(pairs, pair => pair.offset()),
+    drift_ppb: 0,
   }
+}
+
+// Twice the weighted standard deviation of the camera times. For two equal pairs, that's their gap.
+fn span_in_days(pairs: [Pair]) -> F64 {
+  spread = spread_around(centered_on(pairs).anchor, pairs)
+  2.0 * (spread / pairs.sum(pair => pair.weight())).sqrt() / 86_400.0
+}
+
+fn spread_around(anchor: Moment, pairs: [Pair]) -> F64 {
+  pairs.sum(pair => {
+    elapsed = (pair.camera_time - anchor).float_seconds()
+    pair.weight() * elapsed * elapsed
+  })
+}
+
+fn drift_of(pairs: [Pair], days_spanned: F64, max_drift: Drift) -> Drift {
+  center = centered_on(pairs)
+  covariance = pairs.sum(pair => {
+    elapsed = (pair.camera_time - center.anchor).float_seconds()
+    pair.weight() * elapsed * (pair.offset() - center.offset).float_seconds()
+  })
 
   // Pairs that are minutes or hours apart say little about drift, and their noise would be
   // multiplied over the days that follow. So the slope is pulled toward 0 as in ridge regression:
   // hard if the pairs span less than a day, and negligibly once they span a few days.
-  span_in_days = 2.0 * (spread / pairs.sum(pair => pair.weight())).sqrt() / 86_400.0
-  variance = (F64(max_drift) / F64(billion) * min(span_in_days, 1.0)).powi(2)
-  slope = covariance * variance / (spread * variance + 1.0)
-  drift_ppb = (slope * F64(billion)).round().to_int_clamped(-max_drift, max_drift)
-  Fit { anchor, offset, drift_ppb }
+  variance = (F64(max_drift) / F64(billion) * min(days_spanned, 1.0)).powi(2)
+  slope = covariance * variance / (spread_around(center.anchor, pairs) * variance + 1.0)
+  (slope * F64(billion)).round().to_int_clamped(-max_drift, max_drift)
 }
 
 fn weighted_mean(pairs: [Pair], value: fn(Pair) -> Duration) -> Duration {

@@ -75,3 +75,29 @@ test "however a few pairs are spaced, a second of noise isn't taken for a large 
 
   expect fitted(pairs).seconds_lost_per_day().abs() < 10.0
 }
+
+fn known(after: Duration, behind: Duration) -> Pair { pair(after, behind, known_time_precision) }
+
+test "known times alone are fitted as any pairs are, within the same limits on drift" (
+  times: List<(i32, i16)>,
+) {
+  pairs = [known(0s, 0s)].list() + times.map(((after, behind)) => known(1s * after, 1s * behind))
+  expect fit_through(pairs, [], max_drift) == fitted(pairs)
+}
+
+test "however many pairs disagree with a known time, the fit goes through it" {
+  others = List.filled_by(1000, n => pair(10m * n, 30s, stay: 4s))
+  fit = fit_through([known(80h, 0s)], others, max_drift)
+  expect fit.correct(start + 80h) == start + 80h
+  expect fit.seconds_lost_per_day().abs() < 0.01
+}
+
+test "a few pairs and a known time that's days later give the drift between them" {
+  others = List.filled_by(each(1, 3, 1000), n => pair(1s * n, 0s, stay: 105s))
+  expect fit_through([known(96h, 40s)], others, max_drift).seconds_lost_per_day().is_near(10.0, 0.4)
+}
+
+test "noise between a known time and pairs of the same hour isn't taken for drift" {
+  others = List.filled_by(10, n => pair(6m * n, 2s, stay: 4s))
+  expect fit_through([known(1h, 0s)], others, max_drift).seconds_lost_per_day().abs() < 1.0
+}
