@@ -415,3 +415,93 @@ test "a hint for a file that isn't a readable photo is listed" {
   expect correct_folder(folder, day_walk(), hints: hints).unused_hints.map(item => item.reason)
     == [:unread_photo, :no_such_photo, :unread_photo]
 }
+
+// Says that the photo with this number was taken this long after June 1 began.
+fn known_time(number: Int, time: Duration) -> Hint {
+  Hint { name: name_of(number), known: :time(june_1 + time) }
+}
+
+fn expect_near(report: Report, times: [Duration], within: Duration) {
+  expect times_of(report).size == times.size
+  for at, time in times_of(report) { expect (time - times[at]).abs() <= within }
+}
+
+fn reasons_in(report: Report) -> List<Text> { report.unplaced().map(photo => "{photo.reason}") }
+
+test "a hint places its own segment and no other" {
+  photos = no_gps([9h, 10h], 5m) + no_gps([11h, 12h], reset_at(10h + 50m))
+  report = hinted(photos, [known_time(2, 10h)])
+  expect times_of(report) == [9h, 10h]
+  expect unplaced(report) == [(name_of(3), :no_pairs), (name_of(4), :no_pairs)]
+  expect times_of(hinted(photos, [known_time(2, 10h), known_place(3, 11h)])) == [9h, 10h, 11h, 12h]
+}
+
+test "with no track, one known time gives the offset and two give the drift" {
+  times = [0, 1, 2, 3].map(n => 9h + 48h * n)
+  photos = [0, 1, 2, 3].map(n => photo_at(june_1 - start + times[n] + 20s * n))
+  report = hinted(photos, [known_time(1, times[0]), known_time(3, times[2])], Track.new([]))
+  expect_near(report, times, 1s)
+  expect report.cameras[0].pair_count == 2
+  expect times_of(hinted(photos, [known_time(1, times[0])], Track.new([])))
+    == [0, 1, 2, 3].map(n => times[n] + 20s * n)
+}
+
+test "a known time settles which day a repeated walk was on" {
+  twice = Track.new([0h, 24h].flat_map(day => List.filled_by(10h / 5s + 1, n => {
+    TrackPoint { time: june_1 + day + 8h + 5s * n, position: along_road(5 * n) }
+  })))
+
+  photos = [9h, 9.5h, 10h].map(time => taken(time, 24h + 5m)) + no_gps([11h], 24h + 5m)
+  expect hinted(photos, [], twice).placed().is_empty()
+  report = hinted(photos, [known_time(4, 35h)], twice)
+  expect times_of(report) == [33h, 33.5h, 34h, 35h] and report.cameras[0].pair_count == 4
+}
+
+test "a known time outranks a stale geotag" {
+  report = hinted(with_stale_position(), [known_time(1, 9h)])
+  expect times_of(report) == [9h, 10h, 11h] and report.cameras[0].contradicted_count == 1
+}
+
+test "a photo with a known time is one pair from that time, whatever its position" {
+  report = hinted(with_stale_position(), [known_time(2, 10h), known_place(2, 12h)])
+  expect times_of(report) == [9h, 10h, 11h] and report.unused_hints.is_empty()
+  expect report.cameras[0].pair_count == 1 and report.cameras[0].contradicted_count == 0
+  expect report.placed()[1].evidence is :paired(pair)
+    and pair.is_known_time
+    and pair.track_time == june_1 + 10h
+}
+
+fn set_forward_at_eleven() -> List<Photo> {
+  [9h, 9.5h, 10h, 10.5h].map(time => taken(time))
+    + [taken(12h, 1h), untagged(taken(12.25h, 1h)), taken(12.5h, 1h)]
+}
+
+test "the side of a changed clock that has the known time gets the fit" {
+  expect times_of(hinted(set_forward_at_eleven(), [])) == [9h, 9.5h, 10h, 10.5h, 13h, 13.25h, 13.5h]
+  report = hinted(set_forward_at_eleven(), [known_time(6, 12.25h)])
+  expect times_of(report) == [12h, 12.25h, 12.5h]
+  expect unplaced(report) == [1, 2, 3, 4].map(number => (name_of(number), Reason.clock_changed))
+}
+
+test "known times on both sides of a changed clock leave their segment unplaced" {
+  second_camera = [9.25h, 9.75h].map(time => Photo { ..taken(time, 3m), serial: "B" })
+  photos = set_forward_at_eleven() + second_camera
+  report = hinted(photos, [known_time(1, 9h), known_time(6, 12.25h)])
+  expect reasons_in(report)
+    == List<Text>.filled(7, "the known times in its segment don't fit one clock")
+  expect times_of(report) == [9.25h, 9.75h] and report.unused_hints.is_empty()
+  expect report.cameras[1] == hinted(photos, []).cameras[1]
+}
+
+test "slips in the hints are listed, and the run goes on without them" {
+  photos = no_gps([9h, 10h], 5m) + [Photo { ..untagged(taken(11h, 5m)), serial: "" }]
+  slips = [known_time(9, 9h), known_place(1, 9h), known_place(1, 9.5h), known_time(3, 11h)].list()
+  report = hinted(photos, slips + [known_time(2, 10h), known_time(2, 10h)])
+  expect times_of(report) == [9h, 10h] and report.cameras[0].pair_count == 1
+  expect unused_in(report) == [
+    (slips[0], :no_such_photo),
+    (slips[1], :different_places),
+    (slips[2], :different_places),
+    (slips[3], :unread_photo),
+  ]
+}

@@ -3,7 +3,7 @@
 
 import ./hints { Facts, at_known_places }
 import ./options { Options }
-import ./pairing { Evidence, pair_segment }
+import ./pairing { Evidence, pair_segment, pair_with_hints }
 import ./photo { Photo, Position }
 import ./report { Segment }
 import ./rules { photos_in }
@@ -26,7 +26,7 @@ pub spec fn withholds_changed_stretches(
   options: Options,
 ) -> Bool {
   photos = at_known_places(photos_in(segment), facts)
-  if pair_segment(photos, track, options) returns pairing {
+  if pair_with_hints(photos, facts, track, options) returns pairing {
     (every at, entry in segment.entries {
       if pairing.evidence[at] is :paired(_) { entry.outcome is not :unplaced(:clock_changed) }
     })

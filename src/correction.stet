@@ -7,7 +7,7 @@ import ./changed_clock { mark_changed_stretches, withholds_changed_stretches }
 import ./fit { Fit, Pair, leftover_error }
 import ./hints { CheckedHints, Facts, Hint, at_known_places, check_hints }
 import ./options { Options }
-import ./pairing { Pairing, pair_segment }
+import ./pairing { Pairing, pair_with_hints }
 import ./photo { Photo }
 import ./report { Camera, Entry, Outcome, Reason, Report, Segment }
 import ./rules { is_in_order, photos_in }
@@ -153,10 +153,11 @@ fn correct_segment(
   claim withholds_changed_stretches(result, facts, track, options)
 
   located = at_known_places(photos, facts)
-  pairing = pair_segment(located, track, options) catch why {
+  pairing = pair_with_hints(located, facts, track, options) catch why {
     reason: Reason = match why {
       :no_pairs => :no_pairs
       :ambiguous => :ambiguous
+      :known_times_conflict => :known_times_conflict
     }
 
     entries = photos.map(photo => Entry { photo, outcome: :unplaced(reason) })

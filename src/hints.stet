@@ -2,8 +2,8 @@
 
 import ./photo { Photo, Position }
 
-// A place stands in for the photo's geotag.
-pub type Known = place(Position)
+// A place stands in for the photo's geotag. A time is the true moment when it was taken.
+pub type Known = place(Position) | time(Moment)
 
 // `name` is the photo's name, exactly as the report gives it.
 pub data Hint { name: Text, known: Known }
@@ -79,7 +79,7 @@ pub fn explain_unread(unused: [UnusedHint], unread_names: Set<Text>) -> List<Unu
 }
 
 // What the used hints say about one photo.
-pub data Facts { place: Position? = none }
+pub data Facts { place: Position? = none, times: List<Moment> = [] }
 
 // Returns an item for each photo.
 pub fn CheckedHints.about(self, photos: [Photo]) -> List<Facts> {
@@ -88,15 +88,21 @@ pub fn CheckedHints.about(self, photos: [Photo]) -> List<Facts> {
 
 fn facts_in(hints: [Hint]) -> Facts {
   places = hints.filter_map(hint => if hint.known is :place(place) { place } else { none })
-  Facts { place: places.first() }
+  times = hints.filter_map(hint => if hint.known is :time(time) { time } else { none })
+  Facts { place: places.first(), times }
 }
 
-// Returns the photos with their known places as their positions.
+// Returns the photos with their known places as their positions. A photo with a known time gets
+// none, since the track has no say about it.
 pub fn at_known_places(photos: [Photo], facts: [Facts]) -> List<Photo> {
   require facts.size == photos.size
 
   List.filled_by(photos.size, at => Photo {
     ..photos[at],
-    position: facts[at].place else photos[at].position,
+    position: if facts[at].times.is_empty() {
+      facts[at].place else photos[at].position
+    } else {
+      none
+    },
   })
 }

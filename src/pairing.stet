@@ -2,12 +2,15 @@
 
 import ./consensus { Sighting, choose_visits }
 import ./fit { Drift, Fit, Pair, fit_pairs }
+import ./hints { Facts }
+import ./known_times { KnownTimes, known_pair }
 import ./options { Options }
 import ./photo { Photo, Position }
 import ./track { Track, Visit, meters_between }
 
-// What the track says about one photo.
+// What the track or a known time says about one photo.
 pub type Evidence =
+  // The pair's `is_known_time` says which of the two it came from.
   | paired(Pair)
   // It has no position, the track has no point near it on that pass, or it stayed there too long.
   | unpaired
@@ -15,12 +18,35 @@ pub type Evidence =
   // position may be stale, the logger may have been off, or someone may have set the clock forward.
   | contradicted
 
-pub type NoFit = no_pairs | ambiguous
+pub type NoFit = no_pairs | ambiguous | known_times_conflict
 
 // `evidence` has an item for each photo.
 pub data Pairing { fit: Fit, pairs: List<Pair>, evidence: List<Evidence> }
 
-// The photos are one segment's, in camera-time order.
+// The photos are one segment's, in camera-time order, and already at their known places.
+pub fn pair_with_hints(photos: [Photo], facts: [Facts], track: Track, options: Options) -> Pairing
+    fails NoFit {
+  require facts.size == photos.size
+
+  claim if succeeds { result.evidence.size == photos.size }
+
+  if facts.all(own => own.times.is_empty()) { return pair_segment(photos, track, options) }
+  known = KnownTimes.of(photos, facts, options.tolerance, max_drift(options))
+    else fail :known_times_conflict
+
+  meters = options.same_place_meters
+  sightings = sightings_of(photos, place => track.visits(place, meters, max_absence(options)))
+  passes = sightings_of(photos, place => track.passes(place, meters, max_absence(options)))
+  evidence = List.filled_by(photos.size, at => {
+    if known_pair(photos[at], facts[at]) is some(pair) { return Evidence.paired(pair) }
+    evidence_by(known.own_fit, photos[at], sightings[at], passes[at], track, options)
+  })
+
+  pairs = pairs_in(evidence)
+  Pairing { fit: known.fit_with(pairs.filter(pair => not pair.is_known_time)), pairs, evidence }
+}
+
+// The same for photos with no known time, which only the track can place.
 pub fn pair_segment(photos: [Photo], track: Track, options: Options) -> Pairing fails NoFit {
   claim if succeeds { result.evidence.size == photos.size }
 
@@ -57,25 +83,33 @@ pub fn pair_segment(photos: [Photo], track: Track, options: Options) -> Pairing 
   if confirmed <= elsewhere { fail :ambiguous }
 
   evidence = List.filled_by(photos.size, at => {
-    visit = visit_by(rough, sightings[at], options) else {
-      is_possible = visit_by(rough, passes[at], options) is not none
-      return if sightings[at].visits.is_empty() or is_possible {
-        Evidence.unpaired
-      } else {
-        :contradicted
-      }
-    }
-
-    if pair_with(photos[at], visit, track, options) is some(pair) {
-      :paired(pair)
-    } else {
-      :unpaired
-    }
+    evidence_by(rough, photos[at], sightings[at], passes[at], track, options)
   })
 
-  pairs = evidence.filter_map(item => if item is :paired(pair) { pair } else { none })
+  pairs = pairs_in(evidence)
   fit = fit_pairs(pairs, max_drift(options)) else fail :no_pairs
   Pairing { fit, pairs, evidence }
+}
+
+// Returns what the track says about a photo at the time that the fit gives it.
+fn evidence_by(
+  fit: Fit,
+  photo: Photo,
+  sighting: Sighting,
+  passes: Sighting,
+  track: Track,
+  options: Options,
+) -> Evidence {
+  visit = visit_by(fit, sighting, options) else {
+    is_possible = visit_by(fit, passes, options) is not none
+    return if sighting.visits.is_empty() or is_possible { :unpaired } else { :contradicted }
+  }
+
+  if pair_with(photo, visit, track, options) is some(pair) { :paired(pair) } else { :unpaired }
+}
+
+fn pairs_in(evidence: [Evidence]) -> List<Pair> {
+  evidence.filter_map(item => if item is :paired(pair) { pair } else { none })
 }
 
 fn sightings_of(photos: [Photo], find: fn(Position) -> List<Visit>) -> List<Sighting> {

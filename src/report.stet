@@ -17,6 +17,7 @@ pub type Reason =
   | beyond_reach
   | out_of_range
   | clock_changed
+  | known_times_conflict
   // These two have the corrected time, which isn't in a sidecar.
   | sidecar_in_use(Moment)
   | sidecar_not_written(Moment, FsError)
@@ -34,6 +35,7 @@ Reason is Shown {
       :beyond_reach => "it's further than max_reach from its segment's pairs"
       :out_of_range => "its time would be outside the years 0 to 9999"
       :clock_changed => "its camera's clock seems to have been changed"
+      :known_times_conflict => "the known times in its segment don't fit one clock"
       :sidecar_in_use(time) => "its time is {time}, but its sidecar holds something else"
       :sidecar_not_written(time, why) => "its time is {time}, but its sidecar can't be saved: {why}"
     }
@@ -50,11 +52,13 @@ pub data Segment { reset: Reset?, fit: Fit?, entries: List<Entry> }
 pub data Camera {
   serial: Text,
   segments: List<Segment>,
-  // How many photos were paired with the track. With only one or two, any error fits away.
+  // How many photos were paired with the track or a known time. With only one or two, any error
+  // fits away.
   pair_count: Size,
   // How many photos are at a place on the track, but at a time when it wasn't there.
   contradicted_count: Size,
-  // The typical distance in time between a paired photo, once corrected, and its track point.
+  // The typical distance in time between a paired photo, once corrected, and its track point or
+  // known time.
   leftover_error: Duration?,
 }
 

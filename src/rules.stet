@@ -72,7 +72,7 @@ pub spec fn uses_its_fit(segment: Segment) -> Bool {
     match entry.outcome {
       :placed(moment, _) =>
         segment.fit is some(fit) and moment == fit.correct(entry.photo.camera_time)
-      :unplaced(:no_pairs | :ambiguous) => segment.fit is none
+      :unplaced(:no_pairs | :ambiguous | :known_times_conflict) => segment.fit is none
       :unplaced(reason) =>
         segment.fit is not none and reason is :beyond_reach | :out_of_range | :clock_changed
     }
@@ -97,7 +97,7 @@ pub spec fn is_near_evidence(entries: [Entry], facts: [Facts], max_reach: Durati
 }
 
 spec fn has_evidence(photo: Photo, facts: Facts) -> Bool {
-  photo.position is not none or facts.place is not none
+  photo.position is not none or facts.place is not none or facts.times.size > 0
 }
 
 // Whether each placed time is a whole millisecond in the years 0 to 9999, as a sidecar's is.

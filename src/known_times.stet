@@ -1,0 +1,63 @@
+// Fits a segment's clock to the times that the photographer knows.
+
+import ./fit { Drift, Fit, Pair, fit_through, known_time_precision }
+import ./hints { Facts }
+import ./photo { Photo }
+
+// A photo counts as one pair, however many times it was given.
+pub fn known_pair(photo: Photo, facts: Facts) -> Pair? {
+  (earliest, latest) = (try facts.times.min(), try facts.times.max())
+  Pair {
+    camera_time: photo.camera_time,
+    track_time: earliest + (latest - earliest) / 2,
+    stay: known_time_precision,
+    is_known_time: true,
+  }
+}
+
+data KnownTime { camera_time: Moment, true_time: Moment }
+
+// A segment's known times. `own_fit` is what they give by themselves.
+pub type KnownTimes {
+  times: List<KnownTime>,
+  pairs: List<Pair>,
+  max_drift: Drift,
+  pub readonly own_fit: Fit,
+  allowed_miss: Duration,
+}
+
+// Returns none if the times don't fit one clock. Some photo has to have one.
+pub fn KnownTimes.of(
+  photos: [Photo],
+  facts: [Facts],
+  tolerance: Duration,
+  max_drift: Drift,
+) -> KnownTimes? {
+  var times = List<KnownTime>(), pairs = List<Pair>()
+  for at, photo in photos {
+    if known_pair(photo, facts[at]) is some(pair) { pairs.push(pair) }
+    for true_time in facts[at].times {
+      times.push(KnownTime { camera_time: photo.camera_time, true_time })
+    }
+  }
+
+  own_fit = fit_through(pairs, [], max_drift)
+  own_miss = times.map(known => known.miss(own_fit)).max() else panic("a photo has a known time")
+  if own_miss > tolerance { return none }
+
+  // Known times outrank the track, so it can't move the fit further from them than they're precise.
+  allowed_miss = min(own_miss + known_time_precision, tolerance)
+  KnownTimes { times, pairs, max_drift, own_fit, allowed_miss }
+}
+
+fn KnownTime.miss(self, fit: Fit) -> Duration { (fit.correct(@camera_time) - @true_time).abs() }
+
+fn KnownTimes.allows(self, fit: Fit) -> Bool {
+  @times.all(known => known.miss(fit) <= @allowed_miss)
+}
+
+// Returns a fit that suits the known times. The track's pairs help with its drift if they can.
+pub fn KnownTimes.fit_with(self, track_pairs: [Pair]) -> Fit {
+  fit = fit_through(@pairs, track_pairs, @max_drift)
+  if @allows(fit) { fit } else { @own_fit }
+}

@@ -1,0 +1,85 @@
+import ./correction { correct_photos }
+import ./hints { Hint }
+import ./options { Options }
+import ./report { Reason, Report }
+import ./track { Track }
+import ./trips { start, along_road, one_way_walk, photo_at, road_track }
+
+fn at_time(photo: Photo, time: Duration) -> Hint {
+  Hint { name: photo.name, known: :time(start + time) }
+}
+
+fn untracked(photos: [Photo], hints: [Hint], options: Options = Options {}) -> Report {
+  correct_photos(photos, Track.new([]), options, hints)
+}
+
+fn times(report: Report) -> List<Duration> { report.placed().map(photo => photo.time - start) }
+
+fn reasons(report: Report) -> List<Reason> { report.unplaced().map(photo => photo.reason) }
+
+test "two known times for one photo make one pair, and each has to be within the tolerance" {
+  photo = photo_at(0s)
+  report = untracked([photo], [at_time(photo, 0s), at_time(photo, 2m), at_time(photo, 0s)])
+  expect times(report) == [1m] and report.cameras[0].pair_count == 1
+  expect reasons(untracked([photo], [at_time(photo, 0s), at_time(photo, 2m + 1ms)]))
+    == [:known_times_conflict]
+}
+
+test "a known time that disagrees isn't outvoted by the others" {
+  photos = List.filled_by(10, n => photo_at(1m * n))
+  hints = List.filled_by(10, n => at_time(photos[n], 1m * n + if n == 9 { 90s } else { 0s }))
+  expect reasons(untracked(photos, hints)) == List<Reason>.filled(10, :known_times_conflict)
+}
+
+test "known times that need more than the most drift don't fit one clock" {
+  photos = [photo_at(0s), photo_at(240h)]
+  hints = [at_time(photos[0], 0s), at_time(photos[1], 240h + 10m)]
+  expect reasons(untracked(photos, hints)) == [:known_times_conflict, :known_times_conflict]
+  expect untracked(photos, hints, Options { max_drift_ppm: 1000 }).placed().size == 2
+}
+
+test "known times count in the leftover error" {
+  photos = [photo_at(0s), photo_at(1m)]
+  report = untracked(photos, [at_time(photos[0], 0s), at_time(photos[1], 1m + 10s)])
+  expect report.cameras[0].leftover_error == 5s
+}
+
+test "a fit reaches max_reach from a known time, and no further" {
+  photos = [-1h - 1ms, -1h, 0s, 1h, 1h + 1ms].map(clock => photo_at(clock))
+  report = untracked(photos, [at_time(photos[2], 2h)], Options { max_reach: 1h })
+  expect times(report) == [1h, 2h, 3h] and reasons(report) == [:beyond_reach, :beyond_reach]
+}
+
+test "a known time is used though its photo was given different places" {
+  photo = photo_at(0s)
+  places = [0, 500].map(meters => Hint { name: photo.name, known: :place(along_road(meters)) })
+  report = untracked([photo], places + [at_time(photo, 1h)])
+  expect times(report) == [1h] and report.unused_hints.map(item => item.hint) == places
+}
+
+test "a known time ends a stretch" {
+  // These would show a changed clock, but the known time is between the second and the third.
+  stale = [1000, 2000, 3000].map(second => photo_at(1h + 1s * second, second))
+  photos = stale[..2] + [photo_at(1h + 2500s), stale[2], photo_at(3h)]
+  report = correct_photos(photos, one_way_walk(), Options {}, [at_time(photos[2], 1h + 2500s)])
+  expect report.placed().size == 5 and report.cameras[0].contradicted_count == 3
+  expect reasons(correct_photos(photos, one_way_walk(), Options {}, [at_time(photos[4], 3h)]))
+    == List<Reason>.filled(4, :clock_changed)
+}
+
+test "geotags far from the track can't leave a known time's segment unplaced" {
+  photos = [photo_at(0s)].list() + List.filled_by(5, n => photo_at(10m * (n + 1), -5000))
+  report = correct_photos(photos, one_way_walk(), Options {}, [at_time(photos[0], 1h)])
+  expect times(report) == List.filled_by(6, n => 1h + 10m * n)
+}
+
+test "many precise geotags don't pull the fit off two known times" {
+  // A drive's geotags are all from the first hours, and are 40 s stale.
+  drive = road_track(3h, 1s, time => time.seconds() * 25)
+  tagged = List.filled_by(500, n => photo_at(1m + 20s * n, (20 + 20 * n) * 25))
+  photos = [photo_at(0s)].list() + tagged + [photo_at(96h)]
+  hints = [at_time(photos[0], 0s), at_time(photos[501], 96h)]
+  report = correct_photos(photos, drive, Options {}, hints)
+  expect times(report) == photos.map(photo => photo.camera_time - start)
+  expect report.cameras[0].pair_count == 502
+}
