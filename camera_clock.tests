@@ -505,3 +505,12 @@ test "slips in the hints are listed, and the run goes on without them" {
     (slips[3], :unread_photo),
   ]
 }
+
+test "geotags and a known time give the drift between them" {
+  later = [1, 2].map(n => photo_at(june_1 - start + 9.5h + (48h + 20s) * n))
+  photos = [9h, 9.5h, 10h].map(time => taken(time)) + later
+  expect times_of(hinted(photos, [])) == [9h, 9.5h, 10h, 57.5h + 20s, 105.5h + 40s]
+  report = hinted(photos, [known_time(5, 105.5h)])
+  expect_near(report, [9h, 9.5h, 10h, 57.5h, 105.5h], 2s)
+  expect report.cameras[0].pair_count == 4
+}

@@ -31,7 +31,29 @@ pub fn Sighting.during(self, chosen: Visit?) -> Sighting {
 // suit this one, or if several clocks are equally good and they differ about it.
 // The sightings are in camera-time order.
 pub fn choose_visits(sightings: [Sighting], tolerance: Duration, max_drift: Drift) -> List<Visit?> {
-  lines = best_lines(sightings, tolerance, max_drift)
+  agreed_visits(sightings, best_lines(sightings, tolerance, max_drift), tolerance)
+}
+
+// The same, where the clock has to be one of `lines`.
+pub fn choose_visits_among(
+  lines: [Fit],
+  sightings: [Sighting],
+  tolerance: Duration,
+) -> List<Visit?> {
+  votes = lines.map(line => sightings.count(sighting => {
+    sighting.visit_at(line.apply(sighting.camera_time), tolerance) is not none
+  }))
+
+  most_votes = votes.max()
+  var best = List<Fit>()
+  for at, line in lines {
+    if votes[at] == most_votes { best.push(line) }
+  }
+
+  agreed_visits(sightings, best, tolerance)
+}
+
+fn agreed_visits(sightings: [Sighting], lines: [Fit], tolerance: Duration) -> List<Visit?> {
   sightings.map(sighting => {
     first = try lines.first()
     visit = try sighting.visit_at(first.apply(sighting.camera_time), tolerance)
@@ -65,7 +87,7 @@ fn best_lines(sightings: [Sighting], tolerance: Duration, max_drift: Drift) -> L
 }
 
 // Neighboring drifts differ by at most half the tolerance after `reach`.
-fn drifts_to_try(reach: Duration, tolerance: Duration, max_drift: Drift) -> List<Drift> {
+pub fn drifts_to_try(reach: Duration, tolerance: Duration, max_drift: Drift) -> List<Drift> {
   most_lost = reach.float_seconds() * F64(max_drift) / 1e9
   steps = (2.0 * most_lost / tolerance.float_seconds()).ceil().to_int_clamped(1, max_steps_each_way)
   List.filled_by(2 * steps + 1, n => Drift(max_drift * (n - steps) / steps))

@@ -42,3 +42,11 @@ test "photos weeks apart agree on a clock that drifts" (drift_ppm: i16) {
   sightings = [seen(0s, [1h, 9h]), seen(500h, [490h, 501h + lost])]
   expect chosen(sightings) == [1h, 501h + lost]
 }
+
+test "among given clocks, those that suit the most photos choose" {
+  clocks = [1h, 25h, 49h].map(offset => Fit { anchor: start, offset, drift_ppb: 0 })
+  sightings = [seen(0s, [1h, 25h, 49h]), seen(1h, [26h, 70h])]
+  expect choose_visits_among(clocks, sightings, 1m).map(visit => visit?.arrived)
+    == [start + 25h, start + 26h]
+  expect choose_visits_among(clocks, sightings[..1], 1m) == [none]
+}

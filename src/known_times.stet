@@ -1,5 +1,6 @@
 // Fits a segment's clock to the times that the photographer knows.
 
+import ./consensus { drifts_to_try }
 import ./fit { Drift, Fit, Pair, fit_through, known_time_precision }
 import ./hints { Facts }
 import ./photo { Photo }
@@ -22,7 +23,7 @@ pub type KnownTimes {
   times: List<KnownTime>,
   pairs: List<Pair>,
   max_drift: Drift,
-  pub readonly own_fit: Fit,
+  own_fit: Fit,
   allowed_miss: Duration,
 }
 
@@ -54,6 +55,14 @@ fn KnownTime.miss(self, fit: Fit) -> Duration { (fit.correct(@camera_time) - @tr
 
 fn KnownTimes.allows(self, fit: Fit) -> Bool {
   @times.all(known => known.miss(fit) <= @allowed_miss)
+}
+
+// Returns the clocks that suit the known times, with drifts close enough to try on these photos.
+pub fn KnownTimes.clocks_for(self, photos: [Photo], tolerance: Duration) -> List<Fit> {
+  reach = photos.map(photo => (photo.camera_time - @own_fit.anchor).abs()).max() else return []
+  clocks =
+    drifts_to_try(reach, tolerance, @max_drift).map(drift_ppb => Fit { ..@own_fit, drift_ppb })
+  clocks.filter(clock => @allows(clock)) + [@own_fit]
 }
 
 // Returns a fit that suits the known times. The track's pairs help with its drift if they can.

@@ -83,3 +83,33 @@ test "many precise geotags don't pull the fit off two known times" {
   expect times(report) == photos.map(photo => photo.camera_time - start)
   expect report.cameras[0].pair_count == 502
 }
+
+// Three geotags from the walk, and photos from 5 and 10 days on, by a clock that gains this much.
+fn ten_days(gain_per_day: Duration) -> List<Photo> {
+  [1000, 2000, 3000].map(second => photo_at(1s * (second - 2000), second))
+    + [5, 10].map(days => photo_at((24h + gain_per_day) * days))
+}
+
+test "geotags suit a known time if a drift within the limit explains the minutes between them" {
+  photos = ten_days(each(40s, -40s))
+  report = correct_photos(photos, one_way_walk(), Options {}, [at_time(photos[4], 2000s + 240h)])
+  expect report.cameras[0].pair_count == 4
+  for at, time in [1000s, 2000s, 3000s, 2000s + 120h, 2000s + 240h] {
+    expect (times(report)[at] - time).abs() < 2s
+  }
+}
+
+test "geotags that would need more drift show a changed clock" {
+  photos = ten_days(each(1m, -1m))
+  report = correct_photos(photos, one_way_walk(), Options {}, [at_time(photos[4], 2000s + 240h)])
+  expect times(report) == [2000s + 240h]
+  expect reasons(report) == List<Reason>.filled(4, :clock_changed)
+}
+
+test "a geotag can't choose a drift that two known times rule out" {
+  photos = ten_days(40s)[2..]
+  hints = [at_time(photos[1], 2200s + 120h), at_time(photos[2], 2400s + 240h)]
+  report = correct_photos([photo_at(-5m, 2000)].list() + photos, one_way_walk(), Options {}, hints)
+  expect times(report) == [1700s, 3000s, 2200s + 120h, 2400s + 240h]
+  expect report.cameras[0].contradicted_count == 1
+}

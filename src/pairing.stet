@@ -1,6 +1,6 @@
 // Pairs a segment's photos with track points, and fits the segment's clock to the pairs.
 
-import ./consensus { Sighting, choose_visits }
+import ./consensus { Sighting, choose_visits, choose_visits_among }
 import ./fit { Drift, Fit, Pair, fit_pairs }
 import ./hints { Facts }
 import ./known_times { KnownTimes, known_pair }
@@ -37,9 +37,15 @@ pub fn pair_with_hints(photos: [Photo], facts: [Facts], track: Track, options: O
   meters = options.same_place_meters
   sightings = sightings_of(photos, place => track.visits(place, meters, max_absence(options)))
   passes = sightings_of(photos, place => track.passes(place, meters, max_absence(options)))
+  voters = one_per_burst(photos, options, at => not sightings[at].visits.is_empty())
+  clocks = known.clocks_for(photos, options.tolerance)
+  rough = known.fit_with(agreed_pairs(voters, photos, sightings, passes, track, options, seen => {
+    choose_visits_among(clocks, seen, options.tolerance)
+  }))
+
   evidence = List.filled_by(photos.size, at => {
     if known_pair(photos[at], facts[at]) is some(pair) { return Evidence.paired(pair) }
-    evidence_by(known.own_fit, photos[at], sightings[at], passes[at], track, options)
+    evidence_by(rough, photos[at], sightings[at], passes[at], track, options)
   })
 
   pairs = pairs_in(evidence)
@@ -70,7 +76,11 @@ pub fn pair_segment(photos: [Photo], track: Track, options: Options) -> Pairing 
   off_track = one_per_burst(photos, options, at => sightings[at].visits.is_empty())
   voters = (on_track + off_track).sorted()
   passes = sightings_of(photos, place => track.passes(place, meters, max_absence(options)))
-  rough = rough_fit(voters, photos, sightings, passes, track, options) else fail :ambiguous
+  agreed = agreed_pairs(voters, photos, sightings, passes, track, options, seen => {
+    choose_visits(seen, options.tolerance, max_drift(options))
+  })
+
+  rough = fit_pairs(agreed, max_drift(options)) else fail :ambiguous
 
   // Even the track of another trip suits a few photos by chance. So a fit has to put more photos at
   // their places than at times when the track shows that they were somewhere else.
@@ -119,30 +129,30 @@ fn sightings_of(photos: [Photo], find: fn(Position) -> List<Visit>) -> List<Sigh
   })
 }
 
-// Returns a fit to the visits that the voters agree on, which is close enough to pair every photo.
+// Pairs the voters with the visits that they agree on. A fit to those can pair every other photo.
 // It's luck which passes of a sparse track have a point at the place. So the voters first choose
 // among all the passes, and then among the visits of the passes that they chose.
-fn rough_fit(
+fn agreed_pairs(
   voters: [Size],
   photos: [Photo],
   sightings: [Sighting],
   passes: [Sighting],
   track: Track,
   options: Options,
-) -> Fit? {
-  (tolerance, drift) = (options.tolerance, max_drift(options))
-  chosen_passes = choose_visits(voters.map(at => passes[at]), tolerance, drift)
+  choose: fn([Sighting]) -> List<Visit?>,
+) -> List<Pair> {
+  chosen_passes = choose(voters.map(at => passes[at]))
   narrowed =
     List.filled_by(voters.size, index => sightings[voters[index]].during(chosen_passes[index]))
   var pairs = List<Pair>()
-  for index, chosen in choose_visits(narrowed, tolerance, drift) {
+  for index, chosen in choose(narrowed) {
     if chosen is some(visit)
         and pair_with(photos[voters[index]], visit, track, options) is some(pair) {
       pairs.push(pair)
     }
   }
 
-  fit_pairs(pairs, drift)
+  pairs
 }
 
 // Returns the visit that the track was making at the time that the fit gives a photo.
