@@ -2,6 +2,7 @@
 
 import random
 import ./correction { correct_photos }
+import ./hints { Hint }
 import ./options { Options }
 import ./photo { Photo, Position }
 import ./report { Entry }
@@ -115,8 +116,8 @@ fn photos_of(edit rng: random.Rng, shots: [(Duration, Int)]) -> List<Photo> {
   })
 }
 
-fn entries_of(photos: [Photo], track: Track) -> List<Entry> {
-  correct_photos(photos, track, Options {}).cameras[0].segments[0].entries
+fn entries_of(photos: [Photo], track: Track, hints: [Hint] = []) -> List<Entry> {
+  correct_photos(photos, track, Options {}, hints).cameras[0].segments[0].entries
 }
 
 test "a few photos of places that were passed many times are never put at the wrong visit" (
@@ -298,6 +299,78 @@ test "however a clock is changed, a photo gets its true time or none" (seed: u32
         expect entries[at].outcome == :unplaced(:clock_changed)
       } else {
         expect error_of(entries[at], shot.truth) is some(error) and error < 1s
+      }
+    }
+  }
+}
+
+fn known_time(photo: Photo, truth: Moment) -> Hint {
+  Hint { name: photo.name, known: :time(truth) }
+}
+
+fn is_placed(entry: Entry) -> Bool { entry.outcome is :placed(_, _) }
+
+test "two known times that are days apart give the true times, however stale the geotags" (
+  seed: u32,
+) {
+  var rng = random.new(seed)
+  steps = wander(edit rng, 4)
+  shots = List.filled_by(96, n => steps[n * 120 + rng.below(120)])
+  stale_share = rng.below(5)
+  photos = photos_of(edit rng, shots.map(((time, at)) => {
+    (time, if rng.below(4) < stale_share { steps[rng.below(steps.size)].1 } else { at })
+  }))
+
+  hints = [rng.below(24), 72 + rng.below(24)].map(at => known_time(photos[at], start + shots[at].0))
+  track = track_of(steps)
+  entries = entries_of(photos, track, hints)
+  for at, entry in entries {
+    if error_of(entry, start + shots[at].0) is some(error) {
+      // The camera drops its fractions of a second, and the geotags may move the fit by one more.
+      expect error < 3s
+    } else {
+      // Stale geotags in a row can suit another clock by chance, and so show a changed one.
+      expect entry.outcome == :unplaced(:clock_changed)
+      first = (entries[..at].find_last_where(is_placed) else -1) + 1
+      end = at + (entries[at..].find_where(is_placed) else entries.size - at)
+      expect correct_photos(photos[first..end], track, Options {}).cameras[0].pair_count >= 3
+    }
+  }
+}
+
+test "one known time places a walk that's repeated each day, and its geotags give the drift" (
+  seed: u32,
+) {
+  var rng = random.new(seed)
+  day = wander(edit rng, 1)
+  steps = List.filled_by(12, n => day.map(((time, at)) => (time + 24h * n, at))).flat_map(it => it)
+  shots = List.filled_by(96, n => steps[day.size + n * 300 + rng.below(300)])
+  photos = photos_of(edit rng, shots)
+  known = rng.below(96)
+  hints = [known_time(photos[known], start + shots[known].0)]
+  for at, entry in entries_of(photos, track_of(steps), hints) {
+    expect error_of(entry, start + shots[at].0) is some(error) and error < 15s
+    if at == known { expect error_of(entry, start + shots[at].0) == 0s }
+  }
+}
+
+test "with a known time on either side of a changed clock, a photo gets its true time or none" (
+  seed: u32,
+) {
+  var rng = random.new(seed)
+  track = road_track(24h * 4, 20s, time => time.seconds())
+  for _ in 0..10 {
+    // Only the first two days are kept, so that there's one change.
+    shots = draw_changed_days(edit rng).filter(shot => shot.truth < start + 48h)
+    known = shots[rng.below(shots.size)]
+    hints = [known_time(known.photo, known.truth)]
+    for at, entry in entries_of(shots.map(shot => shot.photo), track, hints) {
+      if shots[at].is_changed != known.is_changed {
+        expect entry.outcome == :unplaced(:clock_changed)
+      } else if error_of(entry, shots[at].truth) is some(error) {
+        expect error < 1s
+      } else {
+        expect entry.photo.position is none and entry.photo != known.photo
       }
     }
   }
