@@ -124,6 +124,10 @@ pub fn preview_folder(
       and identical(listed, folder)
       and identical(result.cameras, correct_photos(found.photos, track, options, hints).cameras)
       and result.unread == found.unread
+      and identical(
+        result.unused_hints.map(item => item.hint),
+        correct_photos(found.photos, track, options, hints).unused_hints.map(item => item.hint),
+      )
   }
 
   contents = read_folder(folder)
@@ -177,6 +181,16 @@ pub fn correct_photos(
         track,
         options,
       )
+    }
+  }
+
+  // Just the hints that can't be used are listed, each with the first reason that applies.
+  claim rules.lists_unused(result.unused_hints, hints, photos)
+
+  // No photo is placed further than the tolerance from a known time, unless that hint is listed.
+  claim every camera in result.cameras {
+    every segment in camera.segments {
+      rules.keeps_known_times(segment.entries, hints, result.unused_hints, options.tolerance)
     }
   }
 

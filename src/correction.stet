@@ -24,6 +24,7 @@ pub fn correct_photos(
   spec checked = check_hints(hints, photos)
 
   claim rules.has_each_photo_once(result.cameras, photos) and result.unread.is_empty()
+  claim identical(result.unused_hints, checked.unused)
   claim every camera in result.cameras {
     rules.is_split_at_resets(camera.segments, options.factory_dates)
   }
@@ -34,8 +35,22 @@ pub fn correct_photos(
 
   claim every camera in result.cameras {
     every segment in camera.segments {
+      has_sound_times(segment, checked.about(photos_in(segment)), options)
+    }
+  }
+
+  claim every camera in result.cameras {
+    every segment in camera.segments {
       withholds_changed_stretches(segment, checked.about(photos_in(segment)), track, options)
     }
+  }
+
+  claim every camera in result.cameras {
+    every segment in camera.segments {
+      rules.keeps_known_times(segment.entries, hints, checked.unused, options.tolerance)
+    }
+  } by {
+    keeps_unlisted_times(segment, hints, photos, options)
   }
 
   // A segment's times depend on its own photos and their hints, and on no others.
@@ -56,8 +71,13 @@ pub fn correct_photos(
 
   checked_hints = check_hints(hints, photos)
   by_serial = photos.group_by(photo => photo.serial)
+  serials = by_serial.keys().sorted()
+  prove every j in 0..serials.size {
+    every i in 0..j { serials[i] < serials[j] }
+  }
+
   Report {
-    cameras: by_serial.keys().sorted().map(serial => {
+    cameras: serials.map(serial => {
       summarize(serial, correct_camera(by_serial[serial], checked_hints, track, options))
     }),
     unused_hints: checked_hints.unused,
@@ -97,6 +117,10 @@ fn correct_camera(
 
   // Within a segment, corrected times keep the order of the camera times.
   claim every segment in result { is_in_order(segment.entries) }
+  claim every segment in result {
+    has_sound_times(segment, hints.about(photos_in(segment)), options)
+  }
+
   claim every segment in result {
     withholds_changed_stretches(segment, hints.about(photos_in(segment)), track, options)
   }
@@ -147,9 +171,7 @@ fn correct_segment(
   }
 
   claim is_in_order(result.entries)
-  claim rules.uses_its_fit(result)
-  claim rules.is_near_evidence(result.entries, facts, options.max_reach)
-  claim rules.fits_sidecars(result.entries)
+  claim has_sound_times(result, facts, options)
   claim withholds_changed_stretches(result, facts, track, options)
 
   located = at_known_places(photos, facts)
@@ -171,6 +193,19 @@ fn correct_segment(
   })
 
   Segment { reset, fit: pairing.fit, entries }
+}
+
+// Whether each placed time comes from the segment's fit, is backed by a geotag or a hint, fits in a
+// sidecar, and is within the tolerance of its photo's known times.
+spec fn has_sound_times(segment: Segment, facts: [Facts], options: Options) -> Bool {
+  rules.uses_its_fit(segment)
+    and rules.is_near_evidence(segment.entries, facts, options.max_reach)
+    and rules.fits_sidecars(segment.entries)
+    and every at, entry in segment.entries {
+      every known in facts[at].times {
+        if entry.outcome is :placed(moment, _) { (moment - known).abs() <= options.tolerance }
+      }
+    }
 }
 
 fn place(

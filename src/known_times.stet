@@ -4,6 +4,7 @@ import ./consensus { drifts_to_try }
 import ./fit { Drift, Fit, Pair, fit_through, known_time_precision }
 import ./hints { Facts }
 import ./photo { Photo }
+import ./rules { suits_known_times }
 
 // A photo counts as one pair, however many times it was given.
 pub fn known_pair(photo: Photo, facts: Facts) -> Pair? {
@@ -34,6 +35,14 @@ pub fn KnownTimes.of(
   tolerance: Duration,
   max_drift: Drift,
 ) -> KnownTimes? {
+  require facts.size == photos.size
+
+  claim if result is some(known) {
+    known.allows(known.own_fit) and every fit: Fit {
+      if known.allows(fit) { suits_known_times(fit, photos, facts, tolerance) }
+    }
+  }
+
   var times = List<KnownTime>(), pairs = List<Pair>()
   for at, photo in photos {
     if known_pair(photo, facts[at]) is some(pair) { pairs.push(pair) }

@@ -6,6 +6,7 @@ import ./hints { Facts }
 import ./known_times { KnownTimes, known_pair }
 import ./options { Options }
 import ./photo { Photo, Position }
+import ./rules { has_evidence, suits_known_times }
 import ./track { Track, Visit, meters_between }
 
 // What the track or a known time says about one photo.
@@ -29,6 +30,18 @@ pub fn pair_with_hints(photos: [Photo], facts: [Facts], track: Track, options: O
   require facts.size == photos.size
 
   claim if succeeds { result.evidence.size == photos.size }
+  claim if succeeds {
+    suits_known_times(result.fit, photos, facts, options.tolerance)
+  }
+
+  // A fit rests on at least one pair, and each pair's photo has a position or a known time.
+  claim if succeeds {
+    result.pairs.size > 0 and every pair in result.pairs {
+      any at, photo in photos {
+        has_evidence(photo, facts[at]) and photo.camera_time == pair.camera_time
+      }
+    }
+  }
 
   if facts.all(own => own.times.is_empty()) { return pair_segment(photos, track, options) }
   known = KnownTimes.of(photos, facts, options.tolerance, max_drift(options))

@@ -1,7 +1,8 @@
 // The terms of the claims about a report. They call none of the code that they judge.
 
 import time { Date }
-import ./hints { Facts }
+import ./fit { Fit }
+import ./hints { Facts, Hint, HintProblem, UnusedHint }
 import ./photo { Photo }
 import ./report { Camera, Entry, Report, Segment }
 import ./segments { is_reason, is_reset }
@@ -96,8 +97,75 @@ pub spec fn is_near_evidence(entries: [Entry], facts: [Facts], max_reach: Durati
   }
 }
 
-spec fn has_evidence(photo: Photo, facts: Facts) -> Bool {
+pub spec fn has_evidence(photo: Photo, facts: Facts) -> Bool {
   photo.position is not none or facts.place is not none or facts.times.size > 0
+}
+
+// Why one of the hints can't be used with these photos, or none if it can.
+pub spec fn problem_of(hint: Hint, hints: [Hint], photos: [Photo]) -> HintProblem? {
+  named = photos.filter(photo => photo.name == hint.name)
+  if named.size == 0 { return :no_such_photo }
+  if named.any(photo => photo.serial.size == 0) { return :unread_photo }
+  if named.size > 1 { return :shared_name }
+  if hint.known is :place(here)
+      and hints_for(hint.name, hints).any(other => other.known is :place(there) and there != here) {
+    return :different_places
+  }
+
+  none
+}
+
+pub spec fn hints_for(name: Text, hints: [Hint]) -> [Hint] {
+  hints.filter(hint => hint.name == name)
+}
+
+pub spec fn usable_for(name: Text, hints: [Hint], photos: [Photo]) -> [Hint] {
+  hints_for(name, hints).filter(hint => problem_of(hint, hints, photos) is none)
+}
+
+// Whether just the hints that can't be used are listed, each with its reason.
+pub spec fn lists_unused(unused: [UnusedHint], hints: [Hint], photos: [Photo]) -> Bool {
+  (every item in unused {
+    hints.has(item.hint) and problem_of(item.hint, hints, photos) == item.reason
+  })
+    and every hint in hints {
+      if problem_of(hint, hints, photos) is not none { is_listed(hint, unused) }
+    }
+}
+
+pub spec fn is_listed(hint: Hint, unused: [UnusedHint]) -> Bool {
+  any item in unused { item.hint == hint }
+}
+
+// Whether each placed photo is within the tolerance of each of its known times that isn't listed.
+pub spec fn keeps_known_times(
+  entries: [Entry],
+  hints: [Hint],
+  unused: [UnusedHint],
+  tolerance: Duration,
+) -> Bool {
+  every entry in entries {
+    every hint in hints {
+      if entry.outcome is :placed(moment, _)
+          and hint.name == entry.photo.name
+          and hint.known is :time(known)
+          and not is_listed(hint, unused) {
+        (moment - known).abs() <= tolerance
+      }
+    }
+  }
+}
+
+// Whether the fit puts each photo within the tolerance of each of its known times.
+pub spec fn suits_known_times(
+  fit: Fit,
+  photos: [Photo],
+  facts: [Facts],
+  tolerance: Duration,
+) -> Bool {
+  facts.size == photos.size and every at, photo in photos {
+    every known in facts[at].times { (fit.correct(photo.camera_time) - known).abs() <= tolerance }
+  }
 }
 
 // Whether each placed time is a whole millisecond in the years 0 to 9999, as a sidecar's is.

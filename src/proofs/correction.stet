@@ -1,4 +1,5 @@
-// Lemmas that carry what `split` says of its spans over to the segments that are made from them.
+// Lemmas that carry what `split` and `check_hints` say over to the segments that are made with
+// them.
 
 part of correction
 
@@ -34,4 +35,20 @@ proof fn has_no_reset(segment: Segment, span: Span, photos: [Photo], dates: [Dat
   require every i in span.start + 1..span.end { not is_reset(photos[i - 1], photos[i], dates) }
 
   claim rules.is_one_run(segment.entries, dates)
+}
+
+// A hint that isn't listed as unused is among its photo's facts.
+proof fn keeps_unlisted_times(segment: Segment, hints: [Hint], photos: [Photo], options: Options) {
+  spec checked = check_hints(hints, photos)
+
+  require has_sound_times(segment, checked.about(photos_in(segment)), options)
+
+  claim rules.keeps_known_times(segment.entries, hints, checked.unused, options.tolerance)
+
+  facts = checked.about(photos_in(segment))
+  prove every at, entry in segment.entries {
+    every hint in checked.used_for(entry.photo.name) {
+      if hint.known is :time(known) { facts[at].times.has(known) }
+    }
+  }
 }
