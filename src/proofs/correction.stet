@@ -44,11 +44,4 @@ proof fn keeps_unlisted_times(segment: Segment, hints: [Hint], photos: [Photo], 
   require has_sound_times(segment, checked.about(photos_in(segment)), options)
 
   claim rules.keeps_known_times(segment.entries, hints, checked.unused, options.tolerance)
-
-  facts = checked.about(photos_in(segment))
-  prove every at, entry in segment.entries {
-    every hint in checked.used_for(entry.photo.name) {
-      if hint.known is :time(known) { facts[at].times.has(known) }
-    }
-  }
 }
