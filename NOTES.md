@@ -28,7 +28,8 @@
 - A clock that's changed without going backward starts no segment, and the side with a known time gets the fit, or else the side with more agreeing photos. A stretch is all of a segment's photos between two neighboring paired photos, which include those with known times, or before its first, or after its last. It shows a changed clock if, as a segment by itself, it would be placed from three pairs whose photos' positions are each over `same_place_meters` from the other two. Then all its photos are unplaced, with or without a position.
 - A photo that's further than `max_reach` from its segment's pairs, or whose time is out of range, has that reason even in such a stretch. The changed clock outranks a sidecar that's in use or can't be saved, since those reasons give a time.
 - Pairs that span less than a day give little drift, unless they're many and precise, since their noise would pass for a large one. So a clock that does drift fast is corrected less well days after such pairs.
-- Known times alone set a segment's offset, and geotags only help with its drift. They may take the fit at most a second further from the known times than those would be by themselves, and never past the tolerance. If they'd do more, the known times give the drift too.
+- Known times alone set a segment's offset, and geotags only help with its drift. They may add at most a second to the fit's worst miss of a known time, and never take it past the tolerance. If they'd do more, the known times give the drift too.
+- With a known time, a geotag suits if it agrees with a clock that suits the known times, at the drift that suits the most geotags. Geotags of places that the track never came near are unpaired, and count neither way.
 - Whether known times fit one clock is judged by their own least-squares fit, so geotags can neither cause that reason nor lift it. It outranks every other reason in its segment.
 - A known time counts like a pair whose stay is one second, so it far outweighs a walker's geotags in the leftover error. Its photo's position is ignored.
 - A photo with several known times is one pair, halfway between the earliest and the latest. Each of them has to be within the tolerance.

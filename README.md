@@ -5,7 +5,7 @@ geotagged photos with track points at the same place, fits an offset and a drift
 each photo's true time to a sidecar. A clock that jumps backward or lands on a factory date starts
 a new segment with a fit of its own. Photos with no position use their segment's fit. Where the
 track shows that a clock was changed within a segment, the photos that don't suit the fit are listed
-as unplaced.
+as unplaced. Hints of times and places that you know can place a camera that has no GPS.
 
 ## Use it
 
@@ -33,15 +33,17 @@ fn main() {
 
 | Call | What it does |
 |-|-|
-| `correct_folder(folder, track, options)` | Corrects the photos in a folder and below it, and writes their sidecars. It's safe to run again. |
-| `preview_folder(folder, track, options)` | Works out the same times from a `grants.Readable`, and writes nothing. |
-| `correct_photos(photos, track, options)` | Does it for `Photo` values that you've read yourself, in shooting order. |
+| `correct_folder(folder, track, options, hints)` | Corrects the photos in a folder and below it, and writes their sidecars. It's safe to run again. |
+| `preview_folder(folder, track, options, hints)` | Works out the same times from a `grants.Readable`, and writes nothing. |
+| `correct_photos(photos, track, options, hints)` | Does it for `Photo` values that you've read yourself, in shooting order. |
 | `read_gpx(text)`, `Track.new(points)` | Make a track from GPX, or from your own points. |
 | `report.placed()`, `report.unplaced()` | List the photos in corrected order, and the others with a reason for each. |
+| `report.unused_hints` | Lists each hint that couldn't be used, with the reason. |
 | `report.cameras` | Has each camera's segments, fits and leftover error. Look at `contradicted_count` too: it counts placed photos that are on the track at a time when the track wasn't there. |
 
-`options` may be left out. [src/options.stet](src/options.stet) has each one and its default, such as
-50 m for the same place, and January 1 of 1970, 1980 and 2000 for the factory dates.
+`options` and `hints` may be left out. [src/options.stet](src/options.stet) has each option and its
+default, such as 50 m for the same place, and January 1 of 1970, 1980 and 2000 for the factory
+dates.
 
 - **Photos** are JPEGs or TIFF-based raw files, such as DNG, NEF, CR2 and ARW, with a serial in Exif's
   standard tag. Other formats (HEIC, CR3, RAF), and serials that are only in a maker note, aren't
@@ -51,8 +53,47 @@ fn main() {
 - **Sidecars** are XMP files named like IMG_0001.JPG.xmp, with the time in UTC. If a photo already
   has one from another program, it's left alone and the photo is listed as unplaced.
 
+## Give hints
+
+A `Hint` has a photo's name, exactly as the report gives it, and a time or a place that you know.
+
+```stet
+// The first photo shows a phone's clock, and the second is from the summit.
+phone_time = time.parse("2026-06-01T11:15:07+02:00") else panic("not a time")
+summit = Position { latitude: 46.5586, longitude: 7.8353 }
+hints = [
+  Hint { name: "100NIKON/DSC_0001.NEF", known: :time(phone_time) },
+  Hint { name: "100NIKON/DSC_0094.NEF", known: :place(summit) },
+]
+
+report = camera_clock.correct_folder(folder, track, hints: hints)
+for unused in report.unused_hints { Console.print("{unused.hint.name}: {unused.reason}") }
+```
+
+- **A known place** stands in for the photo's geotag, so it needs the track.
+- **A known time** is the true moment of the photo, to the second. One places its segment, even with
+  an empty track, and several give the drift too. They outrank the track, and geotags that suit them
+  help with the drift. The photo's evidence is `:paired(pair)` with `pair.is_known_time` set.
+- If a segment's known times don't fit one clock, all its photos are unplaced, with the reason
+  `:known_times_conflict`.
+- A hint is unused if no photo has its name, that photo couldn't be read or has no serial, several
+  photos have the name, or it's one of different places for one photo. The run goes on without it.
+
+If two cameras caught the same moment and one of them is placed, take the known time from a preview:
+
+```stet
+placed = camera_clock.preview_folder(folder.readable, track).placed()
+twin = placed.first_where(photo => photo.name == "100CANON/IMG_0412.JPG") else panic("not placed")
+hint = Hint { name: "100NIKON/DSC_0057.NEF", known: :time(twin.time) }
+report = camera_clock.correct_folder(folder, track, hints: [hint])
+```
+
 ## Limits
 
+- **A known time is believed.** Local time given as UTC misplaces its segment by the zone's offset,
+  and a time from another camera brings that camera's error with it.
+- **One hint alone can't show drift or a changed clock.** With no geotags, its segment's other
+  photos are off by whatever the clock gained, or was changed by, between them and it.
 - **A changed clock** is noticed only where the photos that it affects would by themselves be placed
   from three pairs at different places, each more than the same-place distance from the other two.
   A change with fewer than three such pairs goes unnoticed, and its photos are off by the change. So
@@ -78,7 +119,8 @@ trip with two cameras and a battery swap:
 
 40,000 photos and 1.3 million track points took 3.5 s and 140 MB. Syncing their sidecars to the
 disk took 20 to 35 s more. A long track that keeps passing the same places is much slower: ten photos
-a day of one daily walk took 2 s for 90 days, and 2 minutes for a year.
+a day of one daily walk took 2 s for 90 days, and 2 minutes for a year. A hint for each of 40,000
+photos adds no noticeable time, but 40,000 hints that all have one name add up to 6 s.
 
 ## Test your program with no disk
 
@@ -106,12 +148,18 @@ The rules about a report hold for every call that returns one. The main claims a
   as with the files moved into one folder, and how a tie is settled, are only tested.
 - Each segment is in camera-time order. It starts where time goes backward or lands on a factory
   date, and nowhere else, and its `reset` says which. If both happened, that's `:factory_date`.
-- Each segment is corrected from its own photos alone, so a battery swap can't bend earlier times.
+- Each segment is corrected from its own photos and their usable hints alone. So a battery swap
+  can't bend earlier times, and a hint changes no other segment.
 - A placed photo's time comes from its segment's fit, and is a whole millisecond in the years 0 to
   9999. Within a segment, corrected times keep the order of the camera times. Two may become equal.
-- A photo is placed only if its segment has geotagged photos, and it's between them or within
-  `max_reach` of one. That the track settles their times, and that a good trip is placed at all, are
-  only tested.
+- A photo is placed only if its segment has photos with a geotag or a usable hint, and it's between
+  them or within `max_reach` of one. That those settle its time, and that a good trip is placed at
+  all, are only tested.
+- No photo is placed further than the tolerance from a known time for it, unless that hint is listed
+  as unused. This holds because each fit is checked against its known times, on every call. That
+  times which do fit one clock are accepted is only tested.
+- Just the hints that can't be used are listed, each with the first reason that applies. That they
+  come once and in the order given, and their reasons in a folder, are only tested.
 - If a stretch between paired photos is found to show a changed clock, none of its photos is placed,
   and no other photo is given that reason. Every stretch is tried. Whether one shows a changed clock
   is only tested.
@@ -142,6 +190,9 @@ The rules about a report hold for every call that returns one. The main claims a
   are cards with a battery swap that were sorted into folders by format, date, town or at random.
 - **That a changed clock is noticed.** Drawn walks with up to three changes are compared with their
   true times, and the search for three different places with one that tries every three.
+- **That hints give the right times.** Drawn trips with known times are compared with their true
+  times: with stale geotags, on a repeated walk and across a changed clock. Drawn hints check that a
+  known place acts as a geotag, and that their order and repeats change nothing.
 - Reading Exif and GPX, pairing, the arithmetic of a fit, a photo's `evidence`, which reason an
   unplaced photo gets, and each camera's counts and leftover error. The Exif reader has been tried on
   generated files only, and on none from a real camera.

@@ -514,3 +514,14 @@ test "geotags and a known time give the drift between them" {
   expect_near(report, [9h, 9.5h, 10h, 57.5h, 105.5h], 2s)
   expect report.cameras[0].pair_count == 4
 }
+
+test "another camera's placed photo of the same moment gives a known time" {
+  no_gps_camera = no_gps([10h, 11h], -7h).map(photo => Photo { ..photo, serial: "B" })
+  photos = [taken(9h, 5m), untagged(taken(10h, 5m))].list() + no_gps_camera
+  twin = hinted(photos, []).placed().first_where(photo => photo.name == name_of(2)) else {
+    panic("not placed")
+  }
+
+  hint = Hint { name: name_of(3), known: :time(twin.time) }
+  expect times_of(hinted(photos, [hint])) == [9h, 10h, 10h, 11h]
+}
