@@ -1,7 +1,7 @@
 # Notes
 
 ## Open questions
-- Is a photo that I've read myself, and whose serial is empty, "one with no serial"? It's taken to be, so its hints are listed as "that photo couldn't be read". The track still places it, as it does with no hints.
+- Should a photo that gets no time lose a sidecar that holds my edits? It's taken not to, since rule 6 is there to keep them. That sidecar stays, with any wrong time in it, and the photo is listed among those whose sidecars couldn't be removed.
 
 ## Rules that must always hold
 1. No photo is lost: each is in exactly one segment, in camera-time order, and is reported once, as placed or as unplaced.
@@ -9,12 +9,14 @@
 3. A battery swap never bends the times of the photos before it: a photo is corrected only by its own segment's fit.
 4. Within a segment, correcting never swaps two photos.
 5. Nothing is written outside the folder that I gave.
-6. My photos, and the sidecars that hold my edits, are never overwritten.
+6. My photos, and the sidecars that hold my edits, are never overwritten or removed.
 7. If neither the track nor a known time can tell when a segment's photos were taken, they're listed as unplaced, and no time is guessed.
 8. No photo in a stretch that shows a changed clock is given a time or a new sidecar.
 9. Unless a name is used for two shots, sorting photos into folders never gives a camera more jumps than it has in one folder.
 10. No photo is placed further than the tolerance from a known time that I gave for it, unless that hint is listed as unused.
 11. A hint changes nothing outside its photo's segment, except its camera's totals. It never changes the shooting order or the segments.
+12. A photo is listed as having had its sidecar removed just when this run removed it.
+13. Removing sidecars changes no photo's time or reason, and each placed photo still has its sidecar.
 
 ## Other rules
 - Only the photo that lands on a factory date starts a segment, and not the others of that day. So a second reset on that day starts one only if time goes backward. The factory dates are an option.
@@ -34,6 +36,7 @@
 - A known time counts like a pair whose stay is one second, so it far outweighs a walker's geotags in the leftover error. Its photo's position is ignored.
 - A photo with several known times is one pair, halfway between the earliest and the latest. Each of them has to be within the tolerance.
 - Known places are different unless their coordinates are equal. A photo that's given different places keeps its own geotag, and its known times are still used. The report always shows a photo's own geotag.
+- A photo that I've read myself, and whose serial is empty, is one with no serial, so its hints are unused. The track still places it.
 - An unused hint that was given twice is listed once, where it first came.
 - Photos whose corrected time would be outside the years 0 to 9999 are unplaced.
 - A GPX point with no time is passed over, and a time with no zone is UTC. A bad position or time refuses the whole file, and so does one that is spelled with character references.
@@ -45,5 +48,7 @@
 - Names that run on as P1000999, P1010001 are ordered by the number before the counter too, unless over 500 shots in a row are missing.
 - Neighboring files from the same second are in time order, so a step back within one second isn't a reset.
 - A file is a photo if its extension says so. Subfolders are read, and hidden files and folders aren't. A photo with no serial is unplaced, since two cameras could otherwise share a fit.
-- A sidecar is replaced only if it's exactly as this package wrote it. No sidecar is ever removed, so a photo that a later run can't place keeps its earlier time.
+- A sidecar is replaced or removed only if it's exactly as this package wrote it.
+- Correcting a folder removes the sidecar of each photo that it read and could give no time. A file with no serial or no camera time counts as one that couldn't be read, so it keeps its sidecar.
+- A photo with no time is listed among those whose sidecars couldn't be removed if anything else has its sidecar's name, even a link or a folder, or if the disk won't say what's there.
 - A run doesn't wait for another that's saving the same sidecar. It lists that photo as not written, because the file is busy.
