@@ -50,6 +50,8 @@ pub type Pair = fit.Pair
 pub type Placed = report.Placed
 pub type Unplaced = report.Unplaced
 pub type Reason = report.Reason
+pub type NotRemoved = report.NotRemoved
+pub type RemovalProblem = report.RemovalProblem
 pub type ExifError = exif.ExifError
 pub type UnusedHint = hinting.UnusedHint
 pub type HintProblem = hinting.HintProblem
@@ -59,6 +61,7 @@ pub fn read_gpx(text: Str) -> List<TrackPoint> fails GpxError { gpx.read_points(
 
 // Corrects the photos in a folder and below it, and writes each one's time to a sidecar beside it,
 // such as IMG_0001.JPG.xmp. A photo is reported as placed only if its sidecar has its time.
+// A photo that's read and gets no time loses the sidecar that an earlier run gave it.
 // It fails only if a folder can't be listed or the task is canceled, and is safe to run again.
 pub fn correct_folder(
   folder: grants.Writable,
@@ -66,8 +69,13 @@ pub fn correct_folder(
   options: Options = Options {},
   hints: [Hint] = [],
 ) -> Report fails io.Error uses files {
-  // It changes files only by saving them through `folder`, and only under a sidecar's name.
-  claim never uses files except [files.read, grants.Writable.save, grants.Writable.save_new]
+  // It changes files only through `folder`, and saves them only under a sidecar's name.
+  claim never uses files except [
+    files.read,
+    grants.Writable.save,
+    grants.Writable.save_new,
+    grants.Writable.remove,
+  ]
   claim before grants.Writable.save(handle, name, _) {
     identical(handle, folder) and name.ends_with(".xmp")
   }
@@ -106,6 +114,7 @@ pub fn correct_folder(
   claim if succeeds { sidecar.have_their_sidecars(result.cameras) }
 
   var corrected = preview_folder(folder.readable, track, options, hints)
+  sidecar.remove_stale(folder, edit corrected)
   sidecar.write_all(folder, edit corrected)
   corrected
 }

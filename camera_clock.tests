@@ -289,14 +289,15 @@ test "photos after a second reset on the factory date get no time" {
   expect camera.segments.size == 1
 }
 
-test "a changed clock leaves a photo's old sidecar as it is, and reports no time for it" {
+test "a changed clock removes a photo's old sidecar but not its edits, and reports no time for it" {
   folder = fake_folder(set_forward_before_noon())
   folder.save("IMG_0010.JPG.xmp", sidecar.render(start))
   fake_edited_sidecar(folder, "IMG_0011.JPG")
   before = Fs.files
   expect correct_folder(folder, day_walk()).unplaced().map(photo => photo.reason)
     == List<Reason>.filled(5, :clock_changed)
-  expect before.all((name, contents) => Fs.files[name] == contents)
+  expect not Fs.files.has("IMG_0010.JPG.xmp")
+  expect before.all((name, contents) => name == "IMG_0010.JPG.xmp" or Fs.files[name] == contents)
 }
 
 test "a change of the clock with only two pairs goes unnoticed" {
@@ -524,4 +525,136 @@ test "another camera's placed photo of the same moment gives a known time" {
 
   hint = Hint { name: name_of(3), known: :time(twin.time) }
   expect times_of(hinted(photos, [hint])) == [9h, 10h, 10h, 11h]
+}
+
+// The times of day in the sidecars of the first `count` numbered photos. None is for no file.
+fn sidecar_times(count: Size) -> List<Duration?> {
+  List.filled_by(count, at => {
+    contents = try Fs.files.get("{name_of(at + 1)}.xmp")
+    (sidecar.time_in(contents) else panic("not this package's sidecar")) - june_1
+  })
+}
+
+fn not_removed(report: Report) -> List<(Text, RemovalProblem)> {
+  report.sidecars_not_removed.map(photo => (photo.name, photo.reason))
+}
+
+fn lists_no_sidecars(report: Report) -> Bool {
+  report.sidecars_removed.is_empty() and report.sidecars_not_removed.is_empty()
+}
+
+// Two photos whose sidecars are two hours late, from a known time that was given in local time.
+fn folder_with_late_sidecars() -> grants.Writable {
+  folder = fake_folder(numbered(no_gps([9h, 10h], 5m)))
+  expect lists_no_sidecars(correct_folder(folder, day_walk(), hints: [known_time(1, 11h)]))
+  expect sidecar_times(2) == [11h, 12h]
+  folder
+}
+
+fn conflicting_hints() -> List<Hint> { [known_time(1, 11h), known_time(2, 10h)] }
+
+fn both_conflict(report: Report) -> Bool {
+  unplaced(report) == [(name_of(1), :known_times_conflict), (name_of(2), :known_times_conflict)]
+}
+
+test "a hint that shows a slip removes the sidecars, and the right one brings them back" {
+  folder = folder_with_late_sidecars()
+  report = correct_folder(folder, day_walk(), hints: conflicting_hints())
+  expect both_conflict(report) and Fs.files.keys() == [name_of(1), name_of(2)]
+  expect report.sidecars_removed == [name_of(1), name_of(2)] and not_removed(report).is_empty()
+
+  changes = Fs.changes_tried
+  expect lists_no_sidecars(correct_folder(folder, day_walk(), hints: conflicting_hints()))
+  expect Fs.changes_tried == changes
+
+  expect lists_no_sidecars(correct_folder(folder, day_walk(), hints: [known_time(2, 10h)]))
+  expect sidecar_times(2) == [9h, 10h]
+}
+
+test "a preview and photos that were read by the caller lose no sidecars" {
+  folder = folder_with_late_sidecars()
+  photos = read_folder(folder.readable).photos
+  preview = preview_folder(folder.readable, day_walk(), hints: conflicting_hints())
+  for report in [preview, correct_photos(photos, day_walk(), hints: conflicting_hints())] {
+    expect both_conflict(report) and lists_no_sidecars(report)
+  }
+
+  expect sidecar_times(2) == [11h, 12h]
+}
+
+test "a segment that loses its hint loses its sidecars, and the other keeps its own" {
+  folder = fake_folder(numbered(no_gps([9h, 10h], 5m) + no_gps([11h, 12h], reset_at(10h + 50m))))
+  _ = correct_folder(folder, day_walk(), hints: [known_time(2, 10h), known_time(3, 11h)])
+  expect sidecar_times(4) == [9h, 10h, 11h, 12h]
+  report = correct_folder(folder, day_walk(), hints: [known_time(2, 10h)])
+  expect report.sidecars_removed == [name_of(3), name_of(4)] and not_removed(report).is_empty()
+  expect sidecar_times(4) == [9h, 10h, none, none]
+}
+
+test "a hint that shows a changed clock removes the sidecars on its other side" {
+  folder = fake_folder(numbered(set_forward_at_eleven()))
+  _ = correct_folder(folder, day_walk())
+  expect sidecar_times(7) == [9h, 9.5h, 10h, 10.5h, 13h, 13.25h, 13.5h]
+  report = correct_folder(folder, day_walk(), hints: [known_time(6, 12.25h)])
+  expect report.sidecars_removed == [1, 2, 3, 4].map(name_of) and not_removed(report).is_empty()
+  expect unplaced(report) == [1, 2, 3, 4].map(number => (name_of(number), Reason.clock_changed))
+  expect sidecar_times(7) == [none, none, none, none, 12h, 12.25h, 12.5h]
+}
+
+test "a raw file and its JPEG both lose their sidecars, and are listed by name" {
+  (raw, jpeg) = ("raw/IMG_0001.DNG", "jpg/IMG_0001.JPG")
+  folder = fake_folder([raw, jpeg].map(name => Photo { ..untagged(taken(9h)), name }))
+  before = Fs.files
+  _ = correct_folder(folder, day_walk(), hints: [Hint { name: jpeg, known: :time(june_1 + 9h) }])
+  expect [raw, jpeg].all(name => written_time(folder.readable, name) == june_1 + 9h)
+  expect correct_folder(folder, day_walk()).sidecars_removed == [jpeg, raw]
+  expect Fs.files == before
+}
+
+test "a photo that can't be read or is gone keeps its sidecar" {
+  folder = fake_folder(numbered(no_gps([9h, 10h, 11h], 0s)))
+  _ = correct_folder(folder, day_walk(), hints: [known_time(1, 9h)])
+  Fs.files[name_of(2)].truncate(10)
+  folder.remove(name_of(3))
+  report = correct_folder(folder, day_walk())
+  expect report.sidecars_removed == [name_of(1)] and not_removed(report).is_empty()
+  expect sidecar_times(3) == [none, 10h, 11h]
+}
+
+test "a sidecar that the disk won't remove is listed with why, and the run goes on" {
+  folder = folder_with_late_sidecars()
+  Fs.remove.answer_next(:failed(:denied))
+  report = correct_folder(folder, day_walk(), hints: conflicting_hints())
+  expect both_conflict(report) and report.sidecars_removed == [name_of(2)]
+  expect not_removed(report) == [(name_of(1), :disk(:denied))]
+  expect sidecar_times(2) == [11h, none] and Fs.files.size == 3
+}
+
+test "a photo whose new time can't be saved keeps its old sidecar, and isn't listed" {
+  folder = folder_with_late_sidecars()
+  fill_fake_disk()
+  report = correct_folder(folder, day_walk(), hints: [known_time(2, 10h)])
+  expect unplaced(report) == [
+    (name_of(1), :sidecar_not_written(june_1 + 9h, :full)),
+    (name_of(2), :sidecar_not_written(june_1 + 10h, :full)),
+  ]
+  expect lists_no_sidecars(report) and sidecar_times(2) == [11h, 12h]
+}
+
+test "edits, a folder or a link with a sidecar's name stay, and are listed" {
+  folder = fake_folder(numbered(no_gps([9h, 10h, 11h, 12h], 0s)))
+  fake_edited_sidecar(folder, name_of(1))
+
+  // This edit keeps the file's size.
+  folder.save(
+    "{name_of(2)}.xmp",
+    sidecar.render(june_1).replace("Created=\"2026", "Created=\"1999"),
+  )
+  folder.make_folders("{name_of(3)}.xmp")
+  folder.save("linked.xmp", sidecar.render(june_1))
+  file_details.make_symlink("linked.xmp", "IMG_0004.JPG.xmp")
+  changes = Fs.changes_tried
+  report = correct_folder(folder, day_walk())
+  expect not_removed(report) == [1, 2, 3, 4].map(number => (name_of(number), RemovalProblem.in_use))
+  expect report.sidecars_removed.is_empty() and Fs.changes_tried == changes
 }

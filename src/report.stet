@@ -65,12 +65,31 @@ pub data Camera {
 pub data Placed { name: Text, serial: Text, time: Moment, evidence: Evidence }
 pub data Unplaced { name: Text, reason: Reason }
 
+// Why the sidecar of a photo that got no time is still there.
+pub type RemovalProblem = in_use | disk(FsError)
+
+RemovalProblem is Shown {
+  fn text(self) -> Text {
+    match self {
+      :in_use => "its sidecar holds something else, so it was left alone"
+      :disk(why) => "its sidecar can't be removed: {why}"
+    }
+  }
+}
+
+// The name is the photo's, and not its sidecar's.
+pub data NotRemoved { name: Text, reason: RemovalProblem }
+
 // The cameras are in order of their serials. `unread` has the files that gave no serial and time.
 // `unused_hints` is in the order that the hints were given, and has none twice.
+// The last two list photos that were read and got no time, in order of their names. One that had no
+// sidecar is in neither.
 pub data Report {
   cameras: List<Camera>,
   unread: List<Unplaced> = [],
   unused_hints: List<UnusedHint> = [],
+  sidecars_removed: List<Text> = [],
+  sidecars_not_removed: List<NotRemoved> = [],
 }
 
 // Returns the photos that were placed, from every camera, in corrected order.

@@ -1,9 +1,10 @@
-// Writes corrected times to XMP sidecars. This is the only module that changes a file.
+// Writes corrected times to XMP sidecars, and removes stale ones. This is the only module that
+// changes a file.
 
 import grants
 import io
 import time
-import ./report { Camera, Entry, Report }
+import ./report { Camera, Entry, NotRemoved, RemovalProblem, Report }
 import ./rules
 
 const time_attribute = `exif:DateTimeOriginal="`
@@ -29,6 +30,9 @@ pub fn render(moment: Moment) -> Text {
 
     """
 }
+
+// It's the same for every time that a photo can be given.
+const sidecar_size = render(Moment.epoch()).size
 
 // Returns the time in a sidecar that this package wrote. Returns none for any other file, or if
 // anything has been added to it.
@@ -134,15 +138,57 @@ fn write(folder: grants.Writable, name: Str, moment: Moment) fails io.Error {
   text = render(moment)
   if folder.readable.stat(name) is none and create(folder, name, text) { return }
 
-  in_use = io.Error { path: name, reason: :exists }
-  stat = folder.readable.stat(name) else fail io.Error { path: name, reason: :changed }
-  if stat.kind is not :file or stat.size != text.size { fail in_use }
-  earlier = time_in(folder.readable.read(name)) else fail in_use
+  earlier = saved_time(folder.readable, name) else fail io.Error { path: name, reason: :changed }
   if earlier != moment { folder.save(name, text) }
+}
+
+// Returns none if nothing has the name, and fails with :exists if something other than this
+// package's own sidecar does.
+fn saved_time(folder: grants.Readable, name: Str) -> Moment? fails io.Error {
+  in_use = io.Error { path: name, reason: :exists }
+  stat = try folder.stat(name)
+  if stat.kind is not :file or stat.size != sidecar_size { fail in_use }
+  time_in(folder.read(name)) else fail in_use
 }
 
 // Returns false if another program or another run has just taken the name.
 fn create(folder: grants.Writable, name: Str, text: Str) -> Bool {
   folder.save_new(name, text) catch io.Error { reason: :exists, .. } { return false }
+  true
+}
+
+// Removes the sidecars of the photos that were read and got no time, and lists them in the report.
+// It has to come before `write_all`, which also makes photos unplaced that do have a time.
+pub fn remove_stale(folder: grants.Writable, edit report: Report) {
+  for name in names_with_no_time(report.cameras) {
+    was_removed = remove(folder, name_for(name)) catch error {
+      if error.reason is :canceled { fail error }
+      reason: RemovalProblem = if error.reason is :exists { :in_use } else { :disk(error.reason) }
+      report.sidecars_not_removed.push(NotRemoved { name, reason })
+      continue
+    }
+
+    if was_removed { report.sidecars_removed.push(name) }
+  }
+}
+
+fn names_with_no_time(cameras: [Camera]) -> List<Text> {
+  var names = List<Text>()
+  for camera in cameras {
+    for segment in camera.segments {
+      for entry in segment.entries {
+        if entry.outcome is :unplaced(_) { names.push(entry.photo.name) }
+      }
+    }
+  }
+
+  names.sort()
+  names
+}
+
+// Returns false if there was no sidecar. Fails with :exists if something else has the name.
+fn remove(folder: grants.Writable, name: Str) -> Bool fails io.Error {
+  if saved_time(folder.readable, name) is none { return false }
+  folder.remove(name)
   true
 }

@@ -35,4 +35,5 @@ type Millis = Int where time.min_millis <= it <= time.max_millis
 
 test "any time in the years 0 to 9999 reads back" (ms: Millis) {
   expect time_in(render(Moment.from_ms(ms))) == Moment.from_ms(ms)
+  expect render(Moment.from_ms(ms)).size == sidecar_size
 }
