@@ -74,6 +74,7 @@ pub fn correct_folder(
     files.read,
     grants.Writable.save,
     grants.Writable.save_new,
+    grants.Writable.rename_new,
     grants.Writable.remove,
   ]
   claim before grants.Writable.save(handle, name, _) {

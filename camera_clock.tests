@@ -658,3 +658,82 @@ test "edits, a folder or a link with a sidecar's name stay, and are listed" {
   expect not_removed(report) == [1, 2, 3, 4].map(number => (name_of(number), RemovalProblem.in_use))
   expect report.sidecars_removed.is_empty() and Fs.changes_tried == changes
 }
+
+// Corrects the folder with nothing that could place its photos.
+fn correct_blindly(folder: grants.Writable) -> Report { correct_folder(folder, Track.new([])) }
+
+test "a sidecar is listed as removed even if the disk then fails to sync" {
+  folder = folder_with_late_sidecars()
+  Fs.failing_syncs = 1
+  report = correct_blindly(folder)
+  expect report.sidecars_removed == [name_of(1), name_of(2)] and not_removed(report).is_empty()
+  expect Fs.files.keys() == [name_of(1), name_of(2)] and Fs.failing_syncs == 0
+}
+
+test "of several runs at the same time, just one lists each sidecar" {
+  folder = folder_with_late_sidecars()
+  reports = simulate(only: [], () => tasks.map_index(3, _ => correct_blindly(folder)))
+  expect reports.flat_map(report => report.sidecars_removed).sorted() == [name_of(1), name_of(2)]
+  expect reports.all(report => not_removed(report).is_empty())
+  expect Fs.files.keys() == [name_of(1), name_of(2)]
+}
+
+test "edits that are saved over a sidecar during a run are never removed" {
+  folder = folder_with_late_sidecars()
+  _ = simulate(
+    only: [],
+    () => tasks.all(
+      () => correct_blindly(folder),
+      () => {
+        for _ in 0..Sim.below(30) { _ = tasks.yield_now() }
+        Fs.files["IMG_0001.JPG.xmp"] = copy "my edits".bytes
+      },
+    ),
+  )
+
+  expect Fs.files.get("IMG_0001.JPG.xmp") == "my edits".bytes and Fs.files.size == 3
+}
+
+test "whatever fails, just the sidecars that went are listed, and another run finishes the job" {
+  folder = folder_with_late_sidecars()
+  simulate(() => sim.with_crashes(() => {
+    had_one = [name_of(1), name_of(2)].filter(name => Fs.files.has("{name}.xmp"))
+    report = correct_blindly(folder) catch _ { return }
+    expect report.sidecars_removed == had_one.filter(name => not Fs.files.has("{name}.xmp"))
+    for name in had_one {
+      expect report.sidecars_removed.has(name)
+        or report.unread.any(file => file.name == name)
+        or report.sidecars_not_removed.any(photo => photo.name == name)
+    }
+  }))
+
+  expect not_removed(correct_blindly(folder)).is_empty()
+  expect Fs.files.keys() == [name_of(1), name_of(2)]
+}
+
+test "what a killed run moved aside is cleared away, unless it holds edits" {
+  folder = fake_folder(numbered(no_gps([9h, 10h, 11h], 0s), "day/"))
+  folder.save("day/.IMG_0003.JPG.rm", "my edits")
+  before = Fs.files
+  for name in [".IMG_0001.JPG.rm", ".IMG_0002.JPG.rm", "IMG_0002.JPG.xmp"] {
+    folder.save("day/{name}", sidecar.render(june_1))
+  }
+
+  report = correct_blindly(folder)
+  expect report.sidecars_removed == ["day/IMG_0002.JPG"] and not_removed(report).is_empty()
+  expect Fs.files == before
+}
+
+test "sidecars are removed from a full disk" {
+  folder = folder_with_late_sidecars()
+  fill_fake_disk()
+  expect correct_blindly(folder).sidecars_removed == [name_of(1), name_of(2)]
+}
+
+test "a run that's canceled as it removes a sidecar puts it back, and fails" {
+  folder = folder_with_late_sidecars()
+  before = Fs.files
+  Fs.remove.answer_next(:canceled)
+  expect correct_blindly(folder) fails io.Error { reason: :canceled, .. }
+  expect Fs.files == before
+}

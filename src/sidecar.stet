@@ -161,7 +161,7 @@ fn create(folder: grants.Writable, name: Str, text: Str) -> Bool {
 // It has to come before `write_all`, which also makes photos unplaced that do have a time.
 pub fn remove_stale(folder: grants.Writable, edit report: Report) {
   for name in names_with_no_time(report.cameras) {
-    was_removed = remove(folder, name_for(name)) catch error {
+    was_removed = remove(folder, name) catch error {
       if error.reason is :canceled { fail error }
       reason: RemovalProblem = if error.reason is :exists { :in_use } else { :disk(error.reason) }
       report.sidecars_not_removed.push(NotRemoved { name, reason })
@@ -186,9 +186,39 @@ fn names_with_no_time(cameras: [Camera]) -> List<Text> {
   names
 }
 
-// Returns false if there was no sidecar. Fails with :exists if something else has the name.
-fn remove(folder: grants.Writable, name: Str) -> Bool fails io.Error {
-  if saved_time(folder.readable, name) is none { return false }
-  folder.remove(name)
+// Returns false if the photo had no sidecar, and fails with :exists if something else has its name.
+// The sidecar is moved aside first, since `folder.remove` can't tell who removed a file, and would
+// take edits that were saved after the check. Only one run can move it, and then checks it again.
+fn remove(folder: grants.Writable, photo_name: Str) -> Bool fails io.Error {
+  (name, aside) = (name_for(photo_name), aside_name_for(photo_name))
+
+  // A run that was killed may have left this. It's no sidecar, so a failure isn't reported.
+  discard(folder, aside) catch _ {}
+
+  {
+    if saved_time(folder.readable, name) is none { return false }
+    folder.rename_new(name, aside, durable: false)
+  } catch io.Error { reason: :missing, .. } {
+    return false
+  }
+
+  discard(folder, aside) catch error {
+    // If it can't be put back, as when only the sync failed, the photo has lost it all the same.
+    folder.rename_new(aside, name, durable: false) catch _ { return true }
+    fail error
+  }
+
   true
+}
+
+// A hidden name beside the photo. It's no longer than the sidecar's, so it fits wherever that does.
+fn aside_name_for(photo_name: Str) -> Text {
+  match photo_name.cut_last('/') {
+    (parent, some(file)) => "{parent}/.{file}.rm"
+    else => ".{photo_name}.rm"
+  }
+}
+
+fn discard(folder: grants.Writable, name: Str) fails io.Error {
+  if saved_time(folder.readable, name) is not none { folder.remove(name) }
 }
