@@ -737,3 +737,49 @@ test "a run that's canceled as it removes a sidecar puts it back, and fails" {
   expect correct_blindly(folder) fails io.Error { reason: :canceled, .. }
   expect Fs.files == before
 }
+
+type Fate = placed | no_time | unread | gone
+data Leftover { is_second_camera: Bool, fate: Fate, existing: Existing }
+type Leftovers = List<Leftover> where it.size <= 12
+
+test "a drawn folder loses just this package's sidecars of the photos that get no time" (
+  shots: Leftovers,
+) {
+  // A reset before each photo makes it a segment, which is placed only if it has a geotag.
+  photos = List.filled_by(shots.size, at => Photo {
+    ..photo_at(-1h * at, if shots[at].fate is :no_time { none } else { 500 * at }),
+    name: "{100 + at / 5}/{name_of(at + 1)}",
+    serial: if shots[at].is_second_camera { "B" } else { "A" },
+  })
+
+  folder = fake_folder(photos)
+  for at, shot in shots {
+    (name, time) = (photos[at].name, start + 500s * at)
+    match shot.existing {
+      :nothing => {}
+      :right_time => folder.save("{name}.xmp", sidecar.render(time))
+      :wrong_time => folder.save("{name}.xmp", sidecar.render(time + 2h))
+      :edits => fake_edited_sidecar(folder, name)
+    }
+
+    if shot.fate is :unread { folder.save(name, "not a JPEG") }
+    if shot.fate is :gone { folder.remove(name) }
+  }
+
+  var expected = copy Fs.files, removed = List<Text>(), in_use = List<Text>()
+  for at, shot in shots {
+    name = photos[at].name
+    match (shot.fate, shot.existing) {
+      (:no_time, :right_time | :wrong_time) => removed.push(name)
+      (:no_time, :edits) => in_use.push(name)
+      (:placed, :nothing | :wrong_time) =>
+        expected["{name}.xmp"] = copy sidecar.render(start + 500s * at).bytes
+      else => {}
+    }
+  }
+
+  for name in removed { _ = expected.swap_remove("{name}.xmp") }
+  report = correct_folder(folder, one_way_walk())
+  expect Fs.files == expected and report.sidecars_removed == removed.sorted()
+  expect not_removed(report) == in_use.sorted().map(name => (name, RemovalProblem.in_use))
+}

@@ -18,6 +18,8 @@ fn describe(report: Report) -> List<Text> {
   unplaced = report.unplaced()
   lines.push("{report.placed().size} placed, {unplaced.size} unplaced")
   for photo in unplaced { lines.push("  {photo.name}: {photo.reason}") }
+  for name in report.sidecars_removed { lines.push("{name}: its sidecar was removed") }
+  for photo in report.sidecars_not_removed { lines.push("{photo.name}: {photo.reason}") }
   lines
 }
 

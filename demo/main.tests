@@ -20,3 +20,17 @@ test "the summary names the photo whose sidecar was left alone" with camera_cloc
   ]
   expect camera_clock.written_time(folder.readable, "IMG_0001.JPG") == noon
 }
+
+test "the summary says what became of the sidecars of photos that got no time" with camera_clock {
+  noon = Moment.from_seconds(1_777_636_800)
+  names = ["IMG_0001.JPG", "IMG_0002.JPG"]
+  folder =
+    camera_clock.fake_folder(names.map(name => Photo { name, serial: "42", camera_time: noon }))
+  hint = camera_clock.Hint { name: "IMG_0001.JPG", known: :time(noon) }
+  _ = camera_clock.correct_folder(folder, Track.new([]), hints: [hint])
+  camera_clock.fake_edited_sidecar(folder, "IMG_0002.JPG")
+  expect describe(camera_clock.correct_folder(folder, Track.new([]))).last_items(2) == [
+    "IMG_0001.JPG: its sidecar was removed",
+    "IMG_0002.JPG: its sidecar holds something else, so it was left alone",
+  ]
+}

@@ -195,10 +195,13 @@ fn remove(folder: grants.Writable, photo_name: Str) -> Bool fails io.Error {
   // A run that was killed may have left this. It's no sidecar, so a failure isn't reported.
   discard(folder, aside) catch _ {}
 
-  {
-    if saved_time(folder.readable, name) is none { return false }
-    folder.rename_new(name, aside, durable: false)
-  } catch io.Error { reason: :missing, .. } {
+  // Another run may take it at any point, and no file has a name that's too long for the disk.
+  earlier = saved_time(folder.readable, name) catch io.Error { reason: :missing | :invalid, .. } {
+    none
+  }
+
+  if earlier is none { return false }
+  folder.rename_new(name, aside, durable: false) catch io.Error { reason: :missing, .. } {
     return false
   }
 

@@ -1,10 +1,15 @@
 #!/usr/bin/env python3
-"""Runs the demo on a month-long trip on a real disk, and compares each sidecar with the truth."""
+"""Runs the demo on a month-long trip on a real disk, and compares each sidecar with the truth.
+
+Then it runs it with a wrong track, which has to clear the sidecars away.
+"""
 
 import json
+import re
 import subprocess
 import sys
 import tempfile
+from concurrent.futures import ThreadPoolExecutor
 from datetime import datetime
 from pathlib import Path
 from xml.etree import ElementTree
@@ -45,3 +50,26 @@ with tempfile.TemporaryDirectory() as scratch:
         stamp = ElementTree.fromstring(after[photos / f"{name}.xmp"])[0][0].get(TIME)
         error = datetime.fromisoformat(stamp.removesuffix("Z")) - datetime.fromisoformat(true_time)
         assert abs(error.total_seconds()) < 2, (name, stamp, true_time)
+
+    # A wrong track places nothing. Two runs at once share out the sidecars, and leave all else.
+    # One photo's name is as long as a sidecar allows, and another's is too long to have one.
+    copied = photos / "100CANON/IMG_0001.JPG"
+    longest, too_long = "x" * 247 + ".JPG", "y" * 251 + ".JPG"
+    for name in longest, too_long:
+        (photos / name).write_bytes(copied.read_bytes())
+        before[photos / name] = copied.read_bytes()
+    (photos / f"{longest}.xmp").write_bytes(after[Path(f"{copied}.xmp")])
+    wrong = Path(scratch, "wrong.gpx")
+    point = '<trkpt lat="10" lon="20"><time>2026-05-01T12:00:00Z</time></trkpt>'
+    wrong.write_text(f"<gpx><trk><trkseg>{point}</trkseg></trk></gpx>")
+
+    command = [demo, photos, wrong]
+    with ThreadPoolExecutor() as pool:
+        outputs = list(pool.map(lambda _: subprocess.check_output(command, text=True), range(2)))
+
+    removed = re.findall(r"^(.*): its sidecar was removed$", "".join(outputs), re.MULTILINE)
+    assert sorted(removed) == sorted([*truth, longest]), len(removed)
+    for output in outputs:
+        left = re.findall(r"^(\S*): its sidecar (?!was removed)(.*)$", output, re.MULTILINE)
+        assert left == [(blocked, "holds something else, so it was left alone")], left
+    assert files_in(trip) == before and (photos / f"{blocked}.xmp").is_symlink()
