@@ -102,13 +102,46 @@ pub fn correct_folder(
       and sidecar.time_in(contents) is not none
   }
 
-  // The report is the preview's, apart from marks on the photos whose sidecars weren't written.
+  // It moves only the sidecars of photos that were read and got no time, aside or back again. That
+  // comes before any write, so it can't undo one.
+  claim before grants.Writable.rename_new(handle, from, to) {
+    identical(handle, folder)
+      and sidecar.write never called
+      and last preview_folder returned preview
+      and sidecar.is_stale_move(preview.cameras, from, to)
+  }
+
+  // A sidecar is moved aside only if it was just read, and held nothing but this package's text.
+  claim before grants.Writable.rename_new(_, from, _) {
+    from.ends_with(".rm")
+      or (last grants.Readable.read(_, checked, _) returned contents
+        and checked == from
+        and sidecar.time_in(contents) is not none)
+  }
+
+  // The same goes for removing a file, which is never done under a photo's or a sidecar's name.
+  claim before grants.Writable.remove(handle, removed) {
+    identical(handle, folder)
+      and removed.ends_with(".rm")
+      and last grants.Readable.read(source, checked, _) returned contents
+      and identical(source, folder.readable)
+      and checked == removed
+      and sidecar.time_in(contents) is not none
+  }
+
+  // Each photo that got no time is tried, and the two lists say what came of that.
+  claim if succeeds {
+    last preview_folder returned preview and sidecar.lists_removals(result, preview.cameras)
+  }
+
+  // The report is the preview's, apart from those lists, and marks on the photos whose sidecars
+  // weren't written.
   claim if succeeds {
     last preview_folder(previewed, used_track, used_options, used_hints) returned preview
       and identical((previewed, used_track, used_options), (folder.readable, track, options))
       and identical(used_hints, hints)
       and rules.only_marks_unwritten(preview, result)
-      and (sidecar.write failed _ or identical(result, preview))
+      and (sidecar.write failed _ or identical(result.cameras, preview.cameras))
   }
 
   // A photo stays placed only if its sidecar was saved with its time, or had that already.
@@ -134,6 +167,7 @@ pub fn preview_folder(
       and identical(listed, folder)
       and identical(result.cameras, correct_photos(found.photos, track, options, hints).cameras)
       and result.unread == found.unread
+      and rules.lists_no_sidecars(result)
       and identical(
         result.unused_hints.map(item => item.hint),
         correct_photos(found.photos, track, options, hints).unused_hints.map(item => item.hint),
@@ -159,6 +193,8 @@ pub fn correct_photos(
 
   // Each photo is in the report once, under its own serial, and in the order that it was given.
   claim rules.has_each_photo_once(result.cameras, photos) and result.unread.is_empty()
+
+  claim rules.lists_no_sidecars(result)
 
   // A segment is in camera-time order. It starts at a reset and nowhere else, and says truly why.
   claim every camera in result.cameras {

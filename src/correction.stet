@@ -24,7 +24,7 @@ pub fn correct_photos(
   spec checked = check_hints(hints, photos)
 
   claim rules.has_each_photo_once(result.cameras, photos) and result.unread.is_empty()
-  claim identical(result.unused_hints, checked.unused)
+  claim identical(result.unused_hints, checked.unused) and rules.lists_no_sidecars(result)
   claim every camera in result.cameras {
     rules.is_split_at_resets(camera.segments, options.factory_dates)
   }

@@ -177,7 +177,21 @@ pub spec fn fits_sidecars(entries: [Entry]) -> Bool {
   }
 }
 
-// Whether `written` is `planned`, apart from marks on photos whose sidecars weren't written.
+pub spec fn lists_no_sidecars(report: Report) -> Bool {
+  report.sidecars_removed.is_empty() and report.sidecars_not_removed.is_empty()
+}
+
+// Whether a photo of this name was read and is unplaced. In a preview, that means it has no time.
+pub spec fn is_unplaced_in(cameras: [Camera], name: Text) -> Bool {
+  any camera in cameras {
+    any segment in camera.segments {
+      any entry in segment.entries { entry.photo.name == name and entry.outcome is :unplaced(_) }
+    }
+  }
+}
+
+// Whether `written` has the photos and hints of `planned`, apart from marks on photos whose
+// sidecars weren't written.
 pub spec fn only_marks_unwritten(planned: Report, written: Report) -> Bool {
   identical(written.unread, planned.unread)
     and identical(written.unused_hints, planned.unused_hints)

@@ -4,7 +4,7 @@
 import grants
 import io
 import time
-import ./report { Camera, Entry, NotRemoved, RemovalProblem, Report }
+import ./report { Camera, Entry, NotRemoved, RemovalProblem, Report, Segment }
 import ./rules
 
 const time_attribute = `exif:DateTimeOriginal="`
@@ -86,6 +86,8 @@ pub fn write_all(folder: grants.Writable, edit report: Report) {
   claim if succeeds { rules.only_marks_unwritten(old report, report) }
   claim if succeeds and write never failed { identical(report, old report) }
   claim if succeeds { have_their_sidecars(report.cameras) }
+  claim identical(report.sidecars_removed, (old report).sidecars_removed)
+  claim identical(report.sidecars_not_removed, (old report).sidecars_not_removed)
 
   // In each loop, the photos that are done have their sidecars, and the rest are as they came.
   for c, edit camera in report.cameras {
@@ -157,9 +159,38 @@ fn create(folder: grants.Writable, name: Str, text: Str) -> Bool {
   true
 }
 
+// Whether this takes an unplaced photo's sidecar to that photo's hidden name, or back.
+pub spec fn is_stale_move(cameras: [Camera], from: [u8], to: [u8]) -> Bool {
+  any name: Text {
+    rules.is_unplaced_in(cameras, name) and is_move_for(name, from, to)
+  }
+}
+
+spec fn is_move_for(photo_name: Str, from: [u8], to: [u8]) -> Bool {
+  (from == photo_name + ".xmp" and to == aside_name_for(photo_name).bytes)
+    or (to == photo_name + ".xmp" and from == aside_name_for(photo_name).bytes)
+}
+
+// Whether just the unplaced photos were given to `remove`, and the lists have just those that it
+// removed a sidecar for and those that it failed on, in order of their names.
+pub spec fn lists_removals(report: Report, cameras: [Camera]) -> Bool {
+  (every name: Text {
+    rules.is_unplaced_in(cameras, name) == (remove(photo_name: name) called)
+      and report.sidecars_removed.has(name) == (remove(photo_name: name) returned true)
+      and report.sidecars_not_removed.any(photo => photo.name == name)
+        == (remove(photo_name: name) failed _)
+  })
+    and report.sidecars_removed.is_sorted()
+    and report.sidecars_not_removed.map(photo => photo.name).is_sorted()
+}
+
 // Removes the sidecars of the photos that were read and got no time, and lists them in the report.
 // It has to come before `write_all`, which also makes photos unplaced that do have a time.
 pub fn remove_stale(folder: grants.Writable, edit report: Report) {
+  proved require rules.lists_no_sidecars(report)
+
+  claim if succeeds { lists_removals(report, report.cameras) }
+
   for name in names_with_no_time(report.cameras) {
     was_removed = remove(folder, name) catch error {
       if error.reason is :canceled { fail error }
@@ -173,23 +204,29 @@ pub fn remove_stale(folder: grants.Writable, edit report: Report) {
 }
 
 fn names_with_no_time(cameras: [Camera]) -> List<Text> {
-  var names = List<Text>()
-  for camera in cameras {
-    for segment in camera.segments {
-      for entry in segment.entries {
-        if entry.outcome is :unplaced(_) { names.push(entry.photo.name) }
-      }
-    }
-  }
+  claim every name: Text { result.has(name) == rules.is_unplaced_in(cameras, name) }
+  claim result.is_sorted()
 
-  names.sort()
-  names
+  cameras.flat_map(camera => camera.segments.flat_map(unplaced_names)).sorted()
+}
+
+fn unplaced_names(segment: Segment) -> List<Text> {
+  segment.entries.filter_map(entry => if entry.outcome is :unplaced(_) {
+    entry.photo.name
+  } else {
+    none
+  })
 }
 
 // Returns false if the photo had no sidecar, and fails with :exists if something else has its name.
 // The sidecar is moved aside first, since `folder.remove` can't tell who removed a file, and would
 // take edits that were saved after the check. Only one run can move it, and then checks it again.
 fn remove(folder: grants.Writable, photo_name: Str) -> Bool fails io.Error {
+  // It returns true just when this call moved the sidecar away, and didn't move it back.
+  claim (succeeds and result)
+    == (was_moved(photo_name + ".xmp", aside_name_for(photo_name))
+      and not was_moved(aside_name_for(photo_name), photo_name + ".xmp"))
+
   (name, aside) = (name_for(photo_name), aside_name_for(photo_name))
 
   // A run that was killed may have left this. It's no sidecar, so a failure isn't reported.
@@ -214,8 +251,14 @@ fn remove(folder: grants.Writable, photo_name: Str) -> Bool fails io.Error {
   true
 }
 
+spec fn was_moved(source: [u8], target: [u8]) -> Bool {
+  any grants.Writable.rename_new(_, from, to) returned _ { from == source and to == target }
+}
+
 // A hidden name beside the photo. It's no longer than the sidecar's, so it fits wherever that does.
 fn aside_name_for(photo_name: Str) -> Text {
+  claim result.ends_with(".rm")
+
   match photo_name.cut_last('/') {
     (parent, some(file)) => "{parent}/.{file}.rm"
     else => ".{photo_name}.rm"
