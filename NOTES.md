@@ -51,6 +51,6 @@
 - A sidecar is replaced or removed only if it's exactly as this package wrote it.
 - Correcting a folder removes the sidecar of each photo that it read and could give no time. A file with no serial or no camera time counts as one that couldn't be read, so it keeps its sidecar.
 - A photo with no time is listed among those whose sidecars couldn't be removed if anything else has its sidecar's name, even a link or a folder, or if the disk won't say what's there.
-- A sidecar is removed by way of a hidden name beside it, such as .IMG_0001.JPG.rm, so a handle that's restricted to certain names has to allow that one. A run that's killed can leave the file there, and the next run that gives the photo no time clears it away, unless it holds edits.
+- A sidecar is removed by way of a hidden name beside it, such as .IMG_0001.JPG.rm, so a handle that's restricted to certain names has to allow that one. A kill or a failing disk can leave the file there, and the next run that gives the photo no time clears it away. Edits that were saved at the very moment of the move would stay under that name.
 - A sidecar that's gone is listed as removed even if the disk then fails to sync. A power cut could bring that one back, until the next run.
 - A run doesn't wait for another that's saving the same sidecar. It lists that photo as not written, because the file is busy.

@@ -33,12 +33,14 @@ fn main() {
 
 | Call | What it does |
 |-|-|
-| `correct_folder(folder, track, options, hints)` | Corrects the photos in a folder and below it, and writes their sidecars. It's safe to run again. |
-| `preview_folder(folder, track, options, hints)` | Works out the same times from a `grants.Readable`, and writes nothing. |
+| `correct_folder(folder, track, options, hints)` | Corrects the photos in a folder and below it, and writes their sidecars. It removes those of the photos that get no time. It's safe to run again. |
+| `preview_folder(folder, track, options, hints)` | Works out the same times from a `grants.Readable`, and writes and removes nothing. |
 | `correct_photos(photos, track, options, hints)` | Does it for `Photo` values that you've read yourself, in shooting order. |
 | `read_gpx(text)`, `Track.new(points)` | Make a track from GPX, or from your own points. |
 | `report.placed()`, `report.unplaced()` | List the photos in corrected order, and the others with a reason for each. |
 | `report.unused_hints` | Lists each hint that couldn't be used, with the reason. |
+| `report.sidecars_removed` | Lists the photos whose sidecars this run removed, in order of their names. |
+| `report.sidecars_not_removed` | Lists those whose sidecars couldn't be removed, in the same order. The reason is `:disk(why)`, or `:in_use` for a sidecar that isn't just as this package wrote it. |
 | `report.cameras` | Has each camera's segments, fits and leftover error. Look at `contradicted_count` too: it counts placed photos that are on the track at a time when the track wasn't there. |
 
 `options` and `hints` may be left out. [src/options.stet](src/options.stet) has each option and its
@@ -52,6 +54,9 @@ dates.
   each date.
 - **Sidecars** are XMP files named like IMG_0001.JPG.xmp, with the time in UTC. If a photo already
   has one from another program, it's left alone and the photo is listed as unplaced.
+- **A photo that's read and gets no time** loses the sidecar from an earlier run, unless that has
+  been edited. A photo that can't be read, or whose time can't be saved, keeps its sidecar, and a
+  sidecar whose photo is gone stays.
 
 ## Give hints
 
@@ -103,8 +108,8 @@ report = camera_clock.correct_folder(folder, track, hints: [hint])
 - **A reset can be hidden by the other order.** A camera's photos are taken folder by folder or as
   one folder, whichever gives its clock fewer jumps. So two cards that share no name are taken in
   the wrong order if the later one has both the lower numbers and the earlier times, within a year.
-- **No sidecar is ever removed.** If a photo that an earlier run placed is now listed as unplaced,
-  delete its sidecar yourself.
+- **A run with the wrong track, or without your hints, removes times that were good,** until you run
+  it again with the right ones. A preview shows which photos would get no time.
 - **One pair places a segment** if nothing speaks against it. So a photo from after the logger was
   switched off at its place can be hours early.
 
@@ -118,9 +123,10 @@ trip with two cameras and a battery swap:
     tmp/demo tmp/trip/photos tmp/trip/track.gpx
 
 40,000 photos and 1.3 million track points took 3.5 s and 140 MB. Syncing their sidecars to the
-disk took 20 to 35 s more. A long track that keeps passing the same places is much slower: ten photos
-a day of one daily walk took 2 s for 90 days, and 2 minutes for a year. A hint for each of 40,000
-photos adds no noticeable time, but 40,000 hints that all have one name add up to 6 s.
+disk took 20 to 35 s more, and removing them all took 10 s. A long track that keeps passing the same
+places is much slower: ten photos a day of one daily walk took 2 s for 90 days, and 2 minutes for a
+year. A hint for each of 40,000 photos adds no noticeable time, but 40,000 hints that all have one
+name add up to 6 s.
 
 ## Test your program with no disk
 
@@ -167,16 +173,25 @@ The rules about a report hold for every call that returns one. The main claims a
   `placed()` is in time order.
 
 **The sidecars**
-- `correct_folder` changes files only by saving them through the folder handle that it was given.
-  Stet's handle is what keeps names inside the folder, and that's tested with planted links.
+- `correct_folder` changes files only by saving, moving and removing them through the folder handle
+  that it was given. Stet's handle is what keeps names inside the folder, and that's tested with
+  planted links.
 - Each save has a placed photo's name with .xmp added, and this package's text for that photo's time.
   That this text is XMP, and that the time reads back from it, are only tested.
 - A photo stays placed only if that text was saved during the call, or was read from its sidecar.
-- Writing leaves the report as the preview had it, apart from marking photos whose sidecars weren't
-  written. A mark keeps the photo's time, and there's none unless some write failed. That writes
-  succeed, and which of the two marks a photo gets, are only tested.
+- The report is as the preview had it, apart from the two lists of sidecars, and marks on photos
+  whose sidecars weren't written. A mark keeps the photo's time, and there's none unless some write
+  failed. That writes succeed, and which of the two marks a photo gets, are only tested.
 - A file is replaced only if, when it was just read, it was exactly a sidecar as this package writes
   them. Another program could still save over it between that read and the write.
+- A sidecar is removed by moving it to a name that ends in .rm, and deleting that. Only those of
+  photos that were read and got no time are moved, and never after a write. Each of the two steps is
+  taken only if the file, when it was just read, was exactly a sidecar as this package writes them.
+- Removal is tried for just the photos that were read and got no time. A photo is listed as removed
+  just when this run moved its sidecar away and didn't put it back, and as not removed just when the
+  try failed. Both lists are in order of names. That a try finds the sidecar and succeeds, and the
+  reason when it fails, are only tested.
+- A preview and `correct_photos` change no file, and leave both lists empty.
 
 ## What's only tested
 
@@ -196,7 +211,7 @@ The rules about a report hold for every call that returns one. The main claims a
 - Reading Exif and GPX, pairing, the arithmetic of a fit, a photo's `evidence`, which reason an
   unplaced photo gets, and each camera's counts and leftover error. The Exif reader has been tried on
   generated files only, and on none from a real camera.
-- Writing with disk faults, crashes, runs at the same time, and an editor that makes a sidecar during
-  a run.
+- Writing and removing with disk faults, crashes and runs at the same time, and with an editor that
+  makes a sidecar during a run, or saves over one that's being removed.
 
 Indexes and arithmetic that the compiler couldn't prove safe are checked at run time.
