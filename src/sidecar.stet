@@ -171,12 +171,18 @@ spec fn is_move_for(photo_name: Str, from: [u8], to: [u8]) -> Bool {
     or (to == photo_name + ".xmp" and from == aside_name_for(photo_name).bytes)
 }
 
-// Whether just the unplaced photos were given to `remove`, and the lists have just those that it
-// removed a sidecar for and those that it failed on, in order of their names.
+// Whether just the unplaced photos were given to `remove`, and the report says what came of that.
 pub spec fn lists_removals(report: Report, cameras: [Camera]) -> Bool {
   (every name: Text {
     rules.is_unplaced_in(cameras, name) == (remove(photo_name: name) called)
-      and report.sidecars_removed.has(name) == (remove(photo_name: name) returned true)
+  }) and lists_results(report)
+}
+
+// Whether the lists have just the photos that `remove` removed a sidecar for and those that it
+// failed on, in order of their names.
+spec fn lists_results(report: Report) -> Bool {
+  (every name: Text {
+    report.sidecars_removed.has(name) == (remove(photo_name: name) returned true)
       and report.sidecars_not_removed.any(photo => photo.name == name)
         == (remove(photo_name: name) failed _)
   })
@@ -191,7 +197,16 @@ pub fn remove_stale(folder: grants.Writable, edit report: Report) {
 
   claim if succeeds { lists_removals(report, report.cameras) }
 
-  for name in names_with_no_time(report.cameras) {
+  names = names_with_no_time(report.cameras)
+  for at, name in names {
+    // The photos that are done are listed as they should be, and none comes after one that's left.
+    invariant every other: Text { names[..at].has(other) == (remove(photo_name: other) called) }
+    invariant lists_results(report)
+    invariant every later in names[at..] {
+      (every done in report.sidecars_removed { done <= later })
+        and every done in report.sidecars_not_removed { done.name <= later }
+    }
+
     was_removed = remove(folder, name) catch error {
       if error.reason is :canceled { fail error }
       reason: RemovalProblem = if error.reason is :exists { :in_use } else { :disk(error.reason) }
