@@ -147,15 +147,16 @@ The rules about a report hold for every call that returns one. The main claims a
 
 **The report**
 - Each photo is in it once, under its own serial, and in the order given. For a folder, each file
-  that's listed and taken for a photo is either read into it or reported as unread. Which files count
-  as photos, and their order within a folder, are only tested.
-- Unless a camera uses one name for shots from two seconds, its order has no more jumps than the
-  one-folder order. If it does, it's taken folder by folder. That the one-folder order is the same
-  as with the files moved into one folder, and how a tie is settled, are only tested.
+  that's taken for a photo is either read or reported as unread. Which files count as photos is only
+  tested.
+- Unless a camera uses one name for two shots, sorting its photos into folders adds no jumps to its
+  clock. A jump is a step back, or a leap ahead of over a year. The proof covers just the choice
+  between folder-by-folder order and one-folder order. That those two orders are right, and that the
+  report follows the chosen one, are only tested.
 - Each segment is in camera-time order. It starts where time goes backward or lands on a factory
   date, and nowhere else, and its `reset` says which. If both happened, that's `:factory_date`.
 - Each segment is corrected from its own photos and their usable hints alone. So a battery swap
-  can't bend earlier times, and a hint changes no other segment.
+  that starts a segment can't bend earlier times, and a hint changes no other segment.
 - A placed photo's time comes from its segment's fit, and is a whole millisecond in the years 0 to
   9999. Within a segment, corrected times keep the order of the camera times. Two may become equal.
 - A photo is placed only if its segment has photos with a geotag or a usable hint, and it's between
@@ -176,21 +177,21 @@ The rules about a report hold for every call that returns one. The main claims a
 - `correct_folder` changes files only by saving, moving and removing them through the folder handle
   that it was given. Stet's handle is what keeps names inside the folder, and that's tested with
   planted links.
-- Each save has a placed photo's name with .xmp added, and this package's text for that photo's time.
+- Each file that's saved is a placed photo's sidecar, with this package's text for that photo's time.
   That this text is XMP, and that the time reads back from it, are only tested.
-- A photo stays placed only if that text was saved during the call, or was read from its sidecar.
-- The report is as the preview had it, apart from the two lists of sidecars, and marks on photos
-  whose sidecars weren't written. A mark keeps the photo's time, and there's none unless some write
-  failed. That writes succeed, and which of the two marks a photo gets, are only tested.
-- A file is replaced only if, when it was just read, it was exactly a sidecar as this package writes
-  them. Another program could still save over it between that read and the write.
-- A sidecar is removed by moving it to a name that ends in .rm, and deleting that. Only those of
-  photos that were read and got no time are moved, and never after a write. Each of the two steps is
-  taken only if the file, when it was just read, was exactly a sidecar as this package writes them.
-- Removal is tried for just the photos that were read and got no time. A photo is listed as removed
-  just when this run moved its sidecar away and didn't put it back, and as not removed just when the
-  try failed. Both lists are in order of names. That a try finds the sidecar and succeeds, and the
-  reason when it fails, are only tested.
+- A photo stays placed only if its sidecar was saved during the call, or already had that text.
+- `correct_folder` gives each photo the time or reason that a preview would. The exception is a photo
+  whose sidecar can't be written, which is unplaced with its time in the reason. That writes succeed,
+  and whether that reason is `:sidecar_in_use` or `:sidecar_not_written`, are only tested.
+- Your photos, and sidecars that hold your edits, must never be overwritten or removed. What's proved
+  is that a file is replaced or removed only if it was just read, and held exactly this package's
+  text, whatever the time in it. So a sidecar in which you changed only the time isn't protected.
+  Nor does the proof cover an edit that's saved just after that read.
+- Removal is tried for each photo that was read and got no time, and for no other. It's done before
+  any sidecar is written, by moving the sidecar to a hidden name and deleting that.
+- A photo is listed as removed just when this run moved its sidecar away and didn't put it back, and
+  as not removed just when the try failed. Both lists are in order of names. That a try finds the
+  sidecar and deletes it, and the reason when it fails, are only tested.
 - A preview and `correct_photos` change no file, and leave both lists empty.
 
 ## What's only tested
