@@ -82,3 +82,98 @@ These follow from a rule or a limit that's written down. I saw each, and each co
 **Photos left unplaced**
 - **A gap of over 5,000 in the counter is taken for a rollover.** IMG_0100, IMG_0101 and IMG_6000 from
   one steady clock made two segments, and the last, with no position, got no time.
+
+## 2027-01-07, at c031579
+
+I looked where the review above didn't, and don't repeat what it found. I added the package to a new
+project, and tried its fakes, trips that mix walking with fast travel, a known time beside geotags,
+tracks with noisy nights, raw formats, and one trip's folder beside another's. These held up:
+renames, removals and syncs that the disk refuses (injected with strace), 30,000 files with damaged
+or odd Exif, GPX's ways to spell numbers and times, and 1,000 drawn trips, whose times stayed within
+15 s when the track was given twice or moved to the 180th meridian. I had no files from a real camera.
+
+The defaults for the cases are those of the review above.
+
+### Bugs, worst first
+
+**1. Geotags from a train hide the drift that later ones show, so times are wrong or withheld.**
+- Input: the track has a point every second. It goes north at 30 m a second from 09:00 to 09:30 on
+  June 1, and elsewhere at 1 m a second from 09:00 to 12:00 on June 4. There are 200 photos from the
+  train, one every 9 s, and three from the walk, at 10:00, 10:30 and 11:00, all with true geotags.
+  One with no position is from June 15 at 09:00. The clock starts 5 minutes ahead, and gains a steady
+  20 s a day.
+- Right answer: a drift near 20 s a day. The pairs span three days, and NOTES.md excuses only those
+  that span less than one. With just the first train photo it finds 17 s a day, and the walk's photos
+  are 8 s off. More true geotags shouldn't make that worse.
+- What it did: it found 0.8 s a day. The walk's photos were 58 s late and the last was 269 s late,
+  with a leftover error of 0.2 s and none contradicted.
+- With the walk on June 6 and a steady 30 s a day, the last four photos got no time, because the
+  clock "seems to have been changed". With just the first train photo, all four were within 10 s.
+
+**2. A true known time makes up a drift, if the geotags all lag a little.**
+- Input: the clock is 5 minutes ahead, and doesn't drift. There's a photo every 5 minutes from 09:00
+  to 16:55, each geotagged where the track was 30 s earlier, which is 30 m away. One with no position
+  is from June 15 at 09:00. Give the true known time for the first photo.
+- Right answer: no drift, and true times. The known time sets the offset, and all 96 geotags agree
+  that the clock gained nothing in eight hours. With no hint, every photo is just 30 s early.
+- What it did: it fitted 30 s a day, and put the last photo 7 minutes early, with a leftover error of
+  3 s and none contradicted. True geotags with a known time that's 30 s early, as from a clock that
+  shows only minutes, put it 6.5 minutes late.
+
+**3. Some TIFF-based raw files get no time, and aren't in the report at all.**
+- Input: geotagged JPEGs from 09:00, 10:00 and 11:00, and files of that camera from 12:00 that hold
+  TIFF with a serial and a time. They end in .GPR (GoPro), .FFF (Hasselblad), .ORI (Olympus), .MOS,
+  .MEF, .ERF, .KDC, .DCR and .SRF.
+- Right answer: each is placed, as the same bytes are under .NEF or .DNG, or else listed as unplaced.
+  README.md says that TIFF-based raw files are photos, and that other formats are listed. NOTES.md
+  says that the extension decides, but neither says which ones count.
+- What it did: it left them all out, with no sidecar and nothing unplaced. So did .MPO and .JFIF
+  files that hold a JPEG.
+
+**4. README.md's month-long trip takes 30 times as long if the evening photos are 50 m from the logger.**
+- Input: the trip of `demo/make_trip.py FOLDER 30 20000`, with each geotag from before 09:00 or after
+  17:00 moved 50 m north, as from the hotel's garden. The track is unchanged. Preview the folder.
+- Right answer: about the 3 s that it takes without the move. README.md warns of a track that keeps
+  passing the same places, but this is the track for which it gives 3.5 s.
+- What it did: it took 94 s, and the times were right. With the geotags left at the hotel, and the
+  track's noise there at 20 m in place of 3 m, as indoors, it took 63 s.
+
+**5. Two fake folders are one folder, so correcting one removes the other's sidecars.**
+- Input: in a test `with camera_clock`, call `fake_folder` with IMG_0001.JPG, and correct it with a
+  known time. Call `fake_folder` again with DSC_0001.JPG of another serial, and correct that folder
+  with a known time for its photo.
+- Right answer: the second report has DSC_0001.JPG alone, and the first sidecar stays. README.md says
+  that each call returns a folder with the given photos, and not that a test gets only one.
+- What it did: the second report listed IMG_0001.JPG as unplaced, and its sidecar as removed.
+  `written_time` on the first folder then gave none.
+
+**6. After `fill_fake_disk()`, a sidecar is still saved if the run removes another.**
+- Input: a fake folder has IMG_0001.JPG and IMG_0002.JPG, of different serials. Correct it with a
+  known time for the first, call `fill_fake_disk()`, and correct it with one for the second alone.
+- Right answer: IMG_0002.JPG is unplaced as `:sidecar_not_written`. README.md says that the helper
+  "makes each later sidecar fail to save".
+- What it did: it placed the photo, and saved its sidecar.
+
+### For the owner to decide
+
+These follow from a rule or a limit that's written down. I saw each, and each could hurt a user.
+
+**Wrong times, with nothing unplaced**
+- **Setting the clock soon after a battery swap starts no segment.** A clock fell back to January 1 of
+  the same year, took two photos, and was then set right. Those two were placed 151 days early, and so
+  before the photos that were taken ahead of the swap. Segments aren't checked against each other.
+- **A run on a parent folder overwrites an earlier trip's good sidecars.** With january/ already
+  corrected and a clock that gains 10 s a day, a run with June's track alone made January's times 25
+  minutes early. README.md says that a wrong track removes good times, and not that it replaces them.
+- **Stale geotags of the hotel can outvote true ones,** since they suit any time of the night. On a
+  walk out and back, three of them and three true ones put all six photos 2 hours early. Two counted
+  as contradicted.
+- **A clock that has stopped** gives all its photos one time. With one geotag, photos from 09:00, 12:00
+  and 17:00 were all put at 09:00.
+
+**Photos left unplaced**
+- **A clock that falls back to 2000 and is later set right** gets times for only one side of that. Three
+  true geotags before it and four after left the three unplaced. A true known time for one of the
+  three then placed them, and left the four unplaced.
+- **One subfolder that can't be listed fails the whole run,** such as lost+found at the top of a drive.
+  No photo gets a time. The functions' comments say so, but README.md doesn't.
