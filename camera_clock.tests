@@ -783,3 +783,79 @@ test "a drawn folder loses just this package's sidecars of the photos that get n
   expect Fs.files == expected and report.sidecars_removed == removed.sorted()
   expect not_removed(report) == in_use.sorted().map(name => (name, RemovalProblem.in_use))
 }
+
+// Replaces text all through the first photo's sidecar, as an editor would. Returns what it saved.
+fn edit_first_sidecar(from: Str, to: Str) -> List<u8> {
+  edited = Fs.files["IMG_0001.JPG.xmp"].replace(from, to)
+  expect edited != Fs.files["IMG_0001.JPG.xmp"]
+  Fs.files["IMG_0001.JPG.xmp"] = edited
+  edited
+}
+
+fn expect_only_the_edit_stays(folder: grants.Writable, edited: [u8]) {
+  report = correct_folder(folder, day_walk())
+  expect Fs.files.get("IMG_0001.JPG.xmp") == edited and not Fs.files.has("IMG_0002.JPG.xmp")
+  expect not_removed(report) == [(name_of(1), :in_use)] and report.sidecars_removed == [name_of(2)]
+}
+
+test "a sidecar whose time was corrected by hand is neither overwritten nor removed" {
+  folder = folder_with_late_sidecars()
+  edited = edit_first_sidecar("T11:00", "T09:00")
+  report = correct_folder(folder, day_walk(), hints: [known_time(1, 11h)])
+  expect Fs.files["IMG_0001.JPG.xmp"] == edited
+  expect unplaced(report) == [(name_of(1), :sidecar_in_use(june_1 + 11h))]
+  expect times_of(report) == [12h]
+  expect_only_the_edit_stays(folder, edited)
+}
+
+// Two photos with sidecars of 11:00 and 13:00, as this package wrote them before they had a check.
+fn folder_with_unchecked_sidecars() -> grants.Writable {
+  folder = fake_folder(numbered(no_gps([9h, 10h], 5m)))
+  for (number, hour) in [(1, 11), (2, 13)] {
+    text = """
+      <?xml version="1.0" encoding="UTF-8"?>
+      <x:xmpmeta xmlns:x="adobe:ns:meta/" x:xmptk="camera_clock">
+       <rdf:RDF xmlns:rdf="http://www.w3.org/1999/02/22-rdf-syntax-ns#">
+        <rdf:Description rdf:about=""
+          xmlns:exif="http://ns.adobe.com/exif/1.0/"
+          xmlns:photoshop="http://ns.adobe.com/photoshop/1.0/"
+          exif:DateTimeOriginal="2026-06-01T{hour}:00:00.000Z"
+          photoshop:DateCreated="2026-06-01T{hour}:00:00.000Z"/>
+       </rdf:RDF>
+      </x:xmpmeta>
+
+      """
+
+    folder.save("{name_of(number)}.xmp", text)
+  }
+
+  folder
+}
+
+test "a sidecar with no check is renewed even if its time is right, and then shows an edit" {
+  folder = folder_with_unchecked_sidecars()
+  expect times_of(correct_folder(folder, day_walk(), hints: [known_time(1, 11h)])) == [11h, 12h]
+  expect sidecar_times(2) == [11h, 12h]
+  expect_only_the_edit_stays(folder, edit_first_sidecar("T11:00", "T09:00"))
+}
+
+test "a sidecar with no check is removed if its photo gets no time" {
+  report = correct_blindly(folder_with_unchecked_sidecars())
+  expect report.sidecars_removed == [name_of(1), name_of(2)] and not_removed(report).is_empty()
+  expect Fs.files.keys() == [name_of(1), name_of(2)]
+}
+
+test "moving or renaming a photo with its sidecar is no edit" {
+  folder = folder_with_late_sidecars()
+  folder.make_folders("best")
+  for suffix in ["", ".xmp"] {
+    folder.rename_new("IMG_0001.JPG{suffix}", "best/pier.jpg{suffix}")
+  }
+
+  report = correct_folder(folder, day_walk(), hints: [
+    Hint { name: "best/pier.jpg", known: :time(june_1) },
+  ])
+  expect written_time(folder.readable, "best/pier.jpg") == june_1
+  expect not_removed(report).is_empty()
+  expect correct_blindly(folder).sidecars_removed.has("best/pier.jpg")
+}
