@@ -1,6 +1,7 @@
 import file_details
 import sim
 import tasks
+import time
 import ./src/trips { start, to_factory_date, along_road, one_way_walk, photo_at, road_track }
 
 with camera_clock
@@ -858,4 +859,51 @@ test "moving or renaming a photo with its sidecar is no edit" {
   expect written_time(folder.readable, "best/pier.jpg") == june_1
   expect not_removed(report).is_empty()
   expect correct_blindly(folder).sidecars_removed.has("best/pier.jpg")
+}
+
+type Digit = Int where 0 <= it <= 9
+
+type Edit =
+  | move_time(by_ms: i32)
+  | replace_digit(from: Digit, to: Digit)
+  | delete_line(u8)
+  | overwrite(at: u16, byte: u8)
+
+fn with_edits(written: [u8], written_time: Moment, edits: [Edit]) -> List<u8> {
+  var text = copy written, shown = written_time
+  for change in edits {
+    match change {
+      :move_time(by_ms) => {
+        text = text.replace(time.format_ms(shown), time.format_ms(shown + 1ms * by_ms))
+        shown += 1ms * by_ms
+      }
+      :replace_digit(from, to) => text = text.replace("{from}", "{to}")
+      :delete_line(number) => {
+        var lines = text.split('\n').map(line => copy line)
+        _ = lines.remove(Int(number) % lines.size)
+        text = lines.join("\n".bytes)
+      }
+      :overwrite(at, byte) => if not text.is_empty() { text[Int(at) % text.size] = byte }
+    }
+  }
+
+  text
+}
+
+test "however a sidecar is edited, no later run changes it" (ms: u32, edits: List<Edit>) {
+  folder = fake_folder(numbered(no_gps([9h], 5m)))
+  correct_to = 1ms * Int(ms)
+  _ = correct_folder(folder, Track.new([]), hints: [known_time(1, correct_to)])
+  edited = with_edits(Fs.files["IMG_0001.JPG.xmp"], june_1 + correct_to, edits)
+  if edited == Fs.files["IMG_0001.JPG.xmp"] { return }
+  Fs.files["IMG_0001.JPG.xmp"] = edited
+
+  before = Fs.files
+  for later in [correct_to, correct_to + 1h] {
+    report = correct_folder(folder, Track.new([]), hints: [known_time(1, later)])
+    expect Fs.files == before
+    expect unplaced(report) == [(name_of(1), :sidecar_in_use(june_1 + later))]
+  }
+
+  expect not_removed(correct_blindly(folder)) == [(name_of(1), :in_use)] and Fs.files == before
 }
