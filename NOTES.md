@@ -1,15 +1,12 @@
 # Notes
 
-## Open questions
-- Should a photo that gets no time lose a sidecar that holds my edits? It's taken not to, since rule 6 is there to keep them. That sidecar stays, with any wrong time in it, and the photo is listed among those whose sidecars couldn't be removed.
-
 ## Rules that must always hold
 1. No photo is lost: each is in exactly one segment, in camera-time order, and is reported once, as placed or as unplaced.
 2. A segment starts where the clock goes backward or lands on the factory date, and nowhere else.
 3. A battery swap never bends the times of the photos before it: a photo is corrected only by its own segment's fit.
 4. Within a segment, correcting never swaps two photos.
 5. Nothing is written outside the folder that I gave.
-6. My photos, and the sidecars that hold my edits, are never overwritten or removed.
+6. My photos, and the sidecars that hold my edits, are never overwritten or removed. That includes an edit to just the time, in any sidecar that was written with a check.
 7. If neither the track nor a known time can tell when a segment's photos were taken, they're listed as unplaced, and no time is guessed.
 8. No photo in a stretch that shows a changed clock is given a time or a new sidecar.
 9. Unless a name is used for two shots, sorting photos into folders never gives a camera more jumps than it has in one folder.
@@ -48,9 +45,9 @@
 - Names that run on as P1000999, P1010001 are ordered by the number before the counter too, unless over 500 shots in a row are missing.
 - Neighboring files from the same second are in time order, so a step back within one second isn't a reset.
 - A file is a photo if its extension says so. Subfolders are read, and hidden files and folders aren't. A photo with no serial is unplaced, since two cameras could otherwise share a fit.
-- A sidecar is replaced or removed only if it's exactly as this package wrote it.
+- A sidecar is replaced or removed only if it's exactly as this package writes it, or as it did before sidecars had a check. If one of those older ones can't be renewed, it stays, and its photo is listed as not written even if the time in it is right.
 - Correcting a folder removes the sidecar of each photo that it read and could give no time. A file with no serial or no camera time counts as one that couldn't be read, so it keeps its sidecar.
-- A photo with no time is listed among those whose sidecars couldn't be removed if anything else has its sidecar's name, even a link or a folder, or if the disk won't say what's there.
+- A photo with no time keeps an edited sidecar, with any wrong time in it. It's listed among those whose sidecars couldn't be removed if anything else has its sidecar's name, even a link or a folder, or if the disk won't say what's there.
 - A sidecar is removed by way of a hidden name beside it, such as .IMG_0001.JPG.rm, so a handle that's restricted to certain names has to allow that one. A kill or a failing disk can leave the file there, and the next run that gives the photo no time clears it away. Edits that were saved at the very moment of the move would stay under that name.
 - A sidecar that's gone is listed as removed even if the disk then fails to sync. A power cut could bring that one back, until the next run.
 - A run doesn't wait for another that's saving the same sidecar. It lists that photo as not written, because the file is busy.

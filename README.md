@@ -53,7 +53,9 @@ dates.
   photos before you rename them. They may be sorted into folders, such as raw/ and jpg/ or one for
   each date.
 - **Sidecars** are XMP files named like IMG_0001.JPG.xmp, with the time in UTC. If a photo already
-  has one from another program, it's left alone and the photo is listed as unplaced.
+  has one from another program, or one that you've edited, it's left alone and the photo is listed as
+  unplaced. Each sidecar holds a check of its time, so an edit shows even if it's only to the time.
+  Moving or renaming a photo together with its sidecar is no edit.
 - **A photo that's read and gets no time** loses the sidecar from an earlier run, unless that has
   been edited. A photo that can't be read, or whose time can't be saved, keeps its sidecar, and a
   sidecar whose photo is gone stays.
@@ -110,6 +112,10 @@ report = camera_clock.correct_folder(folder, track, hints: [hint])
   the wrong order if the later one has both the lower numbers and the earlier times, within a year.
 - **A run with the wrong track, or without your hints, removes times that were good,** until you run
   it again with the right ones. A preview shows which photos would get no time.
+- **A sidecar from before they had a check can't show that its time was edited.** Those say
+  `x:xmptk="camera_clock"`. They count as unedited unless something else was changed, so the next
+  run renews them if it places their photos, and removes them if it gives those no time. A whole
+  sidecar that you copy from another photo counts as unedited too.
 - **One pair places a segment** if nothing speaks against it. So a photo from after the logger was
   switched off at its place can be hours early.
 
@@ -185,8 +191,9 @@ The rules about a report hold for every call that returns one. The main claims a
   and whether that reason is `:sidecar_in_use` or `:sidecar_not_written`, are only tested.
 - Your photos, and sidecars that hold your edits, must never be overwritten or removed. What's proved
   is that a file is replaced or removed only if it was just read, and held exactly this package's
-  text, whatever the time in it. So a sidecar in which you changed only the time isn't protected.
-  Nor does the proof cover an edit that's saved just after that read.
+  text for some time, with that time's check or in the older form that has none. That an edit never
+  gives such a text is only tested, with drawn edits. The proof doesn't cover an edit that's saved
+  just after that read.
 - Removal is tried for each photo that was read and got no time, and for no other. It's done before
   any sidecar is written, by moving the sidecar to a hidden name and deleting that.
 - A photo is listed as removed just when this run moved its sidecar away and didn't put it back, and

@@ -14,11 +14,20 @@ pub fn name_for(photo_name: Str) -> Text { "{photo_name}.xmp" }
 
 // A sidecar is known to be this package's by its exact text. So if that changes, `time_in` has to
 // go on accepting the old text too.
+// The check is the time again, spelled so that an edit to the stamps leaves it behind. It doesn't
+// depend on the photo's name, so the two can be moved together.
 pub fn render(moment: Moment) -> Text {
+  xmp(moment, "Camera Clock 2, check {(moment.ms() - time.min_millis).hex(13)}")
+}
+
+// What earlier versions wrote. The toolkit's name differs, so deleting a check doesn't give this.
+fn render_unchecked(moment: Moment) -> Text { xmp(moment, "camera_clock") }
+
+fn xmp(moment: Moment, toolkit: Str) -> Text {
   stamp = time.format_ms(moment)
   """
     <?xml version="1.0" encoding="UTF-8"?>
-    <x:xmpmeta xmlns:x="adobe:ns:meta/" x:xmptk="camera_clock">
+    <x:xmpmeta xmlns:x="adobe:ns:meta/" x:xmptk="{toolkit}">
      <rdf:RDF xmlns:rdf="http://www.w3.org/1999/02/22-rdf-syntax-ns#">
       <rdf:Description rdf:about=""
         xmlns:exif="http://ns.adobe.com/exif/1.0/"
@@ -31,16 +40,20 @@ pub fn render(moment: Moment) -> Text {
     """
 }
 
-// It's the same for every time that a photo can be given.
+// They're the same for every time that a photo can be given.
 const sidecar_size = render(Moment.epoch()).size
+const unchecked_size = render_unchecked(Moment.epoch()).size
 
 // Returns the time in a sidecar that this package wrote. Returns none for any other file, or if
-// anything has been added to it.
+// it shows an edit.
 pub fn time_in(contents: [u8]) -> Moment? {
-  claim if result is some(moment) { contents == render(moment).bytes }
+  claim if result is some(moment) {
+    contents == render(moment).bytes or contents == render_unchecked(moment).bytes
+  }
 
   moment = try time.parse((try contents.cut_bytes(time_attribute).1).cut('"').0)
-  if contents == render(moment).bytes { moment } else { none }
+  is_own = contents == render(moment).bytes or contents == render_unchecked(moment).bytes
+  if is_own { moment } else { none }
 }
 
 // Whether this is a placed photo's name with .xmp added, and the text for that photo's time.
@@ -140,17 +153,19 @@ fn write(folder: grants.Writable, name: Str, moment: Moment) fails io.Error {
   text = render(moment)
   if folder.readable.stat(name) is none and create(folder, name, text) { return }
 
-  earlier = saved_time(folder.readable, name) else fail io.Error { path: name, reason: :changed }
-  if earlier != moment { folder.save(name, text) }
+  earlier = read_own(folder.readable, name) else fail io.Error { path: name, reason: :changed }
+  if earlier != text.bytes { folder.save(name, text) }
 }
 
 // Returns none if nothing has the name, and fails with :exists if something other than this
 // package's own sidecar does.
-fn saved_time(folder: grants.Readable, name: Str) -> Moment? fails io.Error {
+fn read_own(folder: grants.Readable, name: Str) -> List<u8>? fails io.Error {
   in_use = io.Error { path: name, reason: :exists }
   stat = try folder.stat(name)
-  if stat.kind is not :file or stat.size != sidecar_size { fail in_use }
-  time_in(folder.read(name)) else fail in_use
+  if stat.kind is not :file or not [sidecar_size, unchecked_size].has(stat.size) { fail in_use }
+  contents = folder.read(name)
+  if time_in(contents) is none { fail in_use }
+  contents
 }
 
 // Returns false if another program or another run has just taken the name.
@@ -248,7 +263,7 @@ fn remove(folder: grants.Writable, photo_name: Str) -> Bool fails io.Error {
   discard(folder, aside) catch _ {}
 
   // Another run may take it at any point, and no file has a name that's too long for the disk.
-  earlier = saved_time(folder.readable, name) catch io.Error { reason: :missing | :invalid, .. } {
+  earlier = read_own(folder.readable, name) catch io.Error { reason: :missing | :invalid, .. } {
     none
   }
 
@@ -281,5 +296,5 @@ fn aside_name_for(photo_name: Str) -> Text {
 }
 
 fn discard(folder: grants.Writable, name: Str) fails io.Error {
-  if saved_time(folder.readable, name) is not none { folder.remove(name) }
+  if read_own(folder.readable, name) is not none { folder.remove(name) }
 }

@@ -14,7 +14,7 @@ test "a sidecar that anything was added to isn't this package's" {
 test "a sidecar's exact text doesn't change" {
   saved = """
     <?xml version="1.0" encoding="UTF-8"?>
-    <x:xmpmeta xmlns:x="adobe:ns:meta/" x:xmptk="camera_clock">
+    <x:xmpmeta xmlns:x="adobe:ns:meta/" x:xmptk="Camera Clock 2, check 03a2852a8042e">
      <rdf:RDF xmlns:rdf="http://www.w3.org/1999/02/22-rdf-syntax-ns#">
       <rdf:Description rdf:about=""
         xmlns:exif="http://ns.adobe.com/exif/1.0/"
@@ -29,6 +29,9 @@ test "a sidecar's exact text doesn't change" {
   moment = Moment.from_ms(1_777_640_645_678)
   expect render(moment) == saved
   expect time_in(saved) == moment
+
+  unchecked = saved.replace("Camera Clock 2, check 03a2852a8042e", "camera_clock")
+  expect time_in(unchecked) == moment
 }
 
 type Millis = Int where time.min_millis <= it <= time.max_millis
@@ -36,4 +39,12 @@ type Millis = Int where time.min_millis <= it <= time.max_millis
 test "any time in the years 0 to 9999 reads back" (ms: Millis) {
   expect time_in(render(Moment.from_ms(ms))) == Moment.from_ms(ms)
   expect render(Moment.from_ms(ms)).size == sidecar_size
+  expect time_in(render_unchecked(Moment.from_ms(ms))) == Moment.from_ms(ms)
+  expect render_unchecked(Moment.from_ms(ms)).size == unchecked_size
+}
+
+test "a sidecar whose time was changed to any other isn't this package's" (ms: Millis, to: Millis) {
+  (written, edited) = (Moment.from_ms(ms), Moment.from_ms(to))
+  text = render(written).replace(time.format_ms(written), time.format_ms(edited))
+  expect (time_in(text) is none) == (edited != written)
 }
