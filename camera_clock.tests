@@ -907,3 +907,26 @@ test "however a sidecar is edited, no later run changes it" (ms: u32, edits: Lis
 
   expect not_removed(correct_blindly(folder)) == [(name_of(1), :in_use)] and Fs.files == before
 }
+
+// A photo by a camera that's set to this zone.
+fn in_zone(zone: Duration, name: Str, photo: Photo) -> Photo {
+  Photo { ..photo, name, utc_offset: zone }
+}
+
+test "a copy gets its original's time, though only one of them records the zone" {
+  (raws_have_zone, is_only_third_tagged) = (each(false, true), each(false, true))
+  folder = fake_folder([])
+  for number in 1..=5 {
+    shot = taken(8h + 1h * number)
+    is_tagged = (number == 3) == is_only_third_tagged
+    raw = in_zone(2h, "IMG_000{number}.DNG", if is_tagged { shot } else { untagged(shot) })
+    folder.save(raw.name, exif.fake_raw(raw, has_zone: raws_have_zone))
+    if number == 3 {
+      folder.save(name_of(3), exif.fake_jpeg(raw, has_zone: not raws_have_zone))
+    }
+  }
+
+  report = correct_folder(folder, day_walk())
+  expect sizes(report.cameras[0]) == [6]
+  expect times_of(report) == [9h, 10h, 11h, 11h, 12h, 13h]
+}

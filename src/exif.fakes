@@ -2,8 +2,14 @@
 
 import ./tiff { ByteOrder, Value }
 
-pub fn fake_jpeg(photo: Photo) -> List<u8> {
-  jpeg_around(tiff_with(:big, exif_fields(photo), gps_fields(photo.position)))
+pub fn fake_jpeg(photo: Photo, has_zone: Bool = true) -> List<u8> {
+  jpeg_around(fake_raw(photo, has_zone))
+}
+
+// With no zone, the file has just the time that the camera showed.
+pub fn fake_raw(photo: Photo, has_zone: Bool = true) -> List<u8> {
+  fields = exif_fields(photo).filter(((tag, _)) => has_zone or tag != original_offset)
+  tiff_with(:big, fields, gps_fields(photo.position))
 }
 
 fn jpeg_around(exif: [u8]) -> List<u8> {
