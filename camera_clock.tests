@@ -930,3 +930,45 @@ test "a copy gets its original's time, though only one of them records the zone"
   expect sizes(report.cameras[0]) == [6]
   expect times_of(report) == [9h, 10h, 11h, 11h, 12h, 13h]
 }
+
+// `has_zones` has an item for each of the shot's files.
+type Files = List<Bool> where 1 <= it.size <= 3
+type ZoneHours = Int where -12 <= it <= 14
+data ZonedShot { is_second_camera: Bool, has_zones: Files, new_zone: ZoneHours? }
+type ZonedShots = List<ZonedShot> where it.size <= 8
+
+test "whichever files record the zone, a shot has one time" (
+  first_zone: ZoneHours,
+  shots: ZonedShots,
+) {
+  folder = fake_folder([])
+  var zones = [first_zone, 2], was_changed = [false, false], has_bare_shot = [false, false]
+  for at, shot in shots {
+    camera = if shot.is_second_camera { 1 } else { 0 }
+    if shot.new_zone is some(zone) { (zones[camera], was_changed[camera]) = (zone, true) }
+    if not shot.has_zones.has(true) { has_bare_shot[camera] = true }
+    photo = Photo {
+      ..photo_at(3h + 500s * at, 500 * at),
+      serial: "{camera}",
+      utc_offset: 1h * zones[camera],
+    }
+
+    for version, has_zone in shot.has_zones {
+      folder.save("IMG_000{at + 1}-{version}.JPG", exif.fake_jpeg(photo, has_zone))
+    }
+  }
+
+  report = preview_folder(folder.readable, one_way_walk())
+  reported = Map.of_pairs(placed(report))
+  for at, shot in shots {
+    times =
+      List.filled_by(shot.has_zones.size, version => reported.get("IMG_000{at + 1}-{version}.JPG"))
+    expect times.all(own => own == times[0])
+
+    // A change of zone can only be told from a changed clock if each shot says its zone.
+    camera = if shot.is_second_camera { 1 } else { 0 }
+    if was_changed[camera] and has_bare_shot[camera] { continue }
+    expect times[0] == 500s * at
+    expect report.cameras.first_where(own => own.serial == "{camera}")?.segments.size == 1
+  }
+}
