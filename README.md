@@ -107,6 +107,11 @@ report = camera_clock.correct_folder(folder, track, hints: [hint])
   do two changes in a row that have equally many pairs, since neither would place those photos.
 - **Photos whose counter started again should stay in their cards' folders,** with names that sort
   in the order that the cards were used. Otherwise their order can't be told.
+- **If only some of a camera's files record a time zone,** a file with none takes the zone of those
+  that show the same second, as a copy and its original do. If any file can't get a single zone that
+  way, all of that camera's zones are ignored. Setting it to another zone then counts as a changed
+  clock, or as a reset if the time that it shows goes backward. A copy whose time was rewritten
+  isn't matched with its original.
 - **A reset can be hidden by the other order.** A camera's photos are taken folder by folder or as
   one folder, whichever gives its clock fewer jumps. So two cards that share no name are taken in
   the wrong order if the later one has both the lower numbers and the earlier times, within a year.
@@ -211,6 +216,8 @@ The rules about a report hold for every call that returns one. The main claims a
 - **That a folder's resets are the clock's own.** The proofs take the shooting order as given. Drawn
   cards with rollovers, deleted shots, bursts and resets are compared with their true order, and so
   are cards with a battery swap that were sorted into folders by format, date, town or at random.
+- **That a shot has one time, whichever of its files record a zone.** Drawn folders with copies and
+  changes of zone are compared with their true times.
 - **That a changed clock is noticed.** Drawn walks with up to three changes are compared with their
   true times, and the search for three different places with one that tries every three.
 - **That hints give the right times.** Drawn trips with known times are compared with their true

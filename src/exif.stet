@@ -6,6 +6,9 @@ import ./tiff { Damaged, Directory }
 
 pub type ExifError = unsupported_format | damaged | no_time | no_serial
 
+// A file with no zone is read as if it were in UTC.
+pub data PhotoFile { photo: Photo, has_zone: Bool }
+
 // Tags of the main directory.
 const exif_directory: u16 = 0x8769
 const gps_directory: u16 = 0x8825
@@ -31,9 +34,9 @@ const app1 = 0xe1
 const exif_signature = "Exif\0\0"
 
 // `read(at, size)` returns the file's bytes, and fewer than `size` only at its end.
-pub fn read_photo<E>(name: Str, read: fn(Size, Size) -> List<u8> fails E) -> Photo
+pub fn read_photo<E>(name: Str, read: fn(Size, Size) -> List<u8> fails E) -> PhotoFile
     fails E | ExifError {
-  claim if succeeds { result.name == name }
+  claim if succeeds { result.photo.name == name }
 
   {
     header = read(0, 8)
@@ -70,7 +73,7 @@ fn find_in_jpeg<E>(read: fn(Size, Size) -> List<u8> fails E) -> List<u8>? fails 
   }
 }
 
-fn read_tags<E>(name: Str, read: fn(Size, Size) -> List<u8> fails E) -> Photo
+fn read_tags<E>(name: Str, read: fn(Size, Size) -> List<u8> fails E) -> PhotoFile
     fails E | Damaged | ExifError {
   header = read(0, 8)
   order = tiff.byte_order(header) else fail Damaged {}
@@ -81,7 +84,8 @@ fn read_tags<E>(name: Str, read: fn(Size, Size) -> List<u8> fails E) -> Photo
   exif_tags = [original_time, original_offset, original_fraction, body_serial]
   exif = tiff.read_directory(order, exif_offset, exif_tags, read)
   shown = shown_time(exif) else fail ExifError.no_time
-  utc_offset = zone_of(exif) else 0s
+  zone = zone_of(exif)
+  utc_offset = zone else 0s
   serial = exif.text(body_serial) else main.text(dng_serial) else fail ExifError.no_serial
 
   var position: Position? = none
@@ -90,7 +94,8 @@ fn read_tags<E>(name: Str, read: fn(Size, Size) -> List<u8> fails E) -> Photo
     position = position_in(tiff.read_directory(order, offset, gps_tags, read))
   }
 
-  Photo { name, serial, camera_time: shown - utc_offset, utc_offset, position }
+  photo = Photo { name, serial, camera_time: shown - utc_offset, utc_offset, position }
+  PhotoFile { photo, has_zone: zone is not none }
 }
 
 // Reads a time such as "2026:05:01 10:15:00" as if it were in UTC.

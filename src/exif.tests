@@ -1,8 +1,10 @@
 import ./trips { start }
 
-fn read(file: [u8]) -> Photo {
+fn read_file(file: [u8]) -> PhotoFile {
   read_photo("a.jpg", (at, size) => tiff.read_from(file, at, size))
 }
+
+fn read(file: [u8]) -> Photo { read_file(file).photo }
 
 fn texts(fields: [(u16, Str)]) -> List<(u16, Value)> {
   fields.map(((tag, text)) => (tag, Value.text(text)))
@@ -42,6 +44,12 @@ test "Exif data is found after other segments and padding" {
 test "a blank zone or fraction leaves the time as it's shown" {
   fields = plain_fields() + texts([(0x9011, "   :  "), (0x9291, each("  ", "--"))])
   expect read(tiff_with(:big, fields, [])).camera_time == start + 10h
+}
+
+test "UTC is a zone, and a blank or missing one isn't" {
+  expect read_file(tiff_with(:big, plain_fields() + texts([(0x9011, "+00:00")]), [])).has_zone
+  expect not read_file(tiff_with(:big, plain_fields() + texts([(0x9011, "   :  ")]), [])).has_zone
+  expect not read_file(tiff_with(:big, plain_fields(), [])).has_zone
 }
 
 test "a DNG's own serial tag is read" {

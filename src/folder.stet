@@ -2,10 +2,11 @@
 
 import grants
 import io
-import ./exif { ExifError }
+import ./exif { ExifError, PhotoFile }
 import ./photo { Photo }
 import ./report { Reason, Unplaced }
 import ./shooting_order { in_shooting_order }
+import ./zones { settle_zones }
 
 // Some of these formats can't be read. They're here so that the report lists them.
 const photo_extensions = [
@@ -24,11 +25,11 @@ pub fn read_folder(folder: grants.Readable) -> Contents {
     last grants.Readable.walk returned listed and accounts_for(listed, result.photos, result.unread)
   }
 
-  var photos = List<Photo>(), unread = List<Unplaced>()
+  var files = List<PhotoFile>(), unread = List<Unplaced>()
   for entry in folder.walk(below => not is_hidden(below)) {
     name = entry.name
     if entry.stat.kind is :folder or not is_photo_name(name) { continue }
-    photo = exif.read_photo(name, (at, size) => folder.read_bytes_at(name, at, size)) catch e {
+    file = exif.read_photo(name, (at, size) => folder.read_bytes_at(name, at, size)) catch e {
       reason: Reason = match e {
         ExifError(problem) => :bad_file(problem)
         io.Error(error) => {
@@ -41,10 +42,10 @@ pub fn read_folder(folder: grants.Readable) -> Contents {
       continue
     }
 
-    photos.push(photo)
+    files.push(file)
   }
 
-  Contents { photos: in_shooting_order(photos), unread }
+  Contents { photos: in_shooting_order(settle_zones(files)), unread }
 }
 
 spec fn accounts_for(entries: [io.Entry], photos: [Photo], unread: [Unplaced]) -> Bool {
