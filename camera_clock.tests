@@ -2,7 +2,9 @@ import file_details
 import sim
 import tasks
 import time
-import ./src/trips { start, to_factory_date, along_road, one_way_walk, photo_at, road_track }
+import ./src/trips {
+  start, to_factory_date, along_road, beside_road, one_way_walk, photo_at, road_track,
+}
 
 with camera_clock
 
@@ -971,4 +973,52 @@ test "whichever files record the zone, a shot has one time" (
     expect times[0] == 500s * at
     expect report.cameras.first_where(own => own.serial == "{camera}")?.segments.size == 1
   }
+}
+
+// A photo from this long after June 1 began, by a clock that was 5 minutes ahead at 9:00.
+fn by_gaining_clock(gain_per_day: Duration, time: Duration, position: Position? = none) -> Photo {
+  gained = gain_per_day * (time - 9h).seconds() / 86_400
+  Photo { ..photo_at((june_1 - start + time + 5m + gained).round_down(1s)), position }
+}
+
+// Where the walk was at this time, if each day's is 2 km east of the last.
+fn place_on_walks(time: Duration) -> Position {
+  beside_road((time % 24h - 8h).float_seconds(), 2000.0 * F64(time / 24h))
+}
+
+fn daily_walks(days: Size) -> Track {
+  times = List.filled_by(days, day => List.filled_by(10h / 5s + 1, n => 24h * day + 8h + 5s * n))
+  Track.new(times.flat_map(day => day.map(time => TrackPoint {
+    time: june_1 + time,
+    position: place_on_walks(time),
+  })))
+}
+
+const june_15 = 24h * 14 + 9h
+
+test "a true known time makes up no drift from geotags that all lag" {
+  times = List.filled_by(96, n => 9h + 5m * n)
+  photos = times.map(time => by_gaining_clock(0s, time, place_on_walks(time - 30s)))
+    + [by_gaining_clock(0s, june_15)]
+  expect_near(hinted(photos, [known_time(1, 9h)], daily_walks(1)), times + [june_15], 30s)
+}
+
+test "weeks of geotags give the drift, though a known time is a few seconds late" {
+  tagged = List.filled_by(57, n => 24h * (1 + n / 3) + 10h + 2h * (n % 3))
+  photos =
+    no_gps([9h, 15h], 5m) + tagged.map(time => by_gaining_clock(0s, time, place_on_walks(time)))
+  report = hinted(photos, [known_time(1, 9h), known_time(2, 15h + 5s)], daily_walks(20))
+  expect_near(report, [9h, 15h].list() + tagged, 10s)
+}
+
+test "a known time and geotags that are days later show a real drift" {
+  tagged = [10h, 12h, 14h].map(time => 240h + time)
+  photos = [by_gaining_clock(10s, 9h)].list()
+    + tagged.map(time => by_gaining_clock(10s, time, place_on_walks(time)))
+    + [by_gaining_clock(10s, june_15)]
+  expect_near(
+    hinted(photos, [known_time(1, 9h)], daily_walks(11)),
+    [9h].list() + tagged + [june_15],
+    5s,
+  )
 }
