@@ -375,3 +375,54 @@ test "with a known time on either side of a changed clock, a photo gets its true
     }
   }
 }
+
+// A straight road, logged every 5 s for two minutes on either side of each of these times.
+fn logged_around(times: [Duration], speed: Int) -> Track {
+  logged = times.flat_map(time => List.filled_by(49, n => time - 2m + 5s * n))
+  track_of(Set.of(logged).keys().map(time => (time, speed * time.seconds())))
+}
+
+// A photo by a clock that gains this many seconds a day, with the place of `tagged_at` if any.
+fn gaining(gain: Int, time: Duration, tagged_at: Duration?, speed: Int = 1) -> Photo {
+  clock = (time + 5m + time * gain / 86_400).round_down(1s)
+  photo_at(clock, tagged_at.map(at => speed * at.seconds()))
+}
+
+test "however the geotags lag, a true known time among them leaves a steady clock steady" (
+  seed: u32,
+) {
+  var rng = random.new(seed)
+  (lag, speed) = (5s * (rng.below(19) - 9), [1, 5][rng.below(2)])
+  gap = [5m, 20m, 2h, 8h][rng.below(4)]
+  times = List.filled_by(3 + rng.below(40), n => gap * n)
+  photos = times.map(time => gaining(0, time, time - lag, speed))
+
+  // The known photo is taken just before or after a geotagged one, which may be the first or last.
+  beside = [0, times.size - 1, rng.below(times.size)][rng.below(3)]
+  known = times[beside] + [-1m, 1m][rng.below(2)]
+  others = [known, -336h, times[times.size - 1] + 336h].map(time => gaining(0, time, none))
+  hints = [known_time(others[0], start + known)]
+  all = (photos + others).sorted_by(photo => photo.camera_time)
+  for entry in entries_of(all, logged_around(times, speed), hints) {
+    expect error_of(entry, entry.photo.camera_time - 5m) is some(error) and error < 1s
+  }
+}
+
+test "weeks of true geotags keep a slip in one of two close known times from growing" (seed: u32) {
+  var rng = random.new(seed)
+  (gain, slip) = (rng.below(61) - 30, 1s * (rng.below(41) - 20))
+  times = List.filled_by(3 * (14 + rng.below(14)), n => 24h * (n / 3) + 2h * (n % 3))
+  first_known = 24h * (rng.below(times.size / 3 + 2) - 1) + 30m
+  known = [first_known, first_known + 1h * (1 + rng.below(24))]
+  shots = (times + known).sorted()
+  photos = shots.map(time => gaining(gain, time, if known.has(time) { none } else { time }))
+  hints = [
+    known_time(gaining(gain, known[0], none), start + known[0]),
+    known_time(gaining(gain, known[1], none), start + known[1] + slip),
+  ]
+
+  // The offset is the mean of the two, so half of the slip stays in every photo.
+  for at, entry in entries_of(photos, logged_around(times, 1), hints) {
+    expect error_of(entry, start + shots[at]) is some(error) and error < slip.abs() + 2s
+  }
+}
