@@ -79,8 +79,10 @@ for unused in report.unused_hints { Console.print("{unused.hint.name}: {unused.r
 
 - **A known place** stands in for the photo's geotag, so it needs the track.
 - **A known time** is the true moment of the photo, to the second. One places its segment, even with
-  an empty track, and several give the drift too. They outrank the track, and geotags that suit them
-  help with the drift. The photo's evidence is `:paired(pair)` with `pair.is_known_time` set.
+  an empty track, and several give the drift too. They outrank the track and set the offset. Geotags
+  that suit them help with the drift, and give it if they span far longer. That may move a photo from
+  its known time, but never past the tolerance. The photo's evidence is `:paired(pair)` with
+  `pair.is_known_time` set.
 - If a segment's known times don't fit one clock, all its photos are unplaced, with the reason
   `:known_times_conflict`.
 - A hint is unused if no photo has its name, that photo couldn't be read or has no serial, several
@@ -101,6 +103,9 @@ report = camera_clock.correct_folder(folder, track, hints: [hint])
   and a time from another camera brings that camera's error with it.
 - **One hint alone can't show drift or a changed clock.** With no geotags, its segment's other
   photos are off by whatever the clock gained, or was changed by, between them and it.
+- **A known time that's a day or more from all the geotags can't tell their lag from drift.** If they
+  lag by 30 s and are three days from it, the clock seems to drift by 10 s a day. A known time from
+  among the geotags has no such fault.
 - **A changed clock** is noticed only where the photos that it affects would by themselves be placed
   from three pairs at different places, each more than the same-place distance from the other two.
   A change with fewer than three such pairs goes unnoticed, and its photos are off by the change. So
@@ -221,8 +226,9 @@ The rules about a report hold for every call that returns one. The main claims a
 - **That a changed clock is noticed.** Drawn walks with up to three changes are compared with their
   true times, and the search for three different places with one that tries every three.
 - **That hints give the right times.** Drawn trips with known times are compared with their true
-  times: with stale geotags, on a repeated walk and across a changed clock. Drawn hints check that a
-  known place acts as a geotag, and that their order and repeats change nothing.
+  times: with stale or lagging geotags, with a slip of some seconds, on a repeated walk and across a
+  changed clock. Drawn hints check that a known place acts as a geotag, and that their order and
+  repeats change nothing.
 - Reading Exif and GPX, pairing, the arithmetic of a fit, a photo's `evidence`, which reason an
   unplaced photo gets, and each camera's counts and leftover error. The Exif reader has been tried on
   generated files only, and on none from a real camera.

@@ -41,11 +41,19 @@ pub data Pair {
 // A known time is trusted to the second.
 internal const known_time_precision = 1s
 
+// How far all of a camera's geotags are typically behind the track.
+const usual_lag = 15s
+
+// A walker passes a place within this time, at the default distance. A longer stay is a stop.
+const longest_passing_stay = 2m
+
 fn Pair.offset(self) -> Duration { @track_time - @camera_time }
 
 // How much a pair counts, which is 1 over the variance of its time, in seconds squared. The photo
 // may be from any moment of the stay, and most cameras only record whole seconds.
-fn Pair.weight(self) -> F64 { 12.0 / (@stay.float_seconds().powi(2) + 1.0) }
+fn Pair.weight(self) -> F64 { weight_of(@stay) }
+
+fn weight_of(stay: Duration) -> F64 { 12.0 / (stay.float_seconds().powi(2) + 1.0) }
 
 // Fits a line to the pairs by weighted least squares, with a drift of at most `max_drift`.
 // Returns none if there are no pairs.
@@ -53,17 +61,40 @@ pub fn fit_pairs(pairs: [Pair], max_drift: Drift) -> Fit? {
   require max_drift >= 0
 
   if pairs.is_empty() { return none }
-  Fit { ..centered_on(pairs), drift_ppb: drift_of(pairs, span_in_days(pairs), max_drift) }
+  span = span_in_days(pairs)
+  trend = trend_of(pairs, trust_in(span, span))
+  Fit { ..centered_on(pairs), drift_ppb: drift_of([trend], max_drift) }
 }
 
 // Fits a line that takes its offset from the known times alone, and its drift from all the pairs.
+// Geotags may all lag, so each group shows a drift by itself. The step from one group to the other
+// could be just that lag, and only counts as far as there's a gap between them.
 pub fn fit_through(known: [Pair], others: [Pair], max_drift: Drift) -> Fit {
   require known.size > 0, max_drift >= 0
 
-  // One known time can outweigh thousands of pairs, so by weight they'd seem to span no time.
-  pairs = known + others
-  span = span_in_days(pairs.map(pair => Pair { ..pair, stay: 0s }))
-  Fit { ..centered_on(known), drift_ppb: drift_of(pairs, span, max_drift) }
+  if others.is_empty() {
+    return fit_pairs(known, max_drift) else panic("there's a known time")
+  }
+
+  (known_span, other_span) = (span_in_days(known), span_in_days(others))
+  gap = gap_in_days(known, others)
+  longest = max(max(known_span, other_span), gap)
+  trends = [
+    trend_of(known, trust_in(known_span, longest)),
+    trend_of(others, trust_in(other_span, longest)),
+    trend_between(known, others, trust_in(gap, longest)),
+  ]
+
+  Fit { ..centered_on(known), drift_ppb: drift_of(trends, max_drift) }
+}
+
+// Whether the others show the drift over more than twice as long as the known times do. That takes
+// three of them, since fewer could come from a stale position.
+pub fn reach_far_beyond(known: [Pair], others: [Pair]) -> Bool {
+  require known.size > 0
+
+  others.size >= 3
+    and max(span_in_days(others), gap_in_days(known, others)) > 2.0 * span_in_days(known)
 }
 
 // Returns the line with no drift through the pairs' weighted mean.
@@ -77,35 +108,77 @@ fn centered_on(pairs: [Pair]) -> Fit {
 
 // Twice the weighted standard deviation of the camera times. For two equal pairs, that's their gap.
 fn span_in_days(pairs: [Pair]) -> F64 {
-  spread = spread_around(centered_on(pairs).anchor, pairs)
-  2.0 * (spread / pairs.sum(pair => pair.weight())).sqrt() / 86_400.0
+  2.0 * (trend_of(pairs, 1.0).spread / total_weight(pairs)).sqrt() / 86_400.0
 }
 
-fn spread_around(anchor: Moment, pairs: [Pair]) -> F64 {
-  pairs.sum(pair => {
-    elapsed = (pair.camera_time - anchor).float_seconds()
-    pair.weight() * elapsed * elapsed
-  })
+// Returns the time from the end of one group to the start of the other, or 0 if they overlap.
+fn gap_in_days(known: [Pair], others: [Pair]) -> F64 {
+  (a, b) = (extent_in_days(known), extent_in_days(others))
+  max(max(a.0, b.0) - min(a.1, b.1), 0.0)
 }
 
-fn drift_of(pairs: [Pair], days_spanned: F64, max_drift: Drift) -> Drift {
+// Returns the first and last camera times, in days since 1970. A pair from a stop is too vague to
+// show a drift by itself, so it's taken to be nearer the others than it is.
+fn extent_in_days(pairs: [Pair]) -> (F64, F64) {
+  center = in_days(centered_on(pairs).anchor)
+  var first = center, last = center
+  for pair in pairs {
+    share = min(pair.weight() / weight_of(longest_passing_stay), 1.0)
+    day = center + (in_days(pair.camera_time) - center) * share
+    (first, last) = (min(first, day), max(last, day))
+  }
+
+  (first, last)
+}
+
+fn in_days(moment: Moment) -> F64 { (moment - Moment.epoch()).float_seconds() / 86_400.0 }
+
+// Pairs that are minutes or hours apart say little about drift, and their noise would be multiplied
+// over the days that follow. So this cuts their weights: hard if they span less than a day, or less
+// than the segment's other evidence does, and otherwise not at all.
+fn trust_in(days: F64, longest_days: F64) -> F64 { (days / max(longest_days, 1.0)).powi(2) }
+
+// What some pairs say about the drift. By least squares it's `covariance / spread`, and `spread` is
+// how much that counts.
+data Trend { spread: F64, covariance: F64 }
+
+fn trend_of(pairs: [Pair], trust: F64) -> Trend {
   center = centered_on(pairs)
-  covariance = pairs.sum(pair => {
+  var spread = 0.0, covariance = 0.0
+  for pair in pairs {
     elapsed = (pair.camera_time - center.anchor).float_seconds()
-    pair.weight() * elapsed * (pair.offset() - center.offset).float_seconds()
-  })
+    spread += trust * pair.weight() * elapsed * elapsed
+    covariance += trust * pair.weight() * elapsed * (pair.offset() - center.offset).float_seconds()
+  }
 
-  // Pairs that are minutes or hours apart say little about drift, and their noise would be
-  // multiplied over the days that follow. So the slope is pulled toward 0 as in ridge regression:
-  // hard if the pairs span less than a day, and negligibly once they span a few days.
-  variance = (F64(max_drift) / F64(billion) * min(days_spanned, 1.0)).powi(2)
-  slope = covariance * variance / (spread_around(center.anchor, pairs) * variance + 1.0)
+  Trend { spread, covariance }
+}
+
+// The trend from the known times' mean to the others'. No number of geotags averages out their lag.
+fn trend_between(known: [Pair], others: [Pair], trust: F64) -> Trend {
+  (from, to) = (centered_on(known), centered_on(others))
+  variance =
+    1.0 / total_weight(known) + 1.0 / total_weight(others) + usual_lag.float_seconds().powi(2)
+  elapsed = (to.anchor - from.anchor).float_seconds()
+  Trend {
+    spread: trust * elapsed * elapsed / variance,
+    covariance: trust * elapsed * (to.offset - from.offset).float_seconds() / variance,
+  }
+}
+
+// Weak trends are pulled toward 0, as in ridge regression.
+fn drift_of(trends: [Trend], max_drift: Drift) -> Drift {
+  variance = (F64(max_drift) / F64(billion)).powi(2)
+  spread = trends.sum(trend => trend.spread)
+  slope = trends.sum(trend => trend.covariance) * variance / (spread * variance + 1.0)
   (slope * F64(billion)).round().to_int_clamped(-max_drift, max_drift)
 }
 
+fn total_weight(pairs: [Pair]) -> F64 { pairs.sum(pair => pair.weight()) }
+
 fn weighted_mean(pairs: [Pair], value: fn(Pair) -> Duration) -> Duration {
   total = pairs.sum(pair => pair.weight() * F64(value(pair).micros()))
-  mean = total / pairs.sum(pair => pair.weight())
+  mean = total / total_weight(pairs)
   1us * (mean.round().to_int() else panic("a mean of Durations fits in an Int"))
 }
 

@@ -101,3 +101,9 @@ test "noise between a known time and pairs of the same hour isn't taken for drif
   others = List.filled_by(10, n => pair(6m * n, 2s, stay: 4s))
   expect fit_through([known(1h, 0s)], others, max_drift).seconds_lost_per_day().abs() < 1.0
 }
+
+test "a long stop beside a known time doesn't hide the drift that later pairs show" {
+  others = [pair(1h, 200s, stay: 10m)].list()
+    + List.filled_by(3, n => pair(240h + 1h * n, 100s, stay: 105s))
+  expect fit_through([known(0s, 0s)], others, max_drift).seconds_lost_per_day().is_near(10.0, 0.5)
+}

@@ -1,7 +1,7 @@
 // Fits a segment's clock to the times that the photographer knows.
 
 import ./consensus { drifts_to_try }
-import ./fit { Drift, Fit, Pair, fit_through, known_time_precision }
+import ./fit { Drift, Fit, Pair, fit_through, known_time_precision, reach_far_beyond }
 import ./hints { Facts }
 import ./photo { Photo }
 import ./rules { suits_known_times }
@@ -19,13 +19,15 @@ pub fn known_pair(photo: Photo, facts: Facts) -> Pair? {
 
 data KnownTime { camera_time: Moment, true_time: Moment }
 
-// A segment's known times. `own_fit` is what they give by themselves.
+// A segment's known times. `own_fit` is what they give by themselves, and `own_miss` is
+// its worst miss of one.
 pub type KnownTimes {
   times: List<KnownTime>,
   pairs: List<Pair>,
   max_drift: Drift,
   own_fit: Fit,
-  allowed_miss: Duration,
+  own_miss: Duration,
+  tolerance: Duration,
 }
 
 // Returns none if the times don't fit one clock. Some photo has to have one.
@@ -54,28 +56,27 @@ pub fn KnownTimes.of(
   own_fit = fit_through(pairs, [], max_drift)
   own_miss = times.map(known => known.miss(own_fit)).max() else panic("a photo has a known time")
   if own_miss > tolerance { return none }
-
-  // Known times outrank the track, so it can't move the fit further from them than they're precise.
-  allowed_miss = min(own_miss + known_time_precision, tolerance)
-  KnownTimes { times, pairs, max_drift, own_fit, allowed_miss }
+  KnownTimes { times, pairs, max_drift, own_fit, own_miss, tolerance }
 }
 
 fn KnownTime.miss(self, fit: Fit) -> Duration { (fit.correct(@camera_time) - @true_time).abs() }
 
-fn KnownTimes.allows(self, fit: Fit) -> Bool {
-  @times.all(known => known.miss(fit) <= @allowed_miss)
-}
+fn KnownTimes.allows(self, fit: Fit) -> Bool { @times.all(known => known.miss(fit) <= @tolerance) }
 
 // Returns the clocks that suit the known times, with drifts close enough to try on these photos.
-pub fn KnownTimes.clocks_for(self, photos: [Photo], tolerance: Duration) -> List<Fit> {
+pub fn KnownTimes.clocks_for(self, photos: [Photo]) -> List<Fit> {
   reach = photos.map(photo => (photo.camera_time - @own_fit.anchor).abs()).max() else return []
   clocks =
-    drifts_to_try(reach, tolerance, @max_drift).map(drift_ppb => Fit { ..@own_fit, drift_ppb })
+    drifts_to_try(reach, @tolerance, @max_drift).map(drift_ppb => Fit { ..@own_fit, drift_ppb })
   clocks.filter(clock => @allows(clock)) + [@own_fit]
 }
 
 // Returns a fit that suits the known times. The track's pairs help with its drift if they can.
 pub fn KnownTimes.fit_with(self, track_pairs: [Pair]) -> Fit {
   fit = fit_through(@pairs, track_pairs, @max_drift)
-  if @allows(fit) { fit } else { @own_fit }
+
+  // Known times outrank the track. It can only move the fit further from them than they're precise
+  // where a slip in one of them would be multiplied over the rest of the trip.
+  is_close = @times.all(known => known.miss(fit) <= @own_miss + known_time_precision)
+  if @allows(fit) and (is_close or reach_far_beyond(@pairs, track_pairs)) { fit } else { @own_fit }
 }

@@ -113,3 +113,35 @@ test "a geotag can't choose a drift that two known times rule out" {
   expect times(report) == [1700s, 3000s, 2200s + 120h, 2400s + 240h]
   expect report.cameras[0].contradicted_count == 1
 }
+
+test "precise geotags whose lag changes don't bend the drift of known times that span the trip" {
+  // There's a drive of an hour on each of five days, and each day's geotags lag by 10 s more.
+  track = road_track(100h, 10s, time => time.seconds() * 5)
+  tagged = List.filled_by(300, n => {
+    time = 24h * (n / 60) + 1m * (n % 60 + 1)
+    photo_at(time, (time - 10s * (n / 60)).seconds() * 5)
+  })
+
+  photos = [photo_at(0s)].list() + tagged + [photo_at(98h)]
+  report =
+    correct_photos(photos, track, Options {}, [at_time(photos[0], 0s), at_time(photos[301], 98h)])
+  expect times(report) == photos.map(photo => photo.camera_time - start)
+}
+
+test "one stale geotag, weeks later, doesn't set the drift against two known times" {
+  track = road_track(300h, 1m, time => time.seconds())
+  photos = [photo_at(0s), photo_at(24h), photo_at(290h, (290h - 4m).seconds())]
+  report =
+    correct_photos(photos, track, Options {}, [at_time(photos[0], 0s), at_time(photos[1], 24h)])
+  expect times(report) == [0s, 24h, 290h] and report.cameras[0].contradicted_count == 1
+}
+
+test "however many geotags agree, they don't take the fit past the tolerance from a known time" {
+  // The geotags show a steady clock for 40 days. The known times need it to lose 35 s a day.
+  track = road_track(24h * 40, 1m, time => time.seconds() * 2)
+  photos = [photo_at(-48h), photo_at(48h)].list()
+    + List.filled_by(400, n => photo_at(50h + 2h * n, (50h + 2h * n).seconds() * 2))
+  hints = [at_time(photos[0], -48h - 70s), at_time(photos[1], 48h + 70s)]
+  placed = times(correct_photos(photos, track, Options {}, hints))
+  expect (placed[0] - (-48h - 70s)).abs() <= 1m and (placed[1] - (48h + 70s)).abs() <= 1m
+}

@@ -51,7 +51,7 @@ pub fn pair_with_hints(photos: [Photo], facts: [Facts], track: Track, options: O
   sightings = sightings_of(photos, place => track.visits(place, meters, max_absence(options)))
   passes = sightings_of(photos, place => track.passes(place, meters, max_absence(options)))
   voters = one_per_burst(photos, options, at => not sightings[at].visits.is_empty())
-  clocks = known.clocks_for(photos, options.tolerance)
+  clocks = known.clocks_for(photos)
   rough = known.fit_with(agreed_pairs(voters, photos, sightings, passes, track, options, seen => {
     choose_visits_among(clocks, seen, options.tolerance)
   }))
