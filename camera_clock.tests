@@ -1022,3 +1022,22 @@ test "a known time and geotags that are days later show a real drift" {
     5s,
   )
 }
+
+test "photos from a train don't hide the drift that a later walk shows" {
+  (days_later, gain) = each((3, 20s), (5, 30s))
+  walk_start = 24h * days_later + 9h
+  train = List.filled_by(1801, n => (9h + 1s * n, along_road(30 * n)))
+  walk = List.filled_by(10_801, n => (walk_start + 1s * n, beside_road(F64(n), 9000.0)))
+  track = Track.new((train + walk).map(((time, position)) => TrackPoint {
+    time: june_1 + time,
+    position,
+  }))
+
+  shots = List.filled_by(200, n => train[9 * n]) + [walk[3600], walk[5400], walk[7200]]
+  june_10 = 24h * 9 + 9h
+  photos = shots.map(((time, position)) => by_gaining_clock(gain, time, position))
+    + [by_gaining_clock(gain, june_10)]
+  times = times_of(hinted(photos, [], track))
+  expect times.size == 204 and (times[203] - june_10).abs() <= 60s
+  for at, (time, _) in shots { expect (times[at] - time).abs() <= 20s }
+}
