@@ -27,6 +27,7 @@
 - A clock that's changed without going backward starts no segment, and the side with a known time gets the fit, or else the side with more agreeing photos. A stretch is all of a segment's photos between two neighboring paired photos, which include those with known times, or before its first, or after its last. It shows a changed clock if, as a segment by itself, it would be placed from three pairs whose photos' positions are each over `same_place_meters` from the other two. Then all its photos are unplaced, with or without a position.
 - A photo that's further than `max_reach` from its segment's pairs, or whose time is out of range, has that reason even in such a stretch. The changed clock outranks a sidecar that's in use or can't be saved, since those reasons give a time.
 - Pairs that span less than a day give little drift, unless they're many and precise, since their noise would pass for a large one. So a clock that does drift fast is corrected less well days after such pairs.
+- Pairs that span days show the drift, however many of them come from one half hour. Pairs from stops of over two minutes count less toward that span, since their own error would pass for drift.
 - Known times alone set a segment's offset, and geotags only help with its drift. They never take the fit past the tolerance from a known time. They may add more than a second to its worst miss of one only if there are at least three, and their span, or their gap from the known times, is over twice the known times' span. If they'd do more, the known times give the drift too.
 - Geotags may all lag. So how they differ from the known times counts as drift only as far as there's a gap between the two groups, and for little if that's much less than a day or than either group's own span. A lone known time among the geotags leaves their drift as it is.
 - With a known time, a geotag suits if it agrees with a clock that's within the tolerance of the known times, at the drift that suits the most geotags. Geotags of places that the track never came near are unpaired, and count neither way.

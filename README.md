@@ -218,6 +218,8 @@ The rules about a report hold for every call that returns one. The main claims a
   Others check that a few photos aren't put at the wrong visit, with track points up to 5 minutes
   apart, and that a repeated walk or a track that only crosses the trip places nothing. A wrong
   track, or one with gaps, can still suit a segment by chance, as [NOTES.md](NOTES.md) explains.
+- **That pairs which span days show the drift.** Up to 5,000 drawn pairs from one half hour, with
+  three from days away, are compared with the true drift.
 - **That a folder's resets are the clock's own.** The proofs take the shooting order as given. Drawn
   cards with rollovers, deleted shots, bursts and resets are compared with their true order, and so
   are cards with a battery swap that were sorted into folders by format, date, town or at random.

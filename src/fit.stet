@@ -107,8 +107,12 @@ fn centered_on(pairs: [Pair]) -> Fit {
 }
 
 // Twice the weighted standard deviation of the camera times. For two equal pairs, that's their gap.
+// A crowd of pairs would make that small, so it's never more than a day short of their extent.
 fn span_in_days(pairs: [Pair]) -> F64 {
-  2.0 * (trend_of(pairs, 1.0).spread / total_weight(pairs)).sqrt() / 86_400.0
+  center = in_days(centered_on(pairs).anchor)
+  squares = pairs.sum(pair => pair.weight() * (in_days(pair.camera_time) - center).powi(2))
+  (first, last) = extent_in_days(pairs)
+  max(2.0 * (squares / total_weight(pairs)).sqrt(), last - first - 1.0)
 }
 
 // Returns the time from the end of one group to the start of the other, or 0 if they overlap.
@@ -144,14 +148,34 @@ data Trend { spread: F64, covariance: F64 }
 
 fn trend_of(pairs: [Pair], trust: F64) -> Trend {
   center = centered_on(pairs)
-  var spread = 0.0, covariance = 0.0
-  for pair in pairs {
-    elapsed = (pair.camera_time - center.anchor).float_seconds()
-    spread += trust * pair.weight() * elapsed * elapsed
-    covariance += trust * pair.weight() * elapsed * (pair.offset() - center.offset).float_seconds()
+  var points = List<Point>()
+  for _, crowd in pairs.group_by(pair => (pair.camera_time.round_down(30m), pair.is_known_time)) {
+    excess = crowding(crowd, trust)
+    for pair in crowd {
+      points.push(Point {
+        elapsed: (pair.camera_time - center.anchor).float_seconds(),
+        lost: (pair.offset() - center.offset).float_seconds(),
+        weight: pair.weight() / excess,
+      })
+    }
   }
 
-  Trend { spread, covariance }
+  middle = points.sum(point => point.weight * point.elapsed) / points.sum(point => point.weight)
+  Trend {
+    spread: trust * points.sum(point => point.weight * (point.elapsed - middle).powi(2)),
+    covariance: trust * points.sum(point => point.weight * (point.elapsed - middle) * point.lost),
+  }
+}
+
+data Point { elapsed: F64, lost: F64, weight: F64 }
+
+// The track's pairs from one half hour share errors that no number of them averages away, such as
+// the camera's rounding to seconds. So together they're trusted to a second, or as far as the best
+// of them is. Returns what their weights have to be divided by for that.
+fn crowding(crowd: [Pair], trust: F64) -> F64 {
+  if crowd[0].is_known_time { return 1.0 }
+  best = crowd.map(pair => pair.weight()).max() else panic("a crowd has a pair")
+  max(trust * crowd.sum(pair => pair.weight()) / max(trust * best, 1.0), 1.0)
 }
 
 // The trend from the known times' mean to the others'. No number of geotags averages out their lag.
