@@ -1041,3 +1041,20 @@ test "photos from a train don't hide the drift that a later walk shows" {
   expect times.size == 204 and (times[203] - june_10).abs() <= 60s
   for at, (time, _) in shots { expect (times[at] - time).abs() <= 20s }
 }
+
+test "less common raw files and JPEGs are placed or listed" {
+  folder = fake_folder(numbered([9h, 10h, 11h].map(time => taken(time, 5m))))
+  noon = untagged(taken(12h, 5m))
+  for at, extension in [
+    "GPR", "FFF", "ORI", "MOS", "MEF", "ERF", "KDC", "DCR", "SRF", "MPO", "JFIF",
+  ] {
+    contents = if at < 9 { exif.fake_raw(noon) } else { exif.fake_jpeg(noon) }
+    folder.save("IMG_{(4 + at).zero_pad(4)}.{extension}", contents)
+  }
+
+  for name in ["IMG_0015.gpr", "notes.txt"] { folder.save(name, "ten bytes.") }
+  report = correct_folder(folder, day_walk())
+  expect times_of(report) == [9h, 10h, 11h].list() + List.filled(11, 12h)
+  expect report.placed().all(photo => written_time(folder.readable, photo.name) == photo.time)
+  expect unplaced(report) == [("IMG_0015.gpr", :bad_file(:unsupported_format))]
+}
