@@ -52,6 +52,10 @@ dates.
   read, and those photos are listed as unplaced. File names give the shooting order, so correct the
   photos before you rename them. They may be sorted into folders, such as raw/ and jpg/ or one for
   each date.
+- **A file counts as a photo** if it has one of these extensions, in upper or lower case: .3FR .ARW
+  .AVIF .CR2 .CR3 .CRW .DCR .DNG .ERF .FFF .GPR .HEIC .HEIF .HIF .IIQ .JFIF .JPE .JPEG .JPG .JXL
+  .KDC .MEF .MOS .MPO .NEF .NRW .ORF .ORI .PEF .PNG .RAF .RW2 .RWL .SR2 .SRF .SRW .TIF .TIFF .WEBP
+  .X3F. Other files are passed over, and aren't in the report. So are hidden files and folders.
 - **Sidecars** are XMP files named like IMG_0001.JPG.xmp, with the time in UTC. If a photo already
   has one from another program, or one that you've edited, it's left alone and the photo is listed as
   unplaced. Each sidecar holds a check of its time, so an edit shows even if it's only to the time.
