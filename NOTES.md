@@ -47,7 +47,7 @@
 - Names that run on as P1000999, P1010001 are ordered by the number before the counter too, unless over 500 shots in a row are missing.
 - Neighboring files from the same second are in time order, so a step back within one second isn't a reset.
 - Where a file takes another's time zone, or its own is ignored, the report's `camera_time` and `utc_offset` are the ones that were used. A blank zone is no zone, and +00:00 is one.
-- A file is a photo if its extension says so. Subfolders are read, and hidden files and folders aren't. A photo with no serial is unplaced, since two cameras could otherwise share a fit.
+- Subfolders are read, and hidden files and folders aren't. A photo with no serial is unplaced, since two cameras could otherwise share a fit.
 - A sidecar is replaced or removed only if it's exactly as this package writes it, or as it did before sidecars had a check. If one of those older ones can't be renewed, it stays, and its photo is listed as not written even if the time in it is right.
 - Correcting a folder removes the sidecar of each photo that it read and could give no time. A file with no serial or no camera time counts as one that couldn't be read, so it keeps its sidecar.
 - A photo with no time keeps an edited sidecar, with any wrong time in it. It's listed among those whose sidecars couldn't be removed if anything else has its sidecar's name, even a link or a folder, or if the disk won't say what's there.

@@ -12,7 +12,8 @@ import ./zones { settle_zones }
 const photo_extensions = [
   "jpg", "jpeg", "jpe", "tif", "tiff", "dng", "arw", "sr2", "cr2", "nef", "nrw", "orf", "pef",
   "rw2", "rwl", "srw", "3fr", "iiq", "cr3", "crw", "raf", "x3f", "heic", "heif", "hif", "avif",
-  "jxl", "png", "webp",
+  "jxl", "png", "webp", "gpr", "fff", "ori", "mos", "mef", "erf", "kdc", "dcr", "srf", "mpo",
+  "jfif",
 ]
 
 // `photos` is in shooting order.
