@@ -27,7 +27,10 @@ pub fn read_folder(folder: grants.Readable) -> Contents {
   }
 
   var files = List<PhotoFile>(), unread = List<Unplaced>()
-  for entry in folder.walk(below => not is_hidden(below)) {
+  entries = folder.walk(below => not is_hidden(below))
+  for done, entry in entries {
+    invariant accounts_for(entries[..done], files.map(file => file.photo), unread)
+
     name = entry.name
     if entry.stat.kind is :folder or not is_photo_name(name) { continue }
     file = exif.read_photo(name, (at, size) => folder.read_bytes_at(name, at, size)) catch e {

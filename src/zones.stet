@@ -9,8 +9,11 @@ type Shot = (Text, Moment)
 // A file with no zone takes the one that its shot's other files record. If that leaves any file
 // without one, its camera's zones are all ignored, since a guess could make the clock jump.
 pub fn settle_zones(files: [PhotoFile]) -> List<Photo> {
-  claim result.size == files.size
-  claim every at, file in files { result[at].name == file.photo.name }
+  // No file is lost or repeated.
+  claim every name: Text {
+    result.count(photo => photo.name == name)
+      == files.map(file => file.photo).count(photo => photo.name == name)
+  }
 
   // A shot has none here if its files record different zones.
   var recorded = Map<Shot, Duration?>()
