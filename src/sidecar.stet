@@ -14,10 +14,17 @@ pub fn name_for(photo_name: Str) -> Text { "{photo_name}.xmp" }
 
 // A sidecar is known to be this package's by its exact text. So if that changes, `time_in` has to
 // go on accepting the old text too.
-// The check is the time again, spelled so that an edit to the stamps leaves it behind. It doesn't
-// depend on the photo's name, so the two can be moved together.
-pub fn render(moment: Moment) -> Text {
-  xmp(moment, "Camera Clock 2, check {(moment.ms() - time.min_millis).hex(13)}")
+pub fn render(moment: Moment) -> Text { xmp(moment, "Camera Clock 2, check {check_for(moment)}") }
+
+// The time again, with a letter for each digit, so that no search and replace of the stamps changes
+// it too. It doesn't depend on the photo's name, so a photo can be moved with its sidecar.
+fn check_for(moment: Moment) -> Text {
+  var letters = ""
+  for digit in (moment.ms() - time.min_millis).zero_pad(15).bytes {
+    letters.push(digit + ('a' - '0'))
+  }
+
+  letters
 }
 
 // What earlier versions wrote. The toolkit's name differs, so deleting a check doesn't give this.

@@ -14,7 +14,7 @@ test "a sidecar that anything was added to isn't this package's" {
 test "a sidecar's exact text doesn't change" {
   saved = """
     <?xml version="1.0" encoding="UTF-8"?>
-    <x:xmpmeta xmlns:x="adobe:ns:meta/" x:xmptk="Camera Clock 2, check 03a2852a8042e">
+    <x:xmpmeta xmlns:x="adobe:ns:meta/" x:xmptk="Camera Clock 2, check agdjeeifjiefghi">
      <rdf:RDF xmlns:rdf="http://www.w3.org/1999/02/22-rdf-syntax-ns#">
       <rdf:Description rdf:about=""
         xmlns:exif="http://ns.adobe.com/exif/1.0/"
@@ -30,7 +30,7 @@ test "a sidecar's exact text doesn't change" {
   expect render(moment) == saved
   expect time_in(saved) == moment
 
-  unchecked = saved.replace("Camera Clock 2, check 03a2852a8042e", "camera_clock")
+  unchecked = saved.replace("Camera Clock 2, check agdjeeifjiefghi", "camera_clock")
   expect time_in(unchecked) == moment
 }
 
@@ -47,4 +47,8 @@ test "a sidecar whose time was changed to any other isn't this package's" (ms: M
   (written, edited) = (Moment.from_ms(ms), Moment.from_ms(to))
   text = render(written).replace(time.format_ms(written), time.format_ms(edited))
   expect (time_in(text) is none) == (edited != written)
+}
+
+test "replacing a digit all through a sidecar doesn't change its check to suit" {
+  expect time_in(render(Moment.from_ms(1_780_272_000_005)).replace("5", "0")) is none
 }
