@@ -9,6 +9,9 @@ import ./rules
 
 const time_attribute = `exif:DateTimeOriginal="`
 
+// The years 0 to 9999 have fewer than 10^15 milliseconds.
+const check_size = 15
+
 // The photo's extension is kept, so that a raw file and its JPEG each have their own sidecar.
 pub fn name_for(photo_name: Str) -> Text { "{photo_name}.xmp" }
 
@@ -19,9 +22,14 @@ pub fn render(moment: Moment) -> Text { xmp(moment, "Camera Clock 2, check {chec
 // The time again, with a letter for each digit, so that no search and replace of the stamps changes
 // it too. It doesn't depend on the photo's name, so a photo can be moved with its sidecar.
 fn check_for(moment: Moment) -> Text {
-  var letters = ""
-  for digit in (moment.ms() - time.min_millis).zero_pad(15).bytes {
-    letters.push(digit + ('a' - '0'))
+  claim result.size == check_size
+
+  var letters = "", rest = moment.ms() - time.min_millis
+  for done in 0..check_size {
+    invariant letters.size == done
+
+    letters.push('a' + u8(rest.floor_mod(10)))
+    rest = rest.floor_div(10)
   }
 
   letters

@@ -14,7 +14,7 @@ test "a sidecar that anything was added to isn't this package's" {
 test "a sidecar's exact text doesn't change" {
   saved = """
     <?xml version="1.0" encoding="UTF-8"?>
-    <x:xmpmeta xmlns:x="adobe:ns:meta/" x:xmptk="Camera Clock 2, check agdjeeifjiefghi">
+    <x:xmpmeta xmlns:x="adobe:ns:meta/" x:xmptk="Camera Clock 2, check ihgfeijfieejdga">
      <rdf:RDF xmlns:rdf="http://www.w3.org/1999/02/22-rdf-syntax-ns#">
       <rdf:Description rdf:about=""
         xmlns:exif="http://ns.adobe.com/exif/1.0/"
@@ -30,7 +30,7 @@ test "a sidecar's exact text doesn't change" {
   expect render(moment) == saved
   expect time_in(saved) == moment
 
-  unchecked = saved.replace("Camera Clock 2, check agdjeeifjiefghi", "camera_clock")
+  unchecked = saved.replace("Camera Clock 2, check ihgfeijfieejdga", "camera_clock")
   expect time_in(unchecked) == moment
 }
 
