@@ -29,6 +29,7 @@ pub fn read_folder(folder: grants.Readable) -> Contents {
   var files = List<PhotoFile>(), unread = List<Unplaced>()
   entries = folder.walk(below => not is_hidden(below))
   for done, entry in entries {
+    // Each photo file so far is in just one of the two lists.
     invariant accounts_for(entries[..done], files.map(file => file.photo), unread)
 
     name = entry.name
