@@ -107,9 +107,9 @@ report = camera_clock.correct_folder(folder, track, hints: [hint])
   and a time from another camera brings that camera's error with it.
 - **One hint alone can't show drift or a changed clock.** With no geotags, its segment's other
   photos are off by whatever the clock gained, or was changed by, between them and it.
-- **A known time that's a day or more from all the geotags can't tell their lag from drift.** If they
-  lag by 30 s and are three days from it, the clock seems to drift by 10 s a day. A known time from
-  among the geotags has no such fault.
+- **A known time that's far from all the geotags can't tell their lag from drift.** If they lag by
+  30 s and are three days from it, the clock seems to drift by 10 s a day. That begins at a gap of
+  some hours, so take a known time from among the geotags if you can.
 - **A changed clock** is noticed only where the photos that it affects would by themselves be placed
   from three pairs at different places, each more than the same-place distance from the other two.
   A change with fewer than three such pairs goes unnoticed, and its photos are off by the change. So
