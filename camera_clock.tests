@@ -78,7 +78,7 @@ test "each placed photo gets a sidecar beside it, and nothing else changes" {
   expect Fs.files.keys().filter(name => not before.has(name)) == ["day/a.jpg.xmp", "day/b.jpg.xmp"]
   expect before.all((name, contents) => Fs.files[name] == contents)
   expect written_time(folder.readable, "day/b.jpg") == start + 1060s
-  expect Fs.files["day/a.jpg.xmp"].contains(`exif:DateTimeOriginal="2026-05-01T00:16:40.000Z"`)
+  expect Fs.files["day/a.jpg.xmp"].contains(`exif:DateTimeOriginal="2026-06-01T00:16:40.000Z"`)
 }
 
 test "a second run rewrites a sidecar only if its time has changed" {
@@ -221,24 +221,22 @@ test "a sidecar that an editor makes during a run is never overwritten" {
   expect written_time(folder.readable, "day/b.jpg") == start + 1060s
 }
 
-// The tests below are of one walk north at a meter a second, from 8:00 to 18:00 on this day.
-const june_1 = start + 24h * 31
-
+// One walk north at a meter a second, from 8:00 to 18:00.
 fn day_walk() -> Track {
   Track.new(List.filled_by(10h / 5s + 1, n => {
-    TrackPoint { time: june_1 + 8h + 5s * n, position: along_road(5 * n) }
+    TrackPoint { time: start + 8h + 5s * n, position: along_road(5 * n) }
   }))
 }
 
 // A photo from this time of day, by a clock that's `ahead`.
 fn taken(time: Duration, ahead: Duration = 0s) -> Photo {
-  photo_at(june_1 - start + time + ahead, (time - 8h).seconds())
+  photo_at(time + ahead, (time - 8h).seconds())
 }
 
 fn untagged(photo: Photo) -> Photo { Photo { ..photo, position: none } }
 
 // How far ahead a clock is if it starts from 2000-01-01 at this time of day.
-fn reset_at(time: Duration) -> Duration { start + to_factory_date - (june_1 + time) }
+fn reset_at(time: Duration) -> Duration { to_factory_date - time }
 
 fn numbered(photos: [Photo], folder: Str = "", first: Int = 1) -> List<Photo> {
   List.filled_by(photos.size, at => Photo {
@@ -252,9 +250,9 @@ fn numbered(photos: [Photo], folder: Str = "", first: Int = 1) -> List<Photo> {
 fn expect_times(photos: [Photo], times: [Duration?]) -> Camera {
   folder = fake_folder(photos)
   report = correct_folder(folder, day_walk())
-  reported = Map.of(report.placed(), photo => (photo.name, photo.time - june_1))
+  reported = Map.of(report.placed(), photo => (photo.name, photo.time - start))
   expect photos.map(photo => reported.get(photo.name)) == times
-  expect photos.map(photo => written_time(folder.readable, photo.name).map(time => time - june_1))
+  expect photos.map(photo => written_time(folder.readable, photo.name).map(time => time - start))
     == times
   expect report.unplaced().map(photo => "{photo.reason}") == List<Text>.filled(
     photos.size - reported.size,
@@ -369,7 +367,7 @@ fn hinted(photos: [Photo], hints: [Hint], track: Track = day_walk()) -> Report {
 
 // The placed photos' times of day, in order of their names.
 fn times_of(report: Report) -> List<Duration> {
-  report.placed().sorted_by(photo => photo.name[..]).map(photo => photo.time - june_1)
+  report.placed().sorted_by(photo => photo.name[..]).map(photo => photo.time - start)
 }
 
 fn unused_in(report: Report) -> List<(Hint, HintProblem)> {
@@ -422,7 +420,7 @@ test "a hint for a file that isn't a readable photo is listed" {
 
 // Says that the photo with this number was taken this long after June 1 began.
 fn known_time(number: Int, time: Duration) -> Hint {
-  Hint { name: name_of(number), known: :time(june_1 + time) }
+  Hint { name: name_of(number), known: :time(start + time) }
 }
 
 fn expect_near(report: Report, times: [Duration], within: Duration) {
@@ -442,7 +440,7 @@ test "a hint places its own segment and no other" {
 
 test "with no track, one known time gives the offset and two give the drift" {
   times = [0, 1, 2, 3].map(n => 9h + 48h * n)
-  photos = [0, 1, 2, 3].map(n => photo_at(june_1 - start + times[n] + 20s * n))
+  photos = [0, 1, 2, 3].map(n => photo_at(times[n] + 20s * n))
   report = hinted(photos, [known_time(1, times[0]), known_time(3, times[2])], Track.new([]))
   expect_near(report, times, 1s)
   expect report.cameras[0].pair_count == 2
@@ -452,7 +450,7 @@ test "with no track, one known time gives the offset and two give the drift" {
 
 test "a known time settles which day a repeated walk was on" {
   twice = Track.new([0h, 24h].flat_map(day => List.filled_by(10h / 5s + 1, n => {
-    TrackPoint { time: june_1 + day + 8h + 5s * n, position: along_road(5 * n) }
+    TrackPoint { time: start + day + 8h + 5s * n, position: along_road(5 * n) }
   })))
 
   photos = [9h, 9.5h, 10h].map(time => taken(time, 24h + 5m)) + no_gps([11h], 24h + 5m)
@@ -472,7 +470,7 @@ test "a photo with a known time is one pair from that time, whatever its positio
   expect report.cameras[0].pair_count == 1 and report.cameras[0].contradicted_count == 0
   expect report.placed()[1].evidence is :paired(pair)
     and pair.is_known_time
-    and pair.track_time == june_1 + 10h
+    and pair.track_time == start + 10h
 }
 
 fn set_forward_at_eleven() -> List<Photo> {
@@ -511,7 +509,7 @@ test "slips in the hints are listed, and the run goes on without them" {
 }
 
 test "geotags and a known time give the drift between them" {
-  later = [1, 2].map(n => photo_at(june_1 - start + 9.5h + (48h + 20s) * n))
+  later = [1, 2].map(n => photo_at(9.5h + (48h + 20s) * n))
   photos = [9h, 9.5h, 10h].map(time => taken(time)) + later
   expect times_of(hinted(photos, [])) == [9h, 9.5h, 10h, 57.5h + 20s, 105.5h + 40s]
   report = hinted(photos, [known_time(5, 105.5h)])
@@ -534,7 +532,7 @@ test "another camera's placed photo of the same moment gives a known time" {
 fn sidecar_times(count: Size) -> List<Duration?> {
   List.filled_by(count, at => {
     contents = try Fs.files.get("{name_of(at + 1)}.xmp")
-    (sidecar.time_in(contents) else panic("not this package's sidecar")) - june_1
+    (sidecar.time_in(contents) else panic("not this package's sidecar")) - start
   })
 }
 
@@ -608,8 +606,8 @@ test "a raw file and its JPEG both lose their sidecars, and are listed by name" 
   (raw, jpeg) = ("raw/IMG_0001.DNG", "jpg/IMG_0001.JPG")
   folder = fake_folder([raw, jpeg].map(name => Photo { ..untagged(taken(9h)), name }))
   before = Fs.files
-  _ = correct_folder(folder, day_walk(), hints: [Hint { name: jpeg, known: :time(june_1 + 9h) }])
-  expect [raw, jpeg].all(name => written_time(folder.readable, name) == june_1 + 9h)
+  _ = correct_folder(folder, day_walk(), hints: [Hint { name: jpeg, known: :time(start + 9h) }])
+  expect [raw, jpeg].all(name => written_time(folder.readable, name) == start + 9h)
   expect correct_folder(folder, day_walk()).sidecars_removed == [jpeg, raw]
   expect Fs.files == before
 }
@@ -638,8 +636,8 @@ test "a photo whose new time can't be saved keeps its old sidecar, and isn't lis
   fill_fake_disk()
   report = correct_folder(folder, day_walk(), hints: [known_time(2, 10h)])
   expect unplaced(report) == [
-    (name_of(1), :sidecar_not_written(june_1 + 9h, :full)),
-    (name_of(2), :sidecar_not_written(june_1 + 10h, :full)),
+    (name_of(1), :sidecar_not_written(start + 9h, :full)),
+    (name_of(2), :sidecar_not_written(start + 10h, :full)),
   ]
   expect lists_no_sidecars(report) and sidecar_times(2) == [11h, 12h]
 }
@@ -649,12 +647,9 @@ test "edits, a folder or a link with a sidecar's name stay, and are listed" {
   fake_edited_sidecar(folder, name_of(1))
 
   // This edit keeps the file's size.
-  folder.save(
-    "{name_of(2)}.xmp",
-    sidecar.render(june_1).replace("Created=\"2026", "Created=\"1999"),
-  )
+  folder.save("{name_of(2)}.xmp", sidecar.render(start).replace("Created=\"2026", "Created=\"1999"))
   folder.make_folders("{name_of(3)}.xmp")
-  folder.save("linked.xmp", sidecar.render(june_1))
+  folder.save("linked.xmp", sidecar.render(start))
   file_details.make_symlink("linked.xmp", "IMG_0004.JPG.xmp")
   changes = Fs.changes_tried
   report = correct_folder(folder, day_walk())
@@ -719,7 +714,7 @@ test "what a killed run moved aside is cleared away, unless it holds edits" {
   folder.save("day/.IMG_0003.JPG.rm", "my edits")
   before = Fs.files
   for name in [".IMG_0001.JPG.rm", ".IMG_0002.JPG.rm", "IMG_0002.JPG.xmp"] {
-    folder.save("day/{name}", sidecar.render(june_1))
+    folder.save("day/{name}", sidecar.render(start))
   }
 
   report = correct_blindly(folder)
@@ -806,7 +801,7 @@ test "a sidecar whose time was corrected by hand is neither overwritten nor remo
   edited = edit_first_sidecar("T11:00", "T09:00")
   report = correct_folder(folder, day_walk(), hints: [known_time(1, 11h)])
   expect Fs.files["IMG_0001.JPG.xmp"] == edited
-  expect unplaced(report) == [(name_of(1), :sidecar_in_use(june_1 + 11h))]
+  expect unplaced(report) == [(name_of(1), :sidecar_in_use(start + 11h))]
   expect times_of(report) == [12h]
   expect_only_the_edit_stays(folder, edited)
 }
@@ -855,10 +850,9 @@ test "moving or renaming a photo with its sidecar is no edit" {
     folder.rename_new("IMG_0001.JPG{suffix}", "best/pier.jpg{suffix}")
   }
 
-  report = correct_folder(folder, day_walk(), hints: [
-    Hint { name: "best/pier.jpg", known: :time(june_1) },
-  ])
-  expect written_time(folder.readable, "best/pier.jpg") == june_1
+  report =
+    correct_folder(folder, day_walk(), hints: [Hint { name: "best/pier.jpg", known: :time(start) }])
+  expect written_time(folder.readable, "best/pier.jpg") == start
   expect not_removed(report).is_empty()
   expect correct_blindly(folder).sidecars_removed.has("best/pier.jpg")
 }
@@ -896,7 +890,7 @@ test "however a sidecar is edited, no later run changes it" (ms: u32, edits: Lis
   folder = fake_folder(numbered(no_gps([9h], 5m)))
   correct_to = 1ms * Int(ms)
   _ = correct_folder(folder, Track.new([]), hints: [known_time(1, correct_to)])
-  edited = with_edits(Fs.files["IMG_0001.JPG.xmp"], june_1 + correct_to, edits)
+  edited = with_edits(Fs.files["IMG_0001.JPG.xmp"], start + correct_to, edits)
   if edited == Fs.files["IMG_0001.JPG.xmp"] { return }
   Fs.files["IMG_0001.JPG.xmp"] = edited
 
@@ -904,7 +898,7 @@ test "however a sidecar is edited, no later run changes it" (ms: u32, edits: Lis
   for later in [correct_to, correct_to + 1h] {
     report = correct_folder(folder, Track.new([]), hints: [known_time(1, later)])
     expect Fs.files == before
-    expect unplaced(report) == [(name_of(1), :sidecar_in_use(june_1 + later))]
+    expect unplaced(report) == [(name_of(1), :sidecar_in_use(start + later))]
   }
 
   expect not_removed(correct_blindly(folder)) == [(name_of(1), :in_use)] and Fs.files == before
@@ -978,7 +972,7 @@ test "whichever files record the zone, a shot has one time" (
 // A photo from this long after June 1 began, by a clock that was 5 minutes ahead at 9:00.
 fn by_gaining_clock(gain_per_day: Duration, time: Duration, position: Position? = none) -> Photo {
   gained = gain_per_day * (time - 9h).seconds() / 86_400
-  Photo { ..photo_at((june_1 - start + time + 5m + gained).round_down(1s)), position }
+  Photo { ..photo_at((time + 5m + gained).round_down(1s)), position }
 }
 
 // Where the walk was at this time, if each day's is 2 km east of the last.
@@ -989,7 +983,7 @@ fn place_on_walks(time: Duration) -> Position {
 fn daily_walks(days: Size) -> Track {
   times = List.filled_by(days, day => List.filled_by(10h / 5s + 1, n => 24h * day + 8h + 5s * n))
   Track.new(times.flat_map(day => day.map(time => TrackPoint {
-    time: june_1 + time,
+    time: start + time,
     position: place_on_walks(time),
   })))
 }
@@ -1028,10 +1022,8 @@ test "photos from a train don't hide the drift that a later walk shows" {
   walk_start = 24h * days_later + 9h
   train = List.filled_by(1801, n => (9h + 1s * n, along_road(30 * n)))
   walk = List.filled_by(10_801, n => (walk_start + 1s * n, beside_road(F64(n), 9000.0)))
-  track = Track.new((train + walk).map(((time, position)) => TrackPoint {
-    time: june_1 + time,
-    position,
-  }))
+  track =
+    Track.new((train + walk).map(((time, position)) => TrackPoint { time: start + time, position }))
 
   shots = List.filled_by(200, n => train[9 * n]) + [walk[3600], walk[5400], walk[7200]]
   june_10 = 24h * 9 + 9h

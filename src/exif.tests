@@ -11,7 +11,7 @@ fn texts(fields: [(u16, Str)]) -> List<(u16, Value)> {
 }
 
 fn plain_fields() -> List<(u16, Value)> {
-  texts([(0x9003, "2026:05:01 10:00:00"), (0xa431, "042")])
+  texts([(0x9003, "2026:06:01 10:00:00"), (0xa431, "042")])
 }
 
 fn position_with(gps: [(u16, Value)]) -> Position? {

@@ -18,12 +18,12 @@ test "a logger's file gives its timed track points, and nothing else" {
         <trkpt lat="64.5" lon="-21.25">
           <ele>12</ele>
           <extensions><x:time>3</x:time></extensions>
-          <time> 2026-05-01T00:00:01.5Z </time>
+          <time> 2026-06-01T00:00:01.5Z </time>
         </trkpt>
         <trkpt lat="3" lon="3"/>
       </trkseg><trkseg>
-        <trkpt lon='180' lat='-90'><time>2026-05-01T02:01:00+02:00</time></trkpt>
-        <trkpt lat="0" lon="0"><time>2026-05-01T01:00:00</time></trkpt>
+        <trkpt lon='180' lat='-90'><time>2026-06-01T02:01:00+02:00</time></trkpt>
+        <trkpt lat="0" lon="0"><time>2026-06-01T01:00:00</time></trkpt>
       </trkseg></trk>
     </gpx>
     """
@@ -51,19 +51,19 @@ test "a planned route, which has no times, is refused" {
 
 test "a file that's cut off is refused" {
   expect read_points(
-    `<gpx><trkpt lat="0" lon="0"><time>2026-05-01T01:00:00Z</time></trkpt>`
+    `<gpx><trkpt lat="0" lon="0"><time>2026-06-01T01:00:00Z</time></trkpt>`
   ) fails :not_xml(_)
 }
 
 test "a time in CDATA, or with a comment in it, is read whole" {
-  stamp = each("<![CDATA[2026-05-01T00:00:00Z]]>", "2026-05-01T02:00:00<!-- local -->+02:00")
+  stamp = each("<![CDATA[2026-06-01T00:00:00Z]]>", "2026-06-01T02:00:00<!-- local -->+02:00")
   expect read_points(gpx_with("<trkpt lat='1' lon='2'><time>{stamp}</time></trkpt>"))
     == [point(0s, 1.0, 2.0)]
 }
 
 // GPX 1.0 has no <extensions>, and lets a point hold other namespaces' elements directly.
 test "another namespace's time isn't the point's" {
-  times = "<time>2026-05-01T00:00:00Z</time><x:time>{each("3", "2026-05-01T02:00:00")}</x:time>"
+  times = "<time>2026-06-01T00:00:00Z</time><x:time>{each("3", "2026-06-01T02:00:00")}</x:time>"
   expect read_points(gpx_with("<trkpt lat='1' lon='2'>{times}</trkpt>")) == [point(0s, 1.0, 2.0)]
 }
 
@@ -75,7 +75,7 @@ test "a point reads the same however XML lets it be spelled" (
   has_other_time: Bool,
 ) {
   var stamp = ""
-  for at, piece in [" ", "2026-05-01", "T02:00:00", "+02:00", "\n"] {
+  for at, piece in [" ", "2026-06-01", "T02:00:00", "+02:00", "\n"] {
     stamp.add(match spellings[at] {
       :plain => "{piece}"
       :in_cdata => "<![CDATA[{piece}]]>"

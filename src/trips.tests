@@ -4,8 +4,8 @@ import random
 import ./photo { Photo, Position }
 import ./track { Track, TrackPoint }
 
-// 2026-05-01 at midnight UTC.
-pub const start = Moment.from_seconds(1_777_593_600)
+// 2026-06-01 at midnight UTC. The tests give each time as a Duration after this.
+pub const start = Moment.from_seconds(1_780_272_000)
 
 // From the start back to 2000-01-01.
 pub const to_factory_date = Moment.from_seconds(946_684_800) - start
