@@ -4,6 +4,7 @@ import tasks
 import time
 import ./src/trips {
   start, to_factory_date, along_road, beside_road, one_way_walk, photo_at, road_track,
+  drifting_photo, known_place, known_time,
 }
 
 with camera_clock
@@ -229,9 +230,7 @@ fn day_walk() -> Track {
 }
 
 // A photo from this time of day, by a clock that's `ahead`.
-fn taken(time: Duration, ahead: Duration = 0s) -> Photo {
-  photo_at(time + ahead, (time - 8h).seconds())
-}
+fn taken(time: Duration, ahead: Duration = 0s) -> Photo { photo_at(time + ahead, meters_at(time)) }
 
 fn untagged(photo: Photo) -> Photo { Photo { ..photo, position: none } }
 
@@ -342,10 +341,8 @@ test "cards whose counter started again are taken one after the other" {
 
 fn name_of(number: Int) -> Text { "IMG_{number.zero_pad(4)}.JPG" }
 
-// Says that the photo with this number is from where the walk was at this time of day.
-fn known_place(number: Int, time: Duration) -> Hint {
-  Hint { name: name_of(number), known: :place(along_road((time - 8h).seconds())) }
-}
+// How far along the road the walk was at this time of day.
+fn meters_at(time: Duration) -> Int { (time - 8h).seconds() }
 
 // Numbers the photos, and corrects a folder of them. Checks that a preview and `correct_photos` say
 // the same, and that just the placed photos have sidecars.
@@ -379,7 +376,7 @@ fn no_gps(times: [Duration], ahead: Duration) -> List<Photo> {
 }
 
 test "a known place places a camera that has no GPS" {
-  report = hinted(no_gps([9h, 10h], 5m), [known_place(2, 10h)])
+  report = hinted(no_gps([9h, 10h], 5m), [known_place(name_of(2), meters_at(10h))])
   expect times_of(report) == [9h, 10h] and report.cameras[0].pair_count == 1
   expect report.cameras[0].segments[0].entries.all(entry => entry.photo.position is none)
 }
@@ -392,17 +389,17 @@ fn with_stale_position() -> List<Photo> {
 
 test "a known place stands in for a stale geotag" {
   expect times_of(hinted(with_stale_position(), [])) == [8.5h, 9.5h, 10.5h]
-  report = hinted(with_stale_position(), [known_place(2, 10h)])
+  report = hinted(with_stale_position(), [known_place(name_of(2), meters_at(10h))])
   expect times_of(report) == [9h, 10h, 11h] and report.cameras[0].contradicted_count == 0
 }
 
 test "a known place can show a changed clock, as a geotag can" {
-  report = hinted(set_forward_before_noon()[..10], [known_place(9, 12.25h)])
+  report = hinted(set_forward_before_noon()[..10], [known_place(name_of(9), meters_at(12.25h))])
   expect unplaced(report) == [7, 8, 9, 10].map(number => (name_of(number), Reason.clock_changed))
 }
 
 test "a photo that's given different places keeps its own geotag" {
-  hints = [known_place(1, 10h), known_place(1, 11h)]
+  hints = [known_place(name_of(1), meters_at(10h)), known_place(name_of(1), meters_at(11h))]
   report = hinted([taken(9h, 5m)], hints)
   expect times_of(report) == [9h]
   expect unused_in(report) == hints.map(hint => (hint, HintProblem.different_places))
@@ -412,15 +409,9 @@ test "a hint for a file that isn't a readable photo is listed" {
   folder = fake_folder([named("a.jpg", 0s), named(".hidden.jpg", 0s)])
   folder.save("b.heic", "not a JPEG")
   file_details.chmod("a.jpg", 0o200)
-  hints =
-    ["a.jpg", ".hidden.jpg", "b.heic"].map(name => Hint { name, known: :place(along_road(0)) })
+  hints = ["a.jpg", ".hidden.jpg", "b.heic"].map(name => known_place(name, 0))
   expect correct_folder(folder, day_walk(), hints: hints).unused_hints.map(item => item.reason)
     == [:unread_photo, :no_such_photo, :unread_photo]
-}
-
-// Says that the photo with this number was taken this long after June 1 began.
-fn known_time(number: Int, time: Duration) -> Hint {
-  Hint { name: name_of(number), known: :time(start + time) }
 }
 
 fn expect_near(report: Report, times: [Duration], within: Duration) {
@@ -432,19 +423,26 @@ fn reasons_in(report: Report) -> List<Text> { report.unplaced().map(photo => "{p
 
 test "a hint places its own segment and no other" {
   photos = no_gps([9h, 10h], 5m) + no_gps([11h, 12h], reset_at(10h + 50m))
-  report = hinted(photos, [known_time(2, 10h)])
+  report = hinted(photos, [known_time(name_of(2), 10h)])
   expect times_of(report) == [9h, 10h]
   expect unplaced(report) == [(name_of(3), :no_pairs), (name_of(4), :no_pairs)]
-  expect times_of(hinted(photos, [known_time(2, 10h), known_place(3, 11h)])) == [9h, 10h, 11h, 12h]
+  expect times_of(hinted(photos, [
+    known_time(name_of(2), 10h),
+    known_place(name_of(3), meters_at(11h)),
+  ])) == [9h, 10h, 11h, 12h]
 }
 
 test "with no track, one known time gives the offset and two give the drift" {
   times = [0, 1, 2, 3].map(n => 9h + 48h * n)
   photos = [0, 1, 2, 3].map(n => photo_at(times[n] + 20s * n))
-  report = hinted(photos, [known_time(1, times[0]), known_time(3, times[2])], Track.new([]))
+  report = hinted(
+    photos,
+    [known_time(name_of(1), times[0]), known_time(name_of(3), times[2])],
+    Track.new([]),
+  )
   expect_near(report, times, 1s)
   expect report.cameras[0].pair_count == 2
-  expect times_of(hinted(photos, [known_time(1, times[0])], Track.new([])))
+  expect times_of(hinted(photos, [known_time(name_of(1), times[0])], Track.new([])))
     == [0, 1, 2, 3].map(n => times[n] + 20s * n)
 }
 
@@ -455,17 +453,20 @@ test "a known time settles which day a repeated walk was on" {
 
   photos = [9h, 9.5h, 10h].map(time => taken(time, 24h + 5m)) + no_gps([11h], 24h + 5m)
   expect hinted(photos, [], twice).placed().is_empty()
-  report = hinted(photos, [known_time(4, 35h)], twice)
+  report = hinted(photos, [known_time(name_of(4), 35h)], twice)
   expect times_of(report) == [33h, 33.5h, 34h, 35h] and report.cameras[0].pair_count == 4
 }
 
 test "a known time outranks a stale geotag" {
-  report = hinted(with_stale_position(), [known_time(1, 9h)])
+  report = hinted(with_stale_position(), [known_time(name_of(1), 9h)])
   expect times_of(report) == [9h, 10h, 11h] and report.cameras[0].contradicted_count == 1
 }
 
 test "a photo with a known time is one pair from that time, whatever its position" {
-  report = hinted(with_stale_position(), [known_time(2, 10h), known_place(2, 12h)])
+  report = hinted(with_stale_position(), [
+    known_time(name_of(2), 10h),
+    known_place(name_of(2), meters_at(12h)),
+  ])
   expect times_of(report) == [9h, 10h, 11h] and report.unused_hints.is_empty()
   expect report.cameras[0].pair_count == 1 and report.cameras[0].contradicted_count == 0
   expect report.placed()[1].evidence is :paired(pair)
@@ -480,7 +481,7 @@ fn set_forward_at_eleven() -> List<Photo> {
 
 test "the side of a changed clock that has the known time gets the fit" {
   expect times_of(hinted(set_forward_at_eleven(), [])) == [9h, 9.5h, 10h, 10.5h, 13h, 13.25h, 13.5h]
-  report = hinted(set_forward_at_eleven(), [known_time(6, 12.25h)])
+  report = hinted(set_forward_at_eleven(), [known_time(name_of(6), 12.25h)])
   expect times_of(report) == [12h, 12.25h, 12.5h]
   expect unplaced(report) == [1, 2, 3, 4].map(number => (name_of(number), Reason.clock_changed))
 }
@@ -488,7 +489,7 @@ test "the side of a changed clock that has the known time gets the fit" {
 test "known times on both sides of a changed clock leave their segment unplaced" {
   second_camera = [9.25h, 9.75h].map(time => Photo { ..taken(time, 3m), serial: "B" })
   photos = set_forward_at_eleven() + second_camera
-  report = hinted(photos, [known_time(1, 9h), known_time(6, 12.25h)])
+  report = hinted(photos, [known_time(name_of(1), 9h), known_time(name_of(6), 12.25h)])
   expect reasons_in(report)
     == List<Text>.filled(7, "the known times in its segment don't fit one clock")
   expect times_of(report) == [9.25h, 9.75h] and report.unused_hints.is_empty()
@@ -497,8 +498,13 @@ test "known times on both sides of a changed clock leave their segment unplaced"
 
 test "slips in the hints are listed, and the run goes on without them" {
   photos = no_gps([9h, 10h], 5m) + [Photo { ..untagged(taken(11h, 5m)), serial: "" }]
-  slips = [known_time(9, 9h), known_place(1, 9h), known_place(1, 9.5h), known_time(3, 11h)].list()
-  report = hinted(photos, slips + [known_time(2, 10h), known_time(2, 10h)])
+  slips = [
+    known_time(name_of(9), 9h),
+    known_place(name_of(1), meters_at(9h)),
+    known_place(name_of(1), meters_at(9.5h)),
+    known_time(name_of(3), 11h),
+  ].list()
+  report = hinted(photos, slips + [known_time(name_of(2), 10h), known_time(name_of(2), 10h)])
   expect times_of(report) == [9h, 10h] and report.cameras[0].pair_count == 1
   expect unused_in(report) == [
     (slips[0], :no_such_photo),
@@ -512,7 +518,7 @@ test "geotags and a known time give the drift between them" {
   later = [1, 2].map(n => photo_at(9.5h + (48h + 20s) * n))
   photos = [9h, 9.5h, 10h].map(time => taken(time)) + later
   expect times_of(hinted(photos, [])) == [9h, 9.5h, 10h, 57.5h + 20s, 105.5h + 40s]
-  report = hinted(photos, [known_time(5, 105.5h)])
+  report = hinted(photos, [known_time(name_of(5), 105.5h)])
   expect_near(report, [9h, 9.5h, 10h, 57.5h, 105.5h], 2s)
   expect report.cameras[0].pair_count == 4
 }
@@ -547,12 +553,12 @@ fn lists_no_sidecars(report: Report) -> Bool {
 // Two photos whose sidecars are two hours late, from a known time that was given in local time.
 fn folder_with_late_sidecars() -> grants.Writable {
   folder = fake_folder(numbered(no_gps([9h, 10h], 5m)))
-  expect lists_no_sidecars(correct_folder(folder, day_walk(), hints: [known_time(1, 11h)]))
+  expect lists_no_sidecars(correct_folder(folder, day_walk(), hints: [known_time(name_of(1), 11h)]))
   expect sidecar_times(2) == [11h, 12h]
   folder
 }
 
-fn conflicting_hints() -> List<Hint> { [known_time(1, 11h), known_time(2, 10h)] }
+fn conflicting_hints() -> List<Hint> { [known_time(name_of(1), 11h), known_time(name_of(2), 10h)] }
 
 fn both_conflict(report: Report) -> Bool {
   unplaced(report) == [(name_of(1), :known_times_conflict), (name_of(2), :known_times_conflict)]
@@ -568,7 +574,7 @@ test "a hint that shows a slip removes the sidecars, and the right one brings th
   expect lists_no_sidecars(correct_folder(folder, day_walk(), hints: conflicting_hints()))
   expect Fs.changes_tried == changes
 
-  expect lists_no_sidecars(correct_folder(folder, day_walk(), hints: [known_time(2, 10h)]))
+  expect lists_no_sidecars(correct_folder(folder, day_walk(), hints: [known_time(name_of(2), 10h)]))
   expect sidecar_times(2) == [9h, 10h]
 }
 
@@ -585,9 +591,12 @@ test "a preview and photos that were read by the caller lose no sidecars" {
 
 test "a segment that loses its hint loses its sidecars, and the other keeps its own" {
   folder = fake_folder(numbered(no_gps([9h, 10h], 5m) + no_gps([11h, 12h], reset_at(10h + 50m))))
-  _ = correct_folder(folder, day_walk(), hints: [known_time(2, 10h), known_time(3, 11h)])
+  _ = correct_folder(folder, day_walk(), hints: [
+    known_time(name_of(2), 10h),
+    known_time(name_of(3), 11h),
+  ])
   expect sidecar_times(4) == [9h, 10h, 11h, 12h]
-  report = correct_folder(folder, day_walk(), hints: [known_time(2, 10h)])
+  report = correct_folder(folder, day_walk(), hints: [known_time(name_of(2), 10h)])
   expect report.sidecars_removed == [name_of(3), name_of(4)] and not_removed(report).is_empty()
   expect sidecar_times(4) == [9h, 10h, none, none]
 }
@@ -596,7 +605,7 @@ test "a hint that shows a changed clock removes the sidecars on its other side" 
   folder = fake_folder(numbered(set_forward_at_eleven()))
   _ = correct_folder(folder, day_walk())
   expect sidecar_times(7) == [9h, 9.5h, 10h, 10.5h, 13h, 13.25h, 13.5h]
-  report = correct_folder(folder, day_walk(), hints: [known_time(6, 12.25h)])
+  report = correct_folder(folder, day_walk(), hints: [known_time(name_of(6), 12.25h)])
   expect report.sidecars_removed == [1, 2, 3, 4].map(name_of) and not_removed(report).is_empty()
   expect unplaced(report) == [1, 2, 3, 4].map(number => (name_of(number), Reason.clock_changed))
   expect sidecar_times(7) == [none, none, none, none, 12h, 12.25h, 12.5h]
@@ -606,7 +615,7 @@ test "a raw file and its JPEG both lose their sidecars, and are listed by name" 
   (raw, jpeg) = ("raw/IMG_0001.DNG", "jpg/IMG_0001.JPG")
   folder = fake_folder([raw, jpeg].map(name => Photo { ..untagged(taken(9h)), name }))
   before = Fs.files
-  _ = correct_folder(folder, day_walk(), hints: [Hint { name: jpeg, known: :time(start + 9h) }])
+  _ = correct_folder(folder, day_walk(), hints: [known_time(jpeg, 9h)])
   expect [raw, jpeg].all(name => written_time(folder.readable, name) == start + 9h)
   expect correct_folder(folder, day_walk()).sidecars_removed == [jpeg, raw]
   expect Fs.files == before
@@ -614,7 +623,7 @@ test "a raw file and its JPEG both lose their sidecars, and are listed by name" 
 
 test "a photo that can't be read or is gone keeps its sidecar" {
   folder = fake_folder(numbered(no_gps([9h, 10h, 11h], 0s)))
-  _ = correct_folder(folder, day_walk(), hints: [known_time(1, 9h)])
+  _ = correct_folder(folder, day_walk(), hints: [known_time(name_of(1), 9h)])
   Fs.files[name_of(2)].truncate(10)
   folder.remove(name_of(3))
   report = correct_folder(folder, day_walk())
@@ -634,7 +643,7 @@ test "a sidecar that the disk won't remove is listed with why, and the run goes 
 test "a photo whose new time can't be saved keeps its old sidecar, and isn't listed" {
   folder = folder_with_late_sidecars()
   fill_fake_disk()
-  report = correct_folder(folder, day_walk(), hints: [known_time(2, 10h)])
+  report = correct_folder(folder, day_walk(), hints: [known_time(name_of(2), 10h)])
   expect unplaced(report) == [
     (name_of(1), :sidecar_not_written(start + 9h, :full)),
     (name_of(2), :sidecar_not_written(start + 10h, :full)),
@@ -799,7 +808,7 @@ fn expect_only_the_edit_stays(folder: grants.Writable, edited: [u8]) {
 test "a sidecar whose time was corrected by hand is neither overwritten nor removed" {
   folder = folder_with_late_sidecars()
   edited = edit_first_sidecar("T11:00", "T09:00")
-  report = correct_folder(folder, day_walk(), hints: [known_time(1, 11h)])
+  report = correct_folder(folder, day_walk(), hints: [known_time(name_of(1), 11h)])
   expect Fs.files["IMG_0001.JPG.xmp"] == edited
   expect unplaced(report) == [(name_of(1), :sidecar_in_use(start + 11h))]
   expect times_of(report) == [12h]
@@ -832,7 +841,8 @@ fn folder_with_unchecked_sidecars() -> grants.Writable {
 
 test "a sidecar with no check is renewed even if its time is right, and then shows an edit" {
   folder = folder_with_unchecked_sidecars()
-  expect times_of(correct_folder(folder, day_walk(), hints: [known_time(1, 11h)])) == [11h, 12h]
+  expect times_of(correct_folder(folder, day_walk(), hints: [known_time(name_of(1), 11h)]))
+    == [11h, 12h]
   expect sidecar_times(2) == [11h, 12h]
   expect_only_the_edit_stays(folder, edit_first_sidecar("T11:00", "T09:00"))
 }
@@ -850,8 +860,7 @@ test "moving or renaming a photo with its sidecar is no edit" {
     folder.rename_new("IMG_0001.JPG{suffix}", "best/pier.jpg{suffix}")
   }
 
-  report =
-    correct_folder(folder, day_walk(), hints: [Hint { name: "best/pier.jpg", known: :time(start) }])
+  report = correct_folder(folder, day_walk(), hints: [known_time("best/pier.jpg", 0s)])
   expect written_time(folder.readable, "best/pier.jpg") == start
   expect not_removed(report).is_empty()
   expect correct_blindly(folder).sidecars_removed.has("best/pier.jpg")
@@ -889,14 +898,14 @@ fn with_edits(written: [u8], written_time: Moment, edits: [Edit]) -> List<u8> {
 test "however a sidecar is edited, no later run changes it" (ms: u32, edits: List<Edit>) {
   folder = fake_folder(numbered(no_gps([9h], 5m)))
   correct_to = 1ms * Int(ms)
-  _ = correct_folder(folder, Track.new([]), hints: [known_time(1, correct_to)])
+  _ = correct_folder(folder, Track.new([]), hints: [known_time(name_of(1), correct_to)])
   edited = with_edits(Fs.files["IMG_0001.JPG.xmp"], start + correct_to, edits)
   if edited == Fs.files["IMG_0001.JPG.xmp"] { return }
   Fs.files["IMG_0001.JPG.xmp"] = edited
 
   before = Fs.files
   for later in [correct_to, correct_to + 1h] {
-    report = correct_folder(folder, Track.new([]), hints: [known_time(1, later)])
+    report = correct_folder(folder, Track.new([]), hints: [known_time(name_of(1), later)])
     expect Fs.files == before
     expect unplaced(report) == [(name_of(1), :sidecar_in_use(start + later))]
   }
@@ -969,12 +978,6 @@ test "whichever files record the zone, a shot has one time" (
   }
 }
 
-// A photo from this long after June 1 began, by a clock that was 5 minutes ahead at 9:00.
-fn by_gaining_clock(gain_per_day: Duration, time: Duration, position: Position? = none) -> Photo {
-  gained = gain_per_day * (time - 9h).seconds() / 86_400
-  Photo { ..photo_at((time + 5m + gained).round_down(1s)), position }
-}
-
 // Where the walk was at this time, if each day's is 2 km east of the last.
 fn place_on_walks(time: Duration) -> Position {
   beside_road((time % 24h - 8h).float_seconds(), 2000.0 * F64(time / 24h))
@@ -992,26 +995,27 @@ const june_15 = 24h * 14 + 9h
 
 test "a true known time makes up no drift from geotags that all lag" {
   times = List.filled_by(96, n => 9h + 5m * n)
-  photos = times.map(time => by_gaining_clock(0s, time, place_on_walks(time - 30s)))
-    + [by_gaining_clock(0s, june_15)]
-  expect_near(hinted(photos, [known_time(1, 9h)], daily_walks(1)), times + [june_15], 30s)
+  photos = times.map(time => drifting_photo(0s, time, place_on_walks(time - 30s)))
+    + [drifting_photo(0s, june_15)]
+  expect_near(hinted(photos, [known_time(name_of(1), 9h)], daily_walks(1)), times + [june_15], 30s)
 }
 
 test "weeks of geotags give the drift, though a known time is a few seconds late" {
   tagged = List.filled_by(57, n => 24h * (1 + n / 3) + 10h + 2h * (n % 3))
   photos =
-    no_gps([9h, 15h], 5m) + tagged.map(time => by_gaining_clock(0s, time, place_on_walks(time)))
-  report = hinted(photos, [known_time(1, 9h), known_time(2, 15h + 5s)], daily_walks(20))
+    no_gps([9h, 15h], 5m) + tagged.map(time => drifting_photo(0s, time, place_on_walks(time)))
+  report =
+    hinted(photos, [known_time(name_of(1), 9h), known_time(name_of(2), 15h + 5s)], daily_walks(20))
   expect_near(report, [9h, 15h].list() + tagged, 10s)
 }
 
 test "a known time and geotags that are days later show a real drift" {
   tagged = [10h, 12h, 14h].map(time => 240h + time)
-  photos = [by_gaining_clock(10s, 9h)].list()
-    + tagged.map(time => by_gaining_clock(10s, time, place_on_walks(time)))
-    + [by_gaining_clock(10s, june_15)]
+  photos = [drifting_photo(10s, 9h)].list()
+    + tagged.map(time => drifting_photo(10s, time, place_on_walks(time)))
+    + [drifting_photo(10s, june_15)]
   expect_near(
-    hinted(photos, [known_time(1, 9h)], daily_walks(11)),
+    hinted(photos, [known_time(name_of(1), 9h)], daily_walks(11)),
     [9h].list() + tagged + [june_15],
     5s,
   )
@@ -1027,8 +1031,8 @@ test "photos from a train don't hide the drift that a later walk shows" {
 
   shots = List.filled_by(200, n => train[9 * n]) + [walk[3600], walk[5400], walk[7200]]
   june_10 = 24h * 9 + 9h
-  photos = shots.map(((time, position)) => by_gaining_clock(gain, time, position))
-    + [by_gaining_clock(gain, june_10)]
+  photos = shots.map(((time, position)) => drifting_photo(gain, time, position))
+    + [drifting_photo(gain, june_10)]
   times = times_of(hinted(photos, [], track))
   expect times.size == 204 and (times[203] - june_10).abs() <= 60s
   for at, (time, _) in shots { expect (times[at] - time).abs() <= 20s }

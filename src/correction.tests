@@ -2,13 +2,10 @@ import random
 import ./track { TrackPoint }
 import ./trips {
   start, to_factory_date, along_road, one_way_walk, photo_at, road_track, track_of, wander,
+  drifting_clock, placed_times, unplaced_reasons,
 }
 
 fn corrected(photos: [Photo]) -> Report { correct_photos(photos, one_way_walk(), Options {}) }
-
-fn times(report: Report) -> List<Duration> { report.placed().map(photo => photo.time - start) }
-
-fn reasons(report: Report) -> List<Reason> { report.unplaced().map(photo => photo.reason) }
 
 test "no photos make an empty report" { expect corrected([]).cameras.is_empty() }
 
@@ -22,7 +19,7 @@ test "two cameras' photos are put in their true order" {
 
   expect report.cameras.map(camera => camera.serial) == ["A", "B"]
   expect report.placed().map(photo => photo.serial) == ["A", "B", "A", "B"]
-  expect times(report) == [1000s, 2000s, 3000s, 4000s]
+  expect placed_times(report) == [1000s, 2000s, 3000s, 4000s]
 }
 
 test "photos with the same time are listed in the order that they were taken" {
@@ -34,28 +31,28 @@ test "a battery swap starts a new fit and leaves the old one alone" {
   before = [photo_at(100s, 1000), photo_at(600s)].list()
   after = [photo_at(to_factory_date + 1m), photo_at(to_factory_date + 1m + 500s, 5000)].list()
   report = corrected(before + after)
-  expect times(report) == [1000s, 1500s, 4500s, 5000s]
+  expect placed_times(report) == [1000s, 1500s, 4500s, 5000s]
   expect report.cameras[0].segments[0] == corrected(before).cameras[0].segments[0]
 }
 
 test "a segment with no pair doesn't borrow another's fit" {
   report = corrected([photo_at(100s, 1000), photo_at(50s)])
-  expect times(report) == [1000s]
+  expect placed_times(report) == [1000s]
   expect report.unplaced().map(photo => (photo.name, photo.reason)) == [("50s.jpg", :no_pairs)]
 }
 
 test "a camera with no fit has no leftover error" {
   out_and_back = road_track(2000s, 1s, time => 1000 - (time.seconds() - 1000).abs())
   report = correct_photos([photo_at(0s, 300)], out_and_back, Options {})
-  expect reasons(report) == [:ambiguous]
+  expect unplaced_reasons(report) == [:ambiguous]
   expect report.cameras[0].leftover_error is none
 }
 
 test "photos from before the clock was set forward by decades aren't put decades off" {
   photos = [photo_at(to_factory_date, 500), photo_at(1000s, 1000), photo_at(2000s, 2000)]
   expect corrected(photos).cameras[0].segments.size == 1
-  expect times(corrected(photos)) == [1000s, 2000s]
-  expect reasons(corrected(photos)) == [:beyond_reach]
+  expect placed_times(corrected(photos)) == [1000s, 2000s]
+  expect unplaced_reasons(corrected(photos)) == [:beyond_reach]
 }
 
 test "a fit is used up to max_reach on either side of its pairs, and no further" {
@@ -63,14 +60,14 @@ test "a fit is used up to max_reach on either side of its pairs, and no further"
     clock => photo_at(clock, if clock == 0s { 7200 } else { none })
   )
   report = correct_photos(photos, one_way_walk(), Options { max_reach: 1h })
-  expect times(report) == [1h, 2h, 3h]
-  expect reasons(report) == [:beyond_reach, :beyond_reach]
+  expect placed_times(report) == [1h, 2h, 3h]
+  expect unplaced_reasons(report) == [:beyond_reach, :beyond_reach]
 }
 
 test "a time that a sidecar can't hold is refused" {
   track = Track.new([TrackPoint { time: Moment.from_ms(time.max_millis), position: along_road(0) }])
   report = correct_photos([photo_at(0s, 0), photo_at(1s)], track, Options {})
-  expect report.placed().size == 1 and reasons(report) == [:out_of_range]
+  expect report.placed().size == 1 and unplaced_reasons(report) == [:out_of_range]
 }
 
 test "the leftover error comes from the pairs, and contradictions are counted" {
@@ -89,14 +86,14 @@ test "a drifting clock is recovered on a wandering trip" (seed: u32, offset_seco
   var rng = random.new(seed)
   steps = wander(edit rng, 4)
   track = track_of(steps)
-  drift_ppm = rng.below(401) - 200
+  gain_per_day = 24h * (rng.below(401) - 200) / 1_000_000
   shots = List.filled_by(96, n => steps[n * 120 + rng.below(120)])
   photos = shots.map(((time, at)) => {
-    clock = (time + time * drift_ppm / 1_000_000 + 1s * offset_seconds).round_down(1s)
+    clock = drifting_clock(gain_per_day, time) + 1s * offset_seconds
     photo_at(clock, if rng.below(3) == 0 { none } else { at + rng.below(21) - 10 })
   })
 
-  placed = times(correct_photos(photos, track, Options {}))
+  placed = placed_times(correct_photos(photos, track, Options {}))
   expect placed.size == shots.size
   for at, (time, _) in shots { expect (placed[at] - time).abs() < 15s }
 }
@@ -128,11 +125,11 @@ test "the track of another walk on the same road places nothing" {
   // The photos are from a walk at half the speed. Two of them fit this track by chance.
   slower = List.filled_by(20, n => photo_at(1000s * n, 500 * n))
   report = corrected(slower + [photo_at(19_200s, 9700)])
-  expect report.placed().is_empty() and reasons(report).all(reason => reason is :ambiguous)
+  expect report.placed().is_empty() and unplaced_reasons(report).all(reason => reason is :ambiguous)
 }
 
 test "photos from after the logger stopped don't count against the fit" {
   next_day = List.filled_by(5, n => photo_at(24h + 1h * n, 500))
   report = corrected([photo_at(1000s, 1000), photo_at(2000s, 2000)].list() + next_day)
-  expect times(report) == [1000s, 2000s, 24h, 25h, 26h, 27h, 28h]
+  expect placed_times(report) == [1000s, 2000s, 24h, 25h, 26h, 27h, 28h]
 }

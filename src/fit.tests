@@ -1,4 +1,5 @@
 import random
+import ./trips { drifting_clock }
 
 const start = Moment.from_seconds(1_777_000_000)
 const max_drift = 500_000
@@ -108,21 +109,21 @@ test "a long stop beside a known time doesn't hide the drift that later pairs sh
   expect fit_through([known(0s, 0s)], others, max_drift).seconds_lost_per_day().is_near(10.0, 0.5)
 }
 
-// A pair from this true time, by a clock that loses this much and shows whole seconds.
-fn drifted(lost_per_day: Int, time: Duration, stay: Duration) -> Pair {
-  camera_time = (start + time - time * lost_per_day / 86_400).round_down(1s)
-  Pair { camera_time, track_time: start + time, stay }
+// A pair from this true time, by a clock that loses this many seconds a day.
+fn pair_at(lost_per_day: Int, time: Duration, stay: Duration) -> Pair {
+  shown = drifting_clock(-1s * lost_per_day, time)
+  pair(shown, time - shown, stay)
 }
 
 test "pairs that span days show the drift, however many come from one half hour" (seed: u32) {
   var rng = random.new(seed)
   (lost_per_day, stay) = (rng.below(81) - 40, 1s * [1, 4, 20, 105][rng.below(4)])
   walk_start = 1h * (72 + rng.below(240)) * [-1, 1][rng.below(2)]
-  walk = [0m, 30m, 60m].map(time => drifted(lost_per_day, walk_start + time, 105s)).list()
+  walk = [0m, 30m, 60m].map(time => pair_at(lost_per_day, walk_start + time, 105s)).list()
   for count in [1, 20, 200, 5000] {
-    crowd = List.filled_by(count, _ => drifted(lost_per_day, 1s * rng.below(1800), stay))
+    crowd = List.filled_by(count, _ => pair_at(lost_per_day, 1s * rng.below(1800), stay))
     pairs = (crowd + walk).sorted_by(pair => pair.camera_time)
-    hint = Pair { ..drifted(lost_per_day, 0s, known_time_precision), is_known_time: true }
+    hint = Pair { ..pair_at(lost_per_day, 0s, known_time_precision), is_known_time: true }
     for fit in [fitted(pairs), fit_through([hint], pairs, max_drift)] {
       // A few walker's pairs are trusted to half a minute, so a tenth of the drift is held back.
       error = fit.seconds_lost_per_day() - F64(lost_per_day)
@@ -137,6 +138,6 @@ test "one pair from a long stop doesn't make up a drift, though it's days from t
 }
 
 test "many precise pairs show the drift within hours" {
-  drive = List.filled_by(500, n => drifted(30, 29s * n, 4s))
+  drive = List.filled_by(500, n => pair_at(30, 29s * n, 4s))
   expect fitted(drive).seconds_lost_per_day().is_near(30.0, 3.0)
 }

@@ -3,39 +3,37 @@ import ./correction { correct_photos }
 import ./options { Options }
 import ./report { Camera, Outcome }
 import ./track { Track, TrackPoint }
-import ./trips { start, along_road, one_way_walk, photo_at }
+import ./trips { along_road, one_way_walk, photo_at, known_place, known_time }
 
 fn named(name: Str, serial: Str = "A") -> Photo { Photo { ..photo_at(0s), name, serial } }
-
-fn place(name: Str, meters: Int) -> Hint { Hint { name, known: :place(along_road(meters)) } }
 
 fn unused(hints: [Hint], photos: [Photo]) -> List<(Hint, Text)> {
   check_hints(hints, photos).unused.map(item => (item.hint, "{item.reason}"))
 }
 
 test "a name has to be exactly the photo's" {
-  hint = place(each("a.jpg", "day/A.JPG", "day/a", ""), 0)
+  hint = known_place(each("a.jpg", "day/A.JPG", "day/a", ""), 0)
   expect unused([hint], [named("day/a.jpg")]) == [(hint, "no photo has that name")]
 }
 
 test "each unused hint is listed once, in the order given, with the first reason that applies" {
   photos = [named("a"), named("b"), named("b", "B"), named("c"), named("c", "")]
-  hints = ["c", "a", "d", "b"].flat_map(name => [place(name, 1), place(name, 0)].list())
+  hints = ["c", "a", "d", "b"].flat_map(name => [known_place(name, 1), known_place(name, 0)].list())
   expect unused(hints + hints.reversed(), photos) == [
-    (place("c", 1), "that photo couldn't be read"),
-    (place("c", 0), "that photo couldn't be read"),
-    (place("a", 1), "that photo was given different places"),
-    (place("a", 0), "that photo was given different places"),
-    (place("d", 1), "no photo has that name"),
-    (place("d", 0), "no photo has that name"),
-    (place("b", 1), "several photos have that name"),
-    (place("b", 0), "several photos have that name"),
+    (known_place("c", 1), "that photo couldn't be read"),
+    (known_place("c", 0), "that photo couldn't be read"),
+    (known_place("a", 1), "that photo was given different places"),
+    (known_place("a", 0), "that photo was given different places"),
+    (known_place("d", 1), "no photo has that name"),
+    (known_place("d", 0), "no photo has that name"),
+    (known_place("b", 1), "several photos have that name"),
+    (known_place("b", 0), "several photos have that name"),
   ]
 }
 
 test "the same place given twice isn't two places" {
   photos = [named("a"), named("b")]
-  checked = check_hints([place("a", 5), place("a", 5)], photos)
+  checked = check_hints([known_place("a", 5), known_place("a", 5)], photos)
   expect checked.unused.is_empty()
   expect checked.about(photos) == [Facts { place: along_road(5) }, Facts {}]
 }
@@ -57,17 +55,14 @@ fn draw(edit rng: random.Rng) -> (List<Photo>, List<Hint>) {
   hints = List.filled_by(rng.below(12), _ => {
     n = rng.below(photos.size + 1)
     second = 1000 * n + [0, 0, 0, 50, 130][rng.below(5)]
-    if rng.below(2) == 0 {
-      place("{n}", second)
-    } else {
-      Hint { name: "{n}", known: :time(start + 1s * second) }
-    }
+    if rng.below(2) == 0 { known_place("{n}", second) } else { known_time("{n}", 1s * second) }
   })
 
   (photos, hints)
 }
 
-// The ticket's rule, as plainly as it can be put.
+// A plain model of which hints are unused. Each is listed once, in the order given, with the first
+// of these reasons that applies to it.
 fn plain_unused(hints: [Hint], photos: [Photo]) -> List<UnusedHint> {
   var listed = List<UnusedHint>()
   for hint in hints {

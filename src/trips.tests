@@ -1,7 +1,9 @@
-// Helpers for making up trips in tests.
+// Helpers that all the tests share: made-up trips, their photos and hints, and views of a report.
 
 import random
+import ./hints { Hint }
 import ./photo { Photo, Position }
+import ./report { Reason, Report }
 import ./track { Track, TrackPoint }
 
 // 2026-06-01 at midnight UTC. The tests give each time as a Duration after this.
@@ -57,4 +59,30 @@ pub fn photo_at(clock: Duration, meters: Int? = none) -> Photo {
     camera_time: start + clock,
     position: meters.map(along_road),
   }
+}
+
+// What a clock shows at this time, in whole seconds, if it was right at the start.
+pub fn drifting_clock(gain_per_day: Duration, time: Duration) -> Duration {
+  (time + gain_per_day * time.seconds() / 86_400).round_down(1s)
+}
+
+// A photo from this time, by a drifting clock that was 5 minutes ahead at the start.
+pub fn drifting_photo(gain_per_day: Duration, time: Duration, position: Position? = none) -> Photo {
+  Photo { ..photo_at(drifting_clock(gain_per_day, time) + 5m), position }
+}
+
+pub fn known_time(name: Str, time: Duration) -> Hint { Hint { name, known: :time(start + time) } }
+
+pub fn known_place(name: Str, meters: Int) -> Hint {
+  Hint { name, known: :place(along_road(meters)) }
+}
+
+// The placed photos' times, from the earliest to the latest.
+pub fn placed_times(report: Report) -> List<Duration> {
+  report.placed().map(photo => photo.time - start)
+}
+
+// Why each of the other photos is unplaced, in order of their names.
+pub fn unplaced_reasons(report: Report) -> List<Reason> {
+  report.unplaced().map(photo => photo.reason)
 }

@@ -10,7 +10,7 @@ import ./segments { Reset }
 import ./track { Track, TrackPoint }
 import ./trips {
   start, to_factory_date, along_road, beside_road, one_way_walk, photo_at, road_track, track_of,
-  wander,
+  wander, drifting_clock, drifting_photo, known_time,
 }
 
 // What happens to a camera's clock in the night.
@@ -26,7 +26,7 @@ fn draw_stints(
   steps: [(Duration, Int)],
   nights: [Night],
 ) -> List<Stint> {
-  drift_ppm = rng.below(401) - 200
+  gain_per_day = 24h * (rng.below(401) - 200) / 1_000_000
   var ahead = 1s * (rng.below(200_001) - 100_000)
   var stints: List<Stint> = [Stint { reset: none, has_gps: rng.below(4) != 0 }]
   for day in 0..=nights.size {
@@ -47,7 +47,7 @@ fn draw_stints(
     edit stint = stints[stints.size - 1]
     for shot in day * 24..(day + 1) * 24 {
       (time, at) = steps[shot * 120 + rng.below(120)]
-      clock = (time + time * drift_ppm / 1_000_000 + ahead).round_down(1s)
+      clock = drifting_clock(gain_per_day, time) + ahead
       meters: Int? = if stint.has_gps and rng.below(4) != 0 {
         at + rng.below(21) - 10
       } else {
@@ -109,10 +109,10 @@ test "three cameras that drift and reset get their true times, or none without G
 
 // Geotagged photos of these steps, by a camera whose clock drifts and is up to a day off.
 fn photos_of(edit rng: random.Rng, shots: [(Duration, Int)]) -> List<Photo> {
-  drift_ppm = rng.below(401) - 200
+  gain_per_day = 24h * (rng.below(401) - 200) / 1_000_000
   ahead = 1s * (rng.below(172_801) - 86_400)
   shots.map(((time, at)) => {
-    photo_at((time + time * drift_ppm / 1_000_000 + ahead).round_down(1s), at + rng.below(21) - 10)
+    photo_at(drifting_clock(gain_per_day, time) + ahead, at + rng.below(21) - 10)
   })
 }
 
@@ -304,10 +304,6 @@ test "however a clock is changed, a photo gets its true time or none" (seed: u32
   }
 }
 
-fn known_time(photo: Photo, truth: Moment) -> Hint {
-  Hint { name: photo.name, known: :time(truth) }
-}
-
 fn is_placed(entry: Entry) -> Bool { entry.outcome is :placed(_, _) }
 
 test "two known times that are days apart give the true times, however stale the geotags" (
@@ -321,7 +317,7 @@ test "two known times that are days apart give the true times, however stale the
     (time, if rng.below(4) < stale_share { steps[rng.below(steps.size)].1 } else { at })
   }))
 
-  hints = [rng.below(24), 72 + rng.below(24)].map(at => known_time(photos[at], start + shots[at].0))
+  hints = [rng.below(24), 72 + rng.below(24)].map(at => known_time(photos[at].name, shots[at].0))
   track = track_of(steps)
   entries = entries_of(photos, track, hints)
   for at, entry in entries {
@@ -347,7 +343,7 @@ test "one known time places a walk that's repeated each day, and its geotags giv
   shots = List.filled_by(96, n => steps[day.size + n * 300 + rng.below(300)])
   photos = photos_of(edit rng, shots)
   known = rng.below(96)
-  hints = [known_time(photos[known], start + shots[known].0)]
+  hints = [known_time(photos[known].name, shots[known].0)]
   for at, entry in entries_of(photos, track_of(steps), hints) {
     expect error_of(entry, start + shots[at].0) is some(error) and error < 15s
     if at == known { expect error_of(entry, start + shots[at].0) == 0s }
@@ -363,7 +359,7 @@ test "with a known time on either side of a changed clock, a photo gets its true
     // Only the first two days are kept, so that there's one change.
     shots = draw_changed_days(edit rng).filter(shot => shot.truth < start + 48h)
     known = shots[rng.below(shots.size)]
-    hints = [known_time(known.photo, known.truth)]
+    hints = [known_time(known.photo.name, known.truth - start)]
     for at, entry in entries_of(shots.map(shot => shot.photo), track, hints) {
       if shots[at].is_changed != known.is_changed {
         expect entry.outcome == :unplaced(:clock_changed)
@@ -382,12 +378,6 @@ fn logged_around(times: [Duration], speed: Int) -> Track {
   track_of(Set.of(logged).keys().map(time => (time, speed * time.seconds())))
 }
 
-// A photo by a clock that gains this many seconds a day, with the place of `tagged_at` if any.
-fn gaining(gain: Int, time: Duration, tagged_at: Duration?, speed: Int = 1) -> Photo {
-  clock = (time + 5m + time * gain / 86_400).round_down(1s)
-  photo_at(clock, tagged_at.map(at => speed * at.seconds()))
-}
-
 test "however the geotags lag, a true known time among them leaves a steady clock steady" (
   seed: u32,
 ) {
@@ -395,13 +385,13 @@ test "however the geotags lag, a true known time among them leaves a steady cloc
   (lag, speed) = (5s * (rng.below(19) - 9), [1, 5][rng.below(2)])
   gap = [5m, 20m, 2h, 8h][rng.below(4)]
   times = List.filled_by(3 + rng.below(40), n => gap * n)
-  photos = times.map(time => gaining(0, time, time - lag, speed))
+  photos = times.map(time => drifting_photo(0s, time, along_road(speed * (time - lag).seconds())))
 
   // The known photo is taken just before or after a geotagged one, which may be the first or last.
   beside = [0, times.size - 1, rng.below(times.size)][rng.below(3)]
   known = times[beside] + [-1m, 1m][rng.below(2)]
-  others = [known, -336h, times[times.size - 1] + 336h].map(time => gaining(0, time, none))
-  hints = [known_time(others[0], start + known)]
+  others = [known, -336h, times[times.size - 1] + 336h].map(time => drifting_photo(0s, time))
+  hints = [known_time(others[0].name, known)]
   all = (photos + others).sorted_by(photo => photo.camera_time)
   for entry in entries_of(all, logged_around(times, speed), hints) {
     expect error_of(entry, entry.photo.camera_time - 5m) is some(error) and error < 1s
@@ -410,15 +400,18 @@ test "however the geotags lag, a true known time among them leaves a steady cloc
 
 test "weeks of true geotags keep a slip in one of two close known times from growing" (seed: u32) {
   var rng = random.new(seed)
-  (gain, slip) = (rng.below(61) - 30, 1s * (rng.below(41) - 20))
+  (gain, slip) = (1s * (rng.below(61) - 30), 1s * (rng.below(41) - 20))
   times = List.filled_by(3 * (14 + rng.below(14)), n => 24h * (n / 3) + 2h * (n % 3))
   first_known = 24h * (rng.below(times.size / 3 + 2) - 1) + 30m
   known = [first_known, first_known + 1h * (1 + rng.below(24))]
   shots = (times + known).sorted()
-  photos = shots.map(time => gaining(gain, time, if known.has(time) { none } else { time }))
+  photos = shots.map(time => {
+    drifting_photo(gain, time, if known.has(time) { none } else { along_road(time.seconds()) })
+  })
+
   hints = [
-    known_time(gaining(gain, known[0], none), start + known[0]),
-    known_time(gaining(gain, known[1], none), start + known[1] + slip),
+    known_time(drifting_photo(gain, known[0]).name, known[0]),
+    known_time(drifting_photo(gain, known[1]).name, known[1] + slip),
   ]
 
   // The offset is the mean of the two, so half of the slip stays in every photo.
