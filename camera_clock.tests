@@ -4,7 +4,7 @@ import tasks
 import time
 import ./src/trips {
   start, to_factory_date, along_road, beside_road, one_way_walk, photo_at, road_track,
-  drifting_photo, known_place, known_time,
+  drifting_photo, known_place, known_time, unplaced_reasons,
 }
 
 with camera_clock
@@ -222,13 +222,6 @@ test "a sidecar that an editor makes during a run is never overwritten" {
   expect written_time(folder.readable, "day/b.jpg") == start + 1060s
 }
 
-// One walk north at a meter a second, from 8:00 to 18:00.
-fn day_walk() -> Track {
-  Track.new(List.filled_by(10h / 5s + 1, n => {
-    TrackPoint { time: start + 8h + 5s * n, position: along_road(5 * n) }
-  }))
-}
-
 // A photo from this time of day, by a clock that's `ahead`.
 fn taken(time: Duration, ahead: Duration = 0s) -> Photo { photo_at(time + ahead, meters_at(time)) }
 
@@ -244,27 +237,11 @@ fn numbered(photos: [Photo], folder: Str = "", first: Int = 1) -> List<Photo> {
   })
 }
 
-// Corrects a folder of one camera's photos. Checks that the first of `times` is the first photo's
-// time of day, both in the report and in its sidecar, and so on. None is for a changed clock.
-fn expect_times(photos: [Photo], times: [Duration?]) -> Camera {
-  folder = fake_folder(photos)
-  report = correct_folder(folder, day_walk())
-  reported = Map.of(report.placed(), photo => (photo.name, photo.time - start))
-  expect photos.map(photo => reported.get(photo.name)) == times
-  expect photos.map(photo => written_time(folder.readable, photo.name).map(time => time - start))
-    == times
-  expect report.unplaced().map(photo => "{photo.reason}") == List<Text>.filled(
-    photos.size - reported.size,
-    "its camera's clock seems to have been changed",
-  )
-  report.cameras[0]
-}
-
 fn morning() -> List<Photo> {
   [taken(9h), taken(9.5h), untagged(taken(9.75h)), taken(10h), taken(10.5h), taken(11h)]
 }
 
-const morning_times: List<Duration?> = [9h, 9.5h, 9.75h, 10h, 10.5h, 11h]
+const morning_times: List<Duration> = [9h, 9.5h, 9.75h, 10h, 10.5h, 11h]
 
 fn set_forward_before_noon() -> List<Photo> {
   afternoon = [taken(12h, 1h), untagged(taken(12.25h, 1h)), taken(12.5h, 1h), taken(13h, 1h)]
@@ -272,21 +249,26 @@ fn set_forward_before_noon() -> List<Photo> {
 }
 
 test "photos after a clock was set forward get no time, from the last pair before it" {
-  camera = expect_times(set_forward_before_noon(), morning_times + [none, none, none, none, none])
-  expect camera.segments.size == 1 and camera.contradicted_count == 0
+  report = corrected(set_forward_before_noon())
+  expect times_by_name(report) == morning_times and unplaced(report) == changed([7, 8, 9, 10, 11])
+  expect "{report.unplaced()[0].reason}" == "its camera's clock seems to have been changed"
+  expect report.cameras[0].segments.size == 1 and report.cameras[0].contradicted_count == 0
 }
 
 test "photos before a clock was set forward get no time, if more come after it" {
   before = [9h, 9.5h, 10h].map(time => taken(time))
   after = [12h, 12.5h, 13h, 13.5h, 14h].map(time => taken(time, 1h))
-  _ = expect_times(numbered(before + after), [none, none, none, 12h, 12.5h, 13h, 13.5h, 14h])
+  report = corrected(numbered(before + after))
+  expect unplaced(report) == changed([1, 2, 3])
+  expect times_by_name(report) == [12h, 12.5h, 13h, 13.5h, 14h]
 }
 
 test "photos after a second reset on the factory date get no time" {
   first = [0m, 10m, 20m, 30m].map(time => taken(9h + time, reset_at(8h + 50m)))
   second = [12h, 12.5h, 13h].map(time => taken(time, reset_at(11h)))
-  camera = expect_times(numbered(first + second), [9h, 9h + 10m, 9h + 20m, 9.5h, none, none, none])
-  expect camera.segments.size == 1
+  report = corrected(numbered(first + second))
+  expect times_by_name(report) == [9h, 9h + 10m, 9h + 20m, 9.5h]
+  expect unplaced(report) == changed([5, 6, 7]) and report.cameras[0].segments.size == 1
 }
 
 test "a changed clock removes a photo's old sidecar but not its edits, and reports no time for it" {
@@ -294,24 +276,26 @@ test "a changed clock removes a photo's old sidecar but not its edits, and repor
   folder.save("IMG_0010.JPG.xmp", sidecar.render(start))
   fake_edited_sidecar(folder, "IMG_0011.JPG")
   before = Fs.files
-  expect correct_folder(folder, day_walk()).unplaced().map(photo => photo.reason)
+  expect unplaced_reasons(correct_folder(folder, daily_walks(1)))
     == List<Reason>.filled(5, :clock_changed)
   expect not Fs.files.has("IMG_0010.JPG.xmp")
   expect before.all((name, contents) => name == "IMG_0010.JPG.xmp" or Fs.files[name] == contents)
 }
 
 test "a change of the clock with only two pairs goes unnoticed" {
-  times = morning_times + [11h + 10m, 13h, 13.25h, 13.5h]
-  expect expect_times(set_forward_before_noon()[..10], times).contradicted_count == 2
+  report = corrected(set_forward_before_noon()[..10])
+  expect times_by_name(report) == morning_times + [11h + 10m, 13h, 13.25h, 13.5h]
+  expect report.cameras[0].contradicted_count == 2
 }
 
 test "photos with one stale position aren't taken for a changed clock" {
   stale = [12h, 12.5h, 13h].map(time => Photo { ..taken(time), position: taken(11.25h).position })
-  camera = expect_times(numbered(morning() + stale), morning_times + [12h, 12.5h, 13h])
-  expect camera.contradicted_count == 3
+  report = corrected(numbered(morning() + stale))
+  expect times_by_name(report) == morning_times + [12h, 12.5h, 13h]
+  expect report.cameras[0].contradicted_count == 3
 }
 
-const swap_times: List<Duration?> = [9h, 9.5h, 10h, 11h, 11.5h, 12h]
+const swap_times: List<Duration> = [9h, 9.5h, 10h, 11h, 11.5h, 12h]
 
 fn before_swap() -> List<Photo> { [9h, 9.5h, 10h].map(time => taken(time, 5m)) }
 
@@ -319,24 +303,36 @@ fn after_swap() -> List<Photo> {
   [11h, 11.5h, 12h].map(time => taken(time, reset_at(10h + 50m)))
 }
 
-fn sizes(camera: Camera) -> List<Int> { camera.segments.map(segment => segment.entries.size) }
+// How many photos each of the first camera's segments has.
+fn segment_sizes(report: Report) -> List<Int> {
+  report.cameras[0].segments.map(segment => segment.entries.size)
+}
+
+// What `unplaced` lists for the photos with these numbers, if their clock was changed.
+fn changed(numbers: [Int]) -> List<(Text, Reason)> {
+  numbers.map(number => (name_of(number), Reason.clock_changed))
+}
 
 test "a folder for each format doesn't undo a battery swap" {
   shots = before_swap() + after_swap()
   raws =
     numbered(shots, "raw/").map(photo => Photo { ..photo, name: photo.name.replace("JPG", "NEF") })
-  expect sizes(expect_times(numbered(shots, "jpg/") + raws, swap_times + swap_times)) == [6, 6]
+  report = corrected(numbered(shots, "jpg/") + raws)
+  expect times_by_name(report) == swap_times + swap_times and segment_sizes(report) == [6, 6]
 }
 
 test "a folder for each of the camera's dates doesn't undo a battery swap" {
   photos = numbered(before_swap(), "2026-06-01/") + numbered(after_swap(), "2000-01-01/", first: 4)
-  expect sizes(expect_times(photos, swap_times)) == [3, 3]
+  report = corrected(photos)
+  expect placed(report) == List.filled_by(6, at => (photos[at].name, swap_times[at]))
+  expect segment_sizes(report) == [3, 3]
 }
 
 test "cards whose counter started again are taken one after the other" {
   photos = numbered(before_swap(), "card1/", first: each(1, 101)) + numbered(after_swap(), "card2/")
-  camera = expect_times(photos, swap_times)
-  expect sizes(camera) == [3, 3] and camera.segments[1].reset == :factory_date
+  report = corrected(photos)
+  expect times_by_name(report) == swap_times and segment_sizes(report) == [3, 3]
+  expect report.cameras[0].segments[1].reset == :factory_date
 }
 
 fn name_of(number: Int) -> Text { "IMG_{number.zero_pad(4)}.JPG" }
@@ -344,10 +340,12 @@ fn name_of(number: Int) -> Text { "IMG_{number.zero_pad(4)}.JPG" }
 // How far along the road the walk was at this time of day.
 fn meters_at(time: Duration) -> Int { (time - 8h).seconds() }
 
-// Numbers the photos, and corrects a folder of them. Checks that a preview and `correct_photos` say
-// the same, and that just the placed photos have sidecars.
-fn hinted(photos: [Photo], hints: [Hint], track: Track = day_walk()) -> Report {
-  folder = fake_folder(numbered(photos))
+// Corrects a folder of these photos. Checks that a preview and `correct_photos` say the same, and
+// that just the placed photos have sidecars, each with its own time.
+fn corrected(photos: [Photo], hints: [Hint] = [], track: Track = daily_walks(1)) -> Report {
+  folder = fake_folder(photos)
+
+  // A test has only one fake folder, so an earlier call may have left sidecars in it.
   for name in Fs.files.keys().filter(name => name.ends_with(".xmp")) { folder.remove(name) }
   preview = preview_folder(folder.readable, track, hints: hints)
   report = correct_folder(folder, track, hints: hints)
@@ -363,7 +361,7 @@ fn hinted(photos: [Photo], hints: [Hint], track: Track = day_walk()) -> Report {
 }
 
 // The placed photos' times of day, in order of their names.
-fn times_of(report: Report) -> List<Duration> {
+fn times_by_name(report: Report) -> List<Duration> {
   report.placed().sorted_by(photo => photo.name[..]).map(photo => photo.time - start)
 }
 
@@ -376,32 +374,31 @@ fn no_gps(times: [Duration], ahead: Duration) -> List<Photo> {
 }
 
 test "a known place places a camera that has no GPS" {
-  report = hinted(no_gps([9h, 10h], 5m), [known_place(name_of(2), meters_at(10h))])
-  expect times_of(report) == [9h, 10h] and report.cameras[0].pair_count == 1
+  report = corrected(numbered(no_gps([9h, 10h], 5m)), [known_place(name_of(2), meters_at(10h))])
+  expect times_by_name(report) == [9h, 10h] and report.cameras[0].pair_count == 1
   expect report.cameras[0].segments[0].entries.all(entry => entry.photo.position is none)
 }
 
 fn with_stale_position() -> List<Photo> {
-  no_gps([9h], 5m)
-    + [Photo { ..taken(10h, 5m), position: taken(9.5h).position }]
-    + no_gps([11h], 5m)
+  stale = Photo { ..taken(10h, 5m), position: taken(9.5h).position }
+  numbered([untagged(taken(9h, 5m)), stale, untagged(taken(11h, 5m))])
 }
 
 test "a known place stands in for a stale geotag" {
-  expect times_of(hinted(with_stale_position(), [])) == [8.5h, 9.5h, 10.5h]
-  report = hinted(with_stale_position(), [known_place(name_of(2), meters_at(10h))])
-  expect times_of(report) == [9h, 10h, 11h] and report.cameras[0].contradicted_count == 0
+  expect times_by_name(corrected(with_stale_position())) == [8.5h, 9.5h, 10.5h]
+  report = corrected(with_stale_position(), [known_place(name_of(2), meters_at(10h))])
+  expect times_by_name(report) == [9h, 10h, 11h] and report.cameras[0].contradicted_count == 0
 }
 
 test "a known place can show a changed clock, as a geotag can" {
-  report = hinted(set_forward_before_noon()[..10], [known_place(name_of(9), meters_at(12.25h))])
-  expect unplaced(report) == [7, 8, 9, 10].map(number => (name_of(number), Reason.clock_changed))
+  report = corrected(set_forward_before_noon()[..10], [known_place(name_of(9), meters_at(12.25h))])
+  expect unplaced(report) == changed([7, 8, 9, 10])
 }
 
 test "a photo that's given different places keeps its own geotag" {
   hints = [known_place(name_of(1), meters_at(10h)), known_place(name_of(1), meters_at(11h))]
-  report = hinted([taken(9h, 5m)], hints)
-  expect times_of(report) == [9h]
+  report = corrected(numbered([taken(9h, 5m)]), hints)
+  expect times_by_name(report) == [9h]
   expect unused_in(report) == hints.map(hint => (hint, HintProblem.different_places))
 }
 
@@ -410,23 +407,21 @@ test "a hint for a file that isn't a readable photo is listed" {
   folder.save("b.heic", "not a JPEG")
   file_details.chmod("a.jpg", 0o200)
   hints = ["a.jpg", ".hidden.jpg", "b.heic"].map(name => known_place(name, 0))
-  expect correct_folder(folder, day_walk(), hints: hints).unused_hints.map(item => item.reason)
+  expect correct_folder(folder, daily_walks(1), hints: hints).unused_hints.map(item => item.reason)
     == [:unread_photo, :no_such_photo, :unread_photo]
 }
 
 fn expect_near(report: Report, times: [Duration], within: Duration) {
-  expect times_of(report).size == times.size
-  for at, time in times_of(report) { expect (time - times[at]).abs() <= within }
+  expect times_by_name(report).size == times.size
+  for at, time in times_by_name(report) { expect (time - times[at]).abs() <= within }
 }
 
-fn reasons_in(report: Report) -> List<Text> { report.unplaced().map(photo => "{photo.reason}") }
-
 test "a hint places its own segment and no other" {
-  photos = no_gps([9h, 10h], 5m) + no_gps([11h, 12h], reset_at(10h + 50m))
-  report = hinted(photos, [known_time(name_of(2), 10h)])
-  expect times_of(report) == [9h, 10h]
+  photos = numbered(no_gps([9h, 10h], 5m) + no_gps([11h, 12h], reset_at(10h + 50m)))
+  report = corrected(photos, [known_time(name_of(2), 10h)])
+  expect times_by_name(report) == [9h, 10h]
   expect unplaced(report) == [(name_of(3), :no_pairs), (name_of(4), :no_pairs)]
-  expect times_of(hinted(photos, [
+  expect times_by_name(corrected(photos, [
     known_time(name_of(2), 10h),
     known_place(name_of(3), meters_at(11h)),
   ])) == [9h, 10h, 11h, 12h]
@@ -434,15 +429,15 @@ test "a hint places its own segment and no other" {
 
 test "with no track, one known time gives the offset and two give the drift" {
   times = [0, 1, 2, 3].map(n => 9h + 48h * n)
-  photos = [0, 1, 2, 3].map(n => photo_at(times[n] + 20s * n))
-  report = hinted(
+  photos = numbered([0, 1, 2, 3].map(n => photo_at(times[n] + 20s * n)))
+  report = corrected(
     photos,
     [known_time(name_of(1), times[0]), known_time(name_of(3), times[2])],
     Track.new([]),
   )
   expect_near(report, times, 1s)
   expect report.cameras[0].pair_count == 2
-  expect times_of(hinted(photos, [known_time(name_of(1), times[0])], Track.new([])))
+  expect times_by_name(corrected(photos, [known_time(name_of(1), times[0])], Track.new([])))
     == [0, 1, 2, 3].map(n => times[n] + 20s * n)
 }
 
@@ -451,23 +446,23 @@ test "a known time settles which day a repeated walk was on" {
     TrackPoint { time: start + day + 8h + 5s * n, position: along_road(5 * n) }
   })))
 
-  photos = [9h, 9.5h, 10h].map(time => taken(time, 24h + 5m)) + no_gps([11h], 24h + 5m)
-  expect hinted(photos, [], twice).placed().is_empty()
-  report = hinted(photos, [known_time(name_of(4), 35h)], twice)
-  expect times_of(report) == [33h, 33.5h, 34h, 35h] and report.cameras[0].pair_count == 4
+  photos = numbered([9h, 9.5h, 10h].map(time => taken(time, 24h + 5m)) + no_gps([11h], 24h + 5m))
+  expect corrected(photos, track: twice).placed().is_empty()
+  report = corrected(photos, [known_time(name_of(4), 35h)], twice)
+  expect times_by_name(report) == [33h, 33.5h, 34h, 35h] and report.cameras[0].pair_count == 4
 }
 
 test "a known time outranks a stale geotag" {
-  report = hinted(with_stale_position(), [known_time(name_of(1), 9h)])
-  expect times_of(report) == [9h, 10h, 11h] and report.cameras[0].contradicted_count == 1
+  report = corrected(with_stale_position(), [known_time(name_of(1), 9h)])
+  expect times_by_name(report) == [9h, 10h, 11h] and report.cameras[0].contradicted_count == 1
 }
 
 test "a photo with a known time is one pair from that time, whatever its position" {
-  report = hinted(with_stale_position(), [
+  report = corrected(with_stale_position(), [
     known_time(name_of(2), 10h),
     known_place(name_of(2), meters_at(12h)),
   ])
-  expect times_of(report) == [9h, 10h, 11h] and report.unused_hints.is_empty()
+  expect times_by_name(report) == [9h, 10h, 11h] and report.unused_hints.is_empty()
   expect report.cameras[0].pair_count == 1 and report.cameras[0].contradicted_count == 0
   expect report.placed()[1].evidence is :paired(pair)
     and pair.is_known_time
@@ -475,37 +470,38 @@ test "a photo with a known time is one pair from that time, whatever its positio
 }
 
 fn set_forward_at_eleven() -> List<Photo> {
-  [9h, 9.5h, 10h, 10.5h].map(time => taken(time))
-    + [taken(12h, 1h), untagged(taken(12.25h, 1h)), taken(12.5h, 1h)]
+  afternoon = [taken(12h, 1h), untagged(taken(12.25h, 1h)), taken(12.5h, 1h)]
+  numbered([9h, 9.5h, 10h, 10.5h].map(time => taken(time)) + afternoon)
 }
 
 test "the side of a changed clock that has the known time gets the fit" {
-  expect times_of(hinted(set_forward_at_eleven(), [])) == [9h, 9.5h, 10h, 10.5h, 13h, 13.25h, 13.5h]
-  report = hinted(set_forward_at_eleven(), [known_time(name_of(6), 12.25h)])
-  expect times_of(report) == [12h, 12.25h, 12.5h]
-  expect unplaced(report) == [1, 2, 3, 4].map(number => (name_of(number), Reason.clock_changed))
+  expect times_by_name(corrected(set_forward_at_eleven()))
+    == [9h, 9.5h, 10h, 10.5h, 13h, 13.25h, 13.5h]
+  report = corrected(set_forward_at_eleven(), [known_time(name_of(6), 12.25h)])
+  expect times_by_name(report) == [12h, 12.25h, 12.5h]
+  expect unplaced(report) == changed([1, 2, 3, 4])
 }
 
 test "known times on both sides of a changed clock leave their segment unplaced" {
   second_camera = [9.25h, 9.75h].map(time => Photo { ..taken(time, 3m), serial: "B" })
-  photos = set_forward_at_eleven() + second_camera
-  report = hinted(photos, [known_time(name_of(1), 9h), known_time(name_of(6), 12.25h)])
-  expect reasons_in(report)
+  photos = numbered(set_forward_at_eleven() + second_camera)
+  report = corrected(photos, [known_time(name_of(1), 9h), known_time(name_of(6), 12.25h)])
+  expect unplaced_reasons(report).map(reason => "{reason}")
     == List<Text>.filled(7, "the known times in its segment don't fit one clock")
-  expect times_of(report) == [9.25h, 9.75h] and report.unused_hints.is_empty()
-  expect report.cameras[1] == hinted(photos, []).cameras[1]
+  expect times_by_name(report) == [9.25h, 9.75h] and report.unused_hints.is_empty()
+  expect report.cameras[1] == corrected(photos).cameras[1]
 }
 
 test "slips in the hints are listed, and the run goes on without them" {
-  photos = no_gps([9h, 10h], 5m) + [Photo { ..untagged(taken(11h, 5m)), serial: "" }]
+  photos = numbered(no_gps([9h, 10h], 5m) + [Photo { ..untagged(taken(11h, 5m)), serial: "" }])
   slips = [
     known_time(name_of(9), 9h),
     known_place(name_of(1), meters_at(9h)),
     known_place(name_of(1), meters_at(9.5h)),
     known_time(name_of(3), 11h),
   ].list()
-  report = hinted(photos, slips + [known_time(name_of(2), 10h), known_time(name_of(2), 10h)])
-  expect times_of(report) == [9h, 10h] and report.cameras[0].pair_count == 1
+  report = corrected(photos, slips + [known_time(name_of(2), 10h), known_time(name_of(2), 10h)])
+  expect times_by_name(report) == [9h, 10h] and report.cameras[0].pair_count == 1
   expect unused_in(report) == [
     (slips[0], :no_such_photo),
     (slips[1], :different_places),
@@ -516,22 +512,22 @@ test "slips in the hints are listed, and the run goes on without them" {
 
 test "geotags and a known time give the drift between them" {
   later = [1, 2].map(n => photo_at(9.5h + (48h + 20s) * n))
-  photos = [9h, 9.5h, 10h].map(time => taken(time)) + later
-  expect times_of(hinted(photos, [])) == [9h, 9.5h, 10h, 57.5h + 20s, 105.5h + 40s]
-  report = hinted(photos, [known_time(name_of(5), 105.5h)])
+  photos = numbered([9h, 9.5h, 10h].map(time => taken(time)) + later)
+  expect times_by_name(corrected(photos)) == [9h, 9.5h, 10h, 57.5h + 20s, 105.5h + 40s]
+  report = corrected(photos, [known_time(name_of(5), 105.5h)])
   expect_near(report, [9h, 9.5h, 10h, 57.5h, 105.5h], 2s)
   expect report.cameras[0].pair_count == 4
 }
 
 test "another camera's placed photo of the same moment gives a known time" {
   no_gps_camera = no_gps([10h, 11h], -7h).map(photo => Photo { ..photo, serial: "B" })
-  photos = [taken(9h, 5m), untagged(taken(10h, 5m))].list() + no_gps_camera
-  twin = hinted(photos, []).placed().first_where(photo => photo.name == name_of(2)) else {
+  photos = numbered([taken(9h, 5m), untagged(taken(10h, 5m))].list() + no_gps_camera)
+  twin = corrected(photos).placed().first_where(photo => photo.name == name_of(2)) else {
     panic("not placed")
   }
 
   hint = Hint { name: name_of(3), known: :time(twin.time) }
-  expect times_of(hinted(photos, [hint])) == [9h, 10h, 10h, 11h]
+  expect times_by_name(corrected(photos, [hint])) == [9h, 10h, 10h, 11h]
 }
 
 // The times of day in the sidecars of the first `count` numbered photos. None is for no file.
@@ -553,7 +549,9 @@ fn lists_no_sidecars(report: Report) -> Bool {
 // Two photos whose sidecars are two hours late, from a known time that was given in local time.
 fn folder_with_late_sidecars() -> grants.Writable {
   folder = fake_folder(numbered(no_gps([9h, 10h], 5m)))
-  expect lists_no_sidecars(correct_folder(folder, day_walk(), hints: [known_time(name_of(1), 11h)]))
+  expect lists_no_sidecars(correct_folder(folder, daily_walks(1), hints: [
+    known_time(name_of(1), 11h),
+  ]))
   expect sidecar_times(2) == [11h, 12h]
   folder
 }
@@ -566,23 +564,25 @@ fn both_conflict(report: Report) -> Bool {
 
 test "a hint that shows a slip removes the sidecars, and the right one brings them back" {
   folder = folder_with_late_sidecars()
-  report = correct_folder(folder, day_walk(), hints: conflicting_hints())
+  report = correct_folder(folder, daily_walks(1), hints: conflicting_hints())
   expect both_conflict(report) and Fs.files.keys() == [name_of(1), name_of(2)]
   expect report.sidecars_removed == [name_of(1), name_of(2)] and not_removed(report).is_empty()
 
   changes = Fs.changes_tried
-  expect lists_no_sidecars(correct_folder(folder, day_walk(), hints: conflicting_hints()))
+  expect lists_no_sidecars(correct_folder(folder, daily_walks(1), hints: conflicting_hints()))
   expect Fs.changes_tried == changes
 
-  expect lists_no_sidecars(correct_folder(folder, day_walk(), hints: [known_time(name_of(2), 10h)]))
+  expect lists_no_sidecars(correct_folder(folder, daily_walks(1), hints: [
+    known_time(name_of(2), 10h),
+  ]))
   expect sidecar_times(2) == [9h, 10h]
 }
 
 test "a preview and photos that were read by the caller lose no sidecars" {
   folder = folder_with_late_sidecars()
   photos = read_folder(folder.readable).photos
-  preview = preview_folder(folder.readable, day_walk(), hints: conflicting_hints())
-  for report in [preview, correct_photos(photos, day_walk(), hints: conflicting_hints())] {
+  preview = preview_folder(folder.readable, daily_walks(1), hints: conflicting_hints())
+  for report in [preview, correct_photos(photos, daily_walks(1), hints: conflicting_hints())] {
     expect both_conflict(report) and lists_no_sidecars(report)
   }
 
@@ -591,23 +591,23 @@ test "a preview and photos that were read by the caller lose no sidecars" {
 
 test "a segment that loses its hint loses its sidecars, and the other keeps its own" {
   folder = fake_folder(numbered(no_gps([9h, 10h], 5m) + no_gps([11h, 12h], reset_at(10h + 50m))))
-  _ = correct_folder(folder, day_walk(), hints: [
+  _ = correct_folder(folder, daily_walks(1), hints: [
     known_time(name_of(2), 10h),
     known_time(name_of(3), 11h),
   ])
   expect sidecar_times(4) == [9h, 10h, 11h, 12h]
-  report = correct_folder(folder, day_walk(), hints: [known_time(name_of(2), 10h)])
+  report = correct_folder(folder, daily_walks(1), hints: [known_time(name_of(2), 10h)])
   expect report.sidecars_removed == [name_of(3), name_of(4)] and not_removed(report).is_empty()
   expect sidecar_times(4) == [9h, 10h, none, none]
 }
 
 test "a hint that shows a changed clock removes the sidecars on its other side" {
-  folder = fake_folder(numbered(set_forward_at_eleven()))
-  _ = correct_folder(folder, day_walk())
+  folder = fake_folder(set_forward_at_eleven())
+  _ = correct_folder(folder, daily_walks(1))
   expect sidecar_times(7) == [9h, 9.5h, 10h, 10.5h, 13h, 13.25h, 13.5h]
-  report = correct_folder(folder, day_walk(), hints: [known_time(name_of(6), 12.25h)])
+  report = correct_folder(folder, daily_walks(1), hints: [known_time(name_of(6), 12.25h)])
   expect report.sidecars_removed == [1, 2, 3, 4].map(name_of) and not_removed(report).is_empty()
-  expect unplaced(report) == [1, 2, 3, 4].map(number => (name_of(number), Reason.clock_changed))
+  expect unplaced(report) == changed([1, 2, 3, 4])
   expect sidecar_times(7) == [none, none, none, none, 12h, 12.25h, 12.5h]
 }
 
@@ -615,18 +615,18 @@ test "a raw file and its JPEG both lose their sidecars, and are listed by name" 
   (raw, jpeg) = ("raw/IMG_0001.DNG", "jpg/IMG_0001.JPG")
   folder = fake_folder([raw, jpeg].map(name => Photo { ..untagged(taken(9h)), name }))
   before = Fs.files
-  _ = correct_folder(folder, day_walk(), hints: [known_time(jpeg, 9h)])
+  _ = correct_folder(folder, daily_walks(1), hints: [known_time(jpeg, 9h)])
   expect [raw, jpeg].all(name => written_time(folder.readable, name) == start + 9h)
-  expect correct_folder(folder, day_walk()).sidecars_removed == [jpeg, raw]
+  expect correct_folder(folder, daily_walks(1)).sidecars_removed == [jpeg, raw]
   expect Fs.files == before
 }
 
 test "a photo that can't be read or is gone keeps its sidecar" {
   folder = fake_folder(numbered(no_gps([9h, 10h, 11h], 0s)))
-  _ = correct_folder(folder, day_walk(), hints: [known_time(name_of(1), 9h)])
+  _ = correct_folder(folder, daily_walks(1), hints: [known_time(name_of(1), 9h)])
   Fs.files[name_of(2)].truncate(10)
   folder.remove(name_of(3))
-  report = correct_folder(folder, day_walk())
+  report = correct_folder(folder, daily_walks(1))
   expect report.sidecars_removed == [name_of(1)] and not_removed(report).is_empty()
   expect sidecar_times(3) == [none, 10h, 11h]
 }
@@ -634,7 +634,7 @@ test "a photo that can't be read or is gone keeps its sidecar" {
 test "a sidecar that the disk won't remove is listed with why, and the run goes on" {
   folder = folder_with_late_sidecars()
   Fs.remove.answer_next(:failed(:denied))
-  report = correct_folder(folder, day_walk(), hints: conflicting_hints())
+  report = correct_folder(folder, daily_walks(1), hints: conflicting_hints())
   expect both_conflict(report) and report.sidecars_removed == [name_of(2)]
   expect not_removed(report) == [(name_of(1), :disk(:denied))]
   expect sidecar_times(2) == [11h, none] and Fs.files.size == 3
@@ -643,7 +643,7 @@ test "a sidecar that the disk won't remove is listed with why, and the run goes 
 test "a photo whose new time can't be saved keeps its old sidecar, and isn't listed" {
   folder = folder_with_late_sidecars()
   fill_fake_disk()
-  report = correct_folder(folder, day_walk(), hints: [known_time(name_of(2), 10h)])
+  report = correct_folder(folder, daily_walks(1), hints: [known_time(name_of(2), 10h)])
   expect unplaced(report) == [
     (name_of(1), :sidecar_not_written(start + 9h, :full)),
     (name_of(2), :sidecar_not_written(start + 10h, :full)),
@@ -661,7 +661,7 @@ test "edits, a folder or a link with a sidecar's name stay, and are listed" {
   folder.save("linked.xmp", sidecar.render(start))
   file_details.make_symlink("linked.xmp", "IMG_0004.JPG.xmp")
   changes = Fs.changes_tried
-  report = correct_folder(folder, day_walk())
+  report = correct_folder(folder, daily_walks(1))
   expect not_removed(report) == [1, 2, 3, 4].map(number => (name_of(number), RemovalProblem.in_use))
   expect report.sidecars_removed.is_empty() and Fs.changes_tried == changes
 }
@@ -800,7 +800,7 @@ fn edit_first_sidecar(from: Str, to: Str) -> List<u8> {
 }
 
 fn expect_only_the_edit_stays(folder: grants.Writable, edited: [u8]) {
-  report = correct_folder(folder, day_walk())
+  report = correct_folder(folder, daily_walks(1))
   expect Fs.files.get("IMG_0001.JPG.xmp") == edited and not Fs.files.has("IMG_0002.JPG.xmp")
   expect not_removed(report) == [(name_of(1), :in_use)] and report.sidecars_removed == [name_of(2)]
 }
@@ -808,10 +808,10 @@ fn expect_only_the_edit_stays(folder: grants.Writable, edited: [u8]) {
 test "a sidecar whose time was corrected by hand is neither overwritten nor removed" {
   folder = folder_with_late_sidecars()
   edited = edit_first_sidecar("T11:00", "T09:00")
-  report = correct_folder(folder, day_walk(), hints: [known_time(name_of(1), 11h)])
+  report = correct_folder(folder, daily_walks(1), hints: [known_time(name_of(1), 11h)])
   expect Fs.files["IMG_0001.JPG.xmp"] == edited
   expect unplaced(report) == [(name_of(1), :sidecar_in_use(start + 11h))]
-  expect times_of(report) == [12h]
+  expect times_by_name(report) == [12h]
   expect_only_the_edit_stays(folder, edited)
 }
 
@@ -841,7 +841,7 @@ fn folder_with_unchecked_sidecars() -> grants.Writable {
 
 test "a sidecar with no check is renewed even if its time is right, and then shows an edit" {
   folder = folder_with_unchecked_sidecars()
-  expect times_of(correct_folder(folder, day_walk(), hints: [known_time(name_of(1), 11h)]))
+  expect times_by_name(correct_folder(folder, daily_walks(1), hints: [known_time(name_of(1), 11h)]))
     == [11h, 12h]
   expect sidecar_times(2) == [11h, 12h]
   expect_only_the_edit_stays(folder, edit_first_sidecar("T11:00", "T09:00"))
@@ -860,7 +860,7 @@ test "moving or renaming a photo with its sidecar is no edit" {
     folder.rename_new("IMG_0001.JPG{suffix}", "best/pier.jpg{suffix}")
   }
 
-  report = correct_folder(folder, day_walk(), hints: [known_time("best/pier.jpg", 0s)])
+  report = correct_folder(folder, daily_walks(1), hints: [known_time("best/pier.jpg", 0s)])
   expect written_time(folder.readable, "best/pier.jpg") == start
   expect not_removed(report).is_empty()
   expect correct_blindly(folder).sidecars_removed.has("best/pier.jpg")
@@ -931,9 +931,9 @@ test "a copy gets its original's time, though only one of them records the zone"
     }
   }
 
-  report = correct_folder(folder, day_walk())
-  expect sizes(report.cameras[0]) == [6]
-  expect times_of(report) == [9h, 10h, 11h, 11h, 12h, 13h]
+  report = correct_folder(folder, daily_walks(1))
+  expect segment_sizes(report) == [6]
+  expect times_by_name(report) == [9h, 10h, 11h, 11h, 12h, 13h]
 }
 
 // `has_zones` has an item for each of the shot's files.
@@ -995,27 +995,35 @@ const june_15 = 24h * 14 + 9h
 
 test "a true known time makes up no drift from geotags that all lag" {
   times = List.filled_by(96, n => 9h + 5m * n)
-  photos = times.map(time => drifting_photo(0s, time, place_on_walks(time - 30s)))
-    + [drifting_photo(0s, june_15)]
-  expect_near(hinted(photos, [known_time(name_of(1), 9h)], daily_walks(1)), times + [june_15], 30s)
+  photos = numbered(
+    times.map(time => drifting_photo(0s, time, place_on_walks(time - 30s)))
+      + [drifting_photo(0s, june_15)]
+  )
+  expect_near(corrected(photos, [known_time(name_of(1), 9h)]), times + [june_15], 30s)
 }
 
 test "weeks of geotags give the drift, though a known time is a few seconds late" {
   tagged = List.filled_by(57, n => 24h * (1 + n / 3) + 10h + 2h * (n % 3))
-  photos =
+  photos = numbered(
     no_gps([9h, 15h], 5m) + tagged.map(time => drifting_photo(0s, time, place_on_walks(time)))
-  report =
-    hinted(photos, [known_time(name_of(1), 9h), known_time(name_of(2), 15h + 5s)], daily_walks(20))
+  )
+  report = corrected(
+    photos,
+    [known_time(name_of(1), 9h), known_time(name_of(2), 15h + 5s)],
+    daily_walks(20),
+  )
   expect_near(report, [9h, 15h].list() + tagged, 10s)
 }
 
 test "a known time and geotags that are days later show a real drift" {
   tagged = [10h, 12h, 14h].map(time => 240h + time)
-  photos = [drifting_photo(10s, 9h)].list()
-    + tagged.map(time => drifting_photo(10s, time, place_on_walks(time)))
-    + [drifting_photo(10s, june_15)]
+  photos = numbered(
+    [drifting_photo(10s, 9h)].list()
+      + tagged.map(time => drifting_photo(10s, time, place_on_walks(time)))
+      + [drifting_photo(10s, june_15)]
+  )
   expect_near(
-    hinted(photos, [known_time(name_of(1), 9h)], daily_walks(11)),
+    corrected(photos, [known_time(name_of(1), 9h)], daily_walks(11)),
     [9h].list() + tagged + [june_15],
     5s,
   )
@@ -1031,9 +1039,11 @@ test "photos from a train don't hide the drift that a later walk shows" {
 
   shots = List.filled_by(200, n => train[9 * n]) + [walk[3600], walk[5400], walk[7200]]
   june_10 = 24h * 9 + 9h
-  photos = shots.map(((time, position)) => drifting_photo(gain, time, position))
-    + [drifting_photo(gain, june_10)]
-  times = times_of(hinted(photos, [], track))
+  photos = numbered(
+    shots.map(((time, position)) => drifting_photo(gain, time, position))
+      + [drifting_photo(gain, june_10)]
+  )
+  times = times_by_name(corrected(photos, track: track))
   expect times.size == 204 and (times[203] - june_10).abs() <= 60s
   for at, (time, _) in shots { expect (times[at] - time).abs() <= 20s }
 }
@@ -1049,8 +1059,8 @@ test "less common raw files and JPEGs are placed or listed" {
   }
 
   for name in ["IMG_0015.gpr", "notes.txt"] { folder.save(name, "ten bytes.") }
-  report = correct_folder(folder, day_walk())
-  expect times_of(report) == [9h, 10h, 11h].list() + List.filled(11, 12h)
+  report = correct_folder(folder, daily_walks(1))
+  expect times_by_name(report) == [9h, 10h, 11h].list() + List.filled(11, 12h)
   expect report.placed().all(photo => written_time(folder.readable, photo.name) == photo.time)
   expect unplaced(report) == [("IMG_0015.gpr", :bad_file(:unsupported_format))]
 }
