@@ -6,20 +6,13 @@ import ./src/trips {
   start, to_factory_date, along_road, beside_road, one_way_walk, photo_at, road_track,
   drifting_photo, known_place, known_time, unplaced_reasons,
 }
+import ./tests/helpers {
+  daily_walks, place_on_walks, meters_at, taken, untagged, no_gps, reset_at, morning,
+  set_forward_before_noon, set_forward_at_eleven, name_of, named, numbered, corrected, placed,
+  unplaced, changed, times_by_name, expect_near, segment_sizes,
+}
 
 with camera_clock
-
-fn named(name: Str, clock: Duration, meters: Int? = none) -> Photo {
-  Photo { ..photo_at(clock, meters), name }
-}
-
-fn placed(report: Report) -> List<(Text, Duration)> {
-  report.placed().map(photo => (photo.name, photo.time - start))
-}
-
-fn unplaced(report: Report) -> List<(Text, Reason)> {
-  report.unplaced().map(photo => (photo.name, photo.reason))
-}
 
 test "a folder's photos are split in shooting order" {
   folder = fake_folder([
@@ -222,31 +215,7 @@ test "a sidecar that an editor makes during a run is never overwritten" {
   expect written_time(folder.readable, "day/b.jpg") == start + 1060s
 }
 
-// A photo from this time of day, by a clock that's `ahead`.
-fn taken(time: Duration, ahead: Duration = 0s) -> Photo { photo_at(time + ahead, meters_at(time)) }
-
-fn untagged(photo: Photo) -> Photo { Photo { ..photo, position: none } }
-
-// How far ahead a clock is if it starts from 2000-01-01 at this time of day.
-fn reset_at(time: Duration) -> Duration { to_factory_date - time }
-
-fn numbered(photos: [Photo], folder: Str = "", first: Int = 1) -> List<Photo> {
-  List.filled_by(photos.size, at => Photo {
-    ..photos[at],
-    name: "{folder}IMG_{(first + at).zero_pad(4)}.JPG",
-  })
-}
-
-fn morning() -> List<Photo> {
-  [taken(9h), taken(9.5h), untagged(taken(9.75h)), taken(10h), taken(10.5h), taken(11h)]
-}
-
 const morning_times: List<Duration> = [9h, 9.5h, 9.75h, 10h, 10.5h, 11h]
-
-fn set_forward_before_noon() -> List<Photo> {
-  afternoon = [taken(12h, 1h), untagged(taken(12.25h, 1h)), taken(12.5h, 1h), taken(13h, 1h)]
-  numbered(morning() + [untagged(taken(11h + 10m))] + afternoon)
-}
 
 test "photos after a clock was set forward get no time, from the last pair before it" {
   report = corrected(set_forward_before_noon())
@@ -303,16 +272,6 @@ fn after_swap() -> List<Photo> {
   [11h, 11.5h, 12h].map(time => taken(time, reset_at(10h + 50m)))
 }
 
-// How many photos each of the first camera's segments has.
-fn segment_sizes(report: Report) -> List<Int> {
-  report.cameras[0].segments.map(segment => segment.entries.size)
-}
-
-// What `unplaced` lists for the photos with these numbers, if their clock was changed.
-fn changed(numbers: [Int]) -> List<(Text, Reason)> {
-  numbers.map(number => (name_of(number), Reason.clock_changed))
-}
-
 test "a folder for each format doesn't undo a battery swap" {
   shots = before_swap() + after_swap()
   raws =
@@ -335,42 +294,8 @@ test "cards whose counter started again are taken one after the other" {
   expect report.cameras[0].segments[1].reset == :factory_date
 }
 
-fn name_of(number: Int) -> Text { "IMG_{number.zero_pad(4)}.JPG" }
-
-// How far along the road the walk was at this time of day.
-fn meters_at(time: Duration) -> Int { (time - 8h).seconds() }
-
-// Corrects a folder of these photos. Checks that a preview and `correct_photos` say the same, and
-// that just the placed photos have sidecars, each with its own time.
-fn corrected(photos: [Photo], hints: [Hint] = [], track: Track = daily_walks(1)) -> Report {
-  folder = fake_folder(photos)
-
-  // A test has only one fake folder, so an earlier call may have left sidecars in it.
-  for name in Fs.files.keys().filter(name => name.ends_with(".xmp")) { folder.remove(name) }
-  preview = preview_folder(folder.readable, track, hints: hints)
-  report = correct_folder(folder, track, hints: hints)
-  expect report == preview
-  expect correct_photos(read_folder(folder.readable).photos, track, hints: hints).cameras
-    == report.cameras
-  for photo in report.placed() {
-    expect written_time(folder.readable, photo.name) == photo.time
-  }
-
-  for photo in report.unplaced() { expect written_time(folder.readable, photo.name) is none }
-  report
-}
-
-// The placed photos' times of day, in order of their names.
-fn times_by_name(report: Report) -> List<Duration> {
-  report.placed().sorted_by(photo => photo.name[..]).map(photo => photo.time - start)
-}
-
 fn unused_in(report: Report) -> List<(Hint, HintProblem)> {
   report.unused_hints.map(item => (item.hint, item.reason))
-}
-
-fn no_gps(times: [Duration], ahead: Duration) -> List<Photo> {
-  times.map(time => untagged(taken(time, ahead)))
 }
 
 test "a known place places a camera that has no GPS" {
@@ -409,11 +334,6 @@ test "a hint for a file that isn't a readable photo is listed" {
   hints = ["a.jpg", ".hidden.jpg", "b.heic"].map(name => known_place(name, 0))
   expect correct_folder(folder, daily_walks(1), hints: hints).unused_hints.map(item => item.reason)
     == [:unread_photo, :no_such_photo, :unread_photo]
-}
-
-fn expect_near(report: Report, times: [Duration], within: Duration) {
-  expect times_by_name(report).size == times.size
-  for at, time in times_by_name(report) { expect (time - times[at]).abs() <= within }
 }
 
 test "a hint places its own segment and no other" {
@@ -467,11 +387,6 @@ test "a photo with a known time is one pair from that time, whatever its positio
   expect report.placed()[1].evidence is :paired(pair)
     and pair.is_known_time
     and pair.track_time == start + 10h
-}
-
-fn set_forward_at_eleven() -> List<Photo> {
-  afternoon = [taken(12h, 1h), untagged(taken(12.25h, 1h)), taken(12.5h, 1h)]
-  numbered([9h, 9.5h, 10h, 10.5h].map(time => taken(time)) + afternoon)
 }
 
 test "the side of a changed clock that has the known time gets the fit" {
@@ -976,19 +891,6 @@ test "whichever files record the zone, a shot has one time" (
     expect times[0] == 500s * at
     expect report.cameras.first_where(own => own.serial == "{camera}")?.segments.size == 1
   }
-}
-
-// Where the walk was at this time, if each day's is 2 km east of the last.
-fn place_on_walks(time: Duration) -> Position {
-  beside_road((time % 24h - 8h).float_seconds(), 2000.0 * F64(time / 24h))
-}
-
-fn daily_walks(days: Size) -> Track {
-  times = List.filled_by(days, day => List.filled_by(10h / 5s + 1, n => 24h * day + 8h + 5s * n))
-  Track.new(times.flat_map(day => day.map(time => TrackPoint {
-    time: start + time,
-    position: place_on_walks(time),
-  })))
 }
 
 const june_15 = 24h * 14 + 9h
