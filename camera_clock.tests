@@ -1,3 +1,6 @@
+// How a folder is read: which files count, their shooting order and their time zones.
+// The tests of what's then done with the photos are in tests/.
+
 import file_details
 import ./src/trips { one_way_walk, photo_at }
 import ./tests/helpers {
@@ -7,23 +10,26 @@ import ./tests/helpers {
 
 with camera_clock
 
-test "a folder's photos are split in shooting order" {
-  folder = fake_folder([
-    named("100/IMG_9999.JPG", 5h, 1000),
-    named("100/IMG_0001.JPG", 5h + 500s),
-    named("101/IMG_0002.jpeg", 1h),
-    named("101/IMG_0003.JPG", 1h + 500s, 3000),
-  ])
+const swap_times: List<Duration> = [9h, 9.5h, 10h, 11h, 11.5h, 12h]
 
-  before = Fs.files
-  expect placed(preview_folder(folder.readable, one_way_walk())) == [
-    ("100/IMG_9999.JPG", 1000s),
-    ("100/IMG_0001.JPG", 1500s),
-    ("101/IMG_0002.jpeg", 2500s),
-    ("101/IMG_0003.JPG", 3000s),
-  ]
-  expect Fs.files == before
+fn before_swap() -> List<Photo> { [9h, 9.5h, 10h].map(time => taken(time, 5m)) }
+
+fn after_swap() -> List<Photo> {
+  [11h, 11.5h, 12h].map(time => taken(time, reset_at(10h + 50m)))
 }
+
+// A photo by a camera that's set to this zone.
+fn in_zone(zone: Duration, name: Str, photo: Photo) -> Photo {
+  Photo { ..photo, name, utc_offset: zone }
+}
+
+// `has_zones` has an item for each of the shot's files.
+type Files = List<Bool> where 1 <= it.size <= 3
+type ZoneHours = Int where -12 <= it <= 14
+data ZonedShot { is_second_camera: Bool, has_zones: Files, new_zone: ZoneHours? }
+type ZonedShots = List<ZonedShot> where it.size <= 8
+
+// Which files are read.
 
 test "files that can't be read are listed, and the rest are placed" {
   folder = fake_folder([
@@ -49,18 +55,47 @@ test "hidden files and files that aren't photos are passed over" {
   expect preview_folder(folder.readable, one_way_walk()) == Report { cameras: [] }
 }
 
+test "less common raw files and JPEGs are placed or listed" {
+  folder = fake_folder(numbered([9h, 10h, 11h].map(time => taken(time, 5m))))
+  noon = untagged(taken(12h, 5m))
+  for at, extension in [
+    "GPR", "FFF", "ORI", "MOS", "MEF", "ERF", "KDC", "DCR", "SRF", "MPO", "JFIF",
+  ] {
+    contents = if at < 9 { exif.fake_raw(noon) } else { exif.fake_jpeg(noon) }
+    folder.save("IMG_{(4 + at).zero_pad(4)}.{extension}", contents)
+  }
+
+  for name in ["IMG_0015.gpr", "notes.txt"] { folder.save(name, "ten bytes.") }
+  report = correct_folder(folder, daily_walks(1))
+  expect times_by_name(report) == [9h, 10h, 11h].list() + List.filled(11, 12h)
+  expect report.placed().all(photo => written_time(folder.readable, photo.name) == photo.time)
+  expect unplaced(report) == [("IMG_0015.gpr", :bad_file(:unsupported_format))]
+}
+
 test "a folder that can't be listed is a failure" {
   folder = fake_folder([named("day/a.jpg", 0s, 1000)])
   Fs.denied.push("day")
   expect preview_folder(folder.readable, one_way_walk()) fails io.Error { reason: :denied, .. }
 }
 
-const swap_times: List<Duration> = [9h, 9.5h, 10h, 11h, 11.5h, 12h]
+// Shooting order.
 
-fn before_swap() -> List<Photo> { [9h, 9.5h, 10h].map(time => taken(time, 5m)) }
+test "a folder's photos are split in shooting order" {
+  folder = fake_folder([
+    named("100/IMG_9999.JPG", 5h, 1000),
+    named("100/IMG_0001.JPG", 5h + 500s),
+    named("101/IMG_0002.jpeg", 1h),
+    named("101/IMG_0003.JPG", 1h + 500s, 3000),
+  ])
 
-fn after_swap() -> List<Photo> {
-  [11h, 11.5h, 12h].map(time => taken(time, reset_at(10h + 50m)))
+  before = Fs.files
+  expect placed(preview_folder(folder.readable, one_way_walk())) == [
+    ("100/IMG_9999.JPG", 1000s),
+    ("100/IMG_0001.JPG", 1500s),
+    ("101/IMG_0002.jpeg", 2500s),
+    ("101/IMG_0003.JPG", 3000s),
+  ]
+  expect Fs.files == before
 }
 
 test "a folder for each format doesn't undo a battery swap" {
@@ -85,10 +120,7 @@ test "cards whose counter started again are taken one after the other" {
   expect report.cameras[0].segments[1].reset == :factory_date
 }
 
-// A photo by a camera that's set to this zone.
-fn in_zone(zone: Duration, name: Str, photo: Photo) -> Photo {
-  Photo { ..photo, name, utc_offset: zone }
-}
+// Time zones.
 
 test "a copy gets its original's time, though only one of them records the zone" {
   (raws_have_zone, is_only_third_tagged) = (each(false, true), each(false, true))
@@ -107,12 +139,6 @@ test "a copy gets its original's time, though only one of them records the zone"
   expect segment_sizes(report) == [6]
   expect times_by_name(report) == [9h, 10h, 11h, 11h, 12h, 13h]
 }
-
-// `has_zones` has an item for each of the shot's files.
-type Files = List<Bool> where 1 <= it.size <= 3
-type ZoneHours = Int where -12 <= it <= 14
-data ZonedShot { is_second_camera: Bool, has_zones: Files, new_zone: ZoneHours? }
-type ZonedShots = List<ZonedShot> where it.size <= 8
 
 test "whichever files record the zone, a shot has one time" (
   first_zone: ZoneHours,
@@ -148,21 +174,4 @@ test "whichever files record the zone, a shot has one time" (
     expect times[0] == 500s * at
     expect report.cameras.first_where(own => own.serial == "{camera}")?.segments.size == 1
   }
-}
-
-test "less common raw files and JPEGs are placed or listed" {
-  folder = fake_folder(numbered([9h, 10h, 11h].map(time => taken(time, 5m))))
-  noon = untagged(taken(12h, 5m))
-  for at, extension in [
-    "GPR", "FFF", "ORI", "MOS", "MEF", "ERF", "KDC", "DCR", "SRF", "MPO", "JFIF",
-  ] {
-    contents = if at < 9 { exif.fake_raw(noon) } else { exif.fake_jpeg(noon) }
-    folder.save("IMG_{(4 + at).zero_pad(4)}.{extension}", contents)
-  }
-
-  for name in ["IMG_0015.gpr", "notes.txt"] { folder.save(name, "ten bytes.") }
-  report = correct_folder(folder, daily_walks(1))
-  expect times_by_name(report) == [9h, 10h, 11h].list() + List.filled(11, 12h)
-  expect report.placed().all(photo => written_time(folder.readable, photo.name) == photo.time)
-  expect unplaced(report) == [("IMG_0015.gpr", :bad_file(:unsupported_format))]
 }
