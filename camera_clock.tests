@@ -1,11 +1,11 @@
-// How a folder is read: which files count, their shooting order and their time zones.
+// How a folder is read: what counts in its files, their shooting order and their time zones.
 // The tests of what's then done with the photos are in tests/.
 
 import file_details
-import ./src/trips { one_way_walk, photo_at }
+import ./src/trips { start, one_way_walk, photo_at, unplaced_reasons }
 import ./tests/helpers {
   daily_walks, taken, untagged, reset_at, name_of, named, numbered, corrected, placed, unplaced,
-  times_by_name, segment_sizes,
+  times_by_name, expect_near, segment_sizes,
 }
 
 with camera_clock
@@ -29,7 +29,7 @@ type ZoneHours = Int where -12 <= it <= 14
 data ZonedShot { is_second_camera: Bool, has_zones: Files, new_zone: ZoneHours? }
 type ZonedShots = List<ZonedShot> where it.size <= 8
 
-// Which files are read.
+// What is read.
 
 test "files that can't be read are listed, and the rest are placed" {
   folder = fake_folder([
@@ -76,6 +76,15 @@ test "a folder that can't be listed is a failure" {
   folder = fake_folder([named("day/a.jpg", 0s, 1000)])
   Fs.denied.push("day")
   expect preview_folder(folder.readable, one_way_walk()) fails io.Error { reason: :denied, .. }
+}
+
+test "0, 0 is no position in a file, but is a known place" {
+  origin = Position { latitude: 0.0, longitude: 0.0 }
+  track = Track.new([TrackPoint { time: start + 9h, position: origin }])
+  photos = numbered([Photo { ..photo_at(9h + 5m), position: origin }])
+  expect unplaced_reasons(corrected(photos, track: track)) == [:no_pairs]
+  expect times_by_name(corrected(photos, [Hint { name: name_of(1), known: :place(origin) }], track))
+    == [9h]
 }
 
 // Shooting order.
@@ -138,6 +147,19 @@ test "a copy gets its original's time, though only one of them records the zone"
   report = correct_folder(folder, daily_walks(1))
   expect segment_sizes(report) == [6]
   expect times_by_name(report) == [9h, 10h, 11h, 11h, 12h, 13h]
+}
+
+test "a change of zone starts no segment, until a shot with no zone has the zones ignored" {
+  in_summer_time = [9h, 10h].map(time => Photo { ..taken(time), utc_offset: 2h })
+  folder = fake_folder(numbered(in_summer_time + [taken(10.5h), taken(11h)]))
+  with_zones = correct_folder(folder, daily_walks(1))
+  expect segment_sizes(with_zones) == [4]
+  expect_near(with_zones, [9h, 10h, 10.5h, 11h], 1s)
+
+  folder.save(name_of(5), exif.fake_jpeg(untagged(taken(12.5h)), has_zone: false))
+  without_zones = correct_folder(folder, daily_walks(1))
+  expect segment_sizes(without_zones) == [2, 3]
+  expect_near(without_zones, [9h, 10h, 10.5h, 11h, 12.5h], 1s)
 }
 
 test "whichever files record the zone, a shot has one time" (

@@ -2,7 +2,7 @@ import random
 import ./track { TrackPoint }
 import ./trips {
   start, to_factory_date, along_road, one_way_walk, photo_at, road_track, track_of, wander,
-  drifting_clock, placed_times, unplaced_reasons,
+  drifting_clock, known_time, placed_times, unplaced_reasons,
 }
 
 fn corrected(photos: [Photo]) -> Report { correct_photos(photos, one_way_walk(), Options {}) }
@@ -33,6 +33,21 @@ test "a battery swap starts a new fit and leaves the old one alone" {
   report = corrected(before + after)
   expect placed_times(report) == [1000s, 1500s, 4500s, 5000s]
   expect report.cameras[0].segments[0] == corrected(before).cameras[0].segments[0]
+}
+
+test "the caller chooses the factory dates" {
+  photos = ["2014-12-20T09:00:00Z", "2015-01-01T00:05:00Z"].map(shown => {
+    photo_at((time.parse(shown) else panic("not a time")) - start)
+  })
+
+  hints = [known_time(photos[0].name, 9h)]
+  usual = correct_photos(photos, Track.new([]), Options {}, hints)
+  expect usual.cameras[0].segments.size == 1 and placed_times(usual) == [9h, 24h * 12 + 5m]
+
+  options = Options { factory_dates: [Date { year: 2015, month: 1, day: 1 }] }
+  report = correct_photos(photos, Track.new([]), options, hints)
+  expect report.cameras[0].segments.map(segment => segment.reset) == [none, :factory_date]
+  expect placed_times(report) == [9h] and unplaced_reasons(report) == [:no_pairs]
 }
 
 test "a segment with no pair doesn't borrow another's fit" {

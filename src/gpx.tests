@@ -45,6 +45,12 @@ test "a bad time is refused" {
   )
 }
 
+test "a time that's spelled with a character reference is refused" {
+  stamps = ["2026-06-01T09:00:00Z", "2026-06-01T09&#58;00:05Z"]
+  points = stamps.map(stamp => "<trkpt lat='1' lon='2'><time>{stamp}</time></trkpt>")
+  expect read_points(gpx_with(points.join(""))) fails :bad_time(2)
+}
+
 test "a planned route, which has no times, is refused" {
   expect read_points(gpx_with(`<trkpt lat="0" lon="0"/>`)) fails :no_timed_points
 }

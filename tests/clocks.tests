@@ -84,6 +84,22 @@ test "weeks of geotags give the drift, though a known time is a few seconds late
   expect_near(report, [9h, 15h].list() + tagged, 10s)
 }
 
+test "three geotags from days later may move the fit off two known times, and two may not" {
+  tagged = [10h, 12h, 14h].map(time => 120h + time)
+  photos = numbered(
+    no_gps([9h, 15h], 5m) + tagged.map(time => drifting_photo(0s, time, place_on_walks(time)))
+  )
+  known = [9h, 15h + 5s]
+  hints = [0, 1].map(at => known_time(photos[at].name, known[at]))
+
+  with_two = times_by_name(corrected(photos[..4], hints, daily_walks(6)))
+  for at, time in known { expect (with_two[at] - time).abs() <= 1s }
+
+  with_three = corrected(photos, hints, daily_walks(6))
+  expect_near(with_three, [9h, 15h].list() + tagged, 3s)
+  for at, time in known { expect (times_by_name(with_three)[at] - time).abs() > 2s }
+}
+
 test "a known time and geotags that are days later show a real drift" {
   tagged = [10h, 12h, 14h].map(time => 240h + time)
   photos = numbered(

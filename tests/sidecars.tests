@@ -10,6 +10,7 @@ import io
 import sim
 import tasks
 import time
+import /src/exif
 import /src/folder { read_folder }
 import /src/sidecar
 import /src/trips { start, road_track, one_way_walk, photo_at, known_time, unplaced_reasons }
@@ -30,28 +31,37 @@ fn folder_with_late_sidecars() -> grants.Writable {
   folder
 }
 
-// Two photos with sidecars of 11:00 and 13:00, as this package wrote them before they had a check.
-fn folder_with_unchecked_sidecars() -> grants.Writable {
-  folder = fake_folder(numbered(no_gps([9h, 10h], 5m)))
-  for (number, hour) in [(1, 11), (2, 13)] {
-    text = """
-      <?xml version="1.0" encoding="UTF-8"?>
-      <x:xmpmeta xmlns:x="adobe:ns:meta/" x:xmptk="camera_clock">
-       <rdf:RDF xmlns:rdf="http://www.w3.org/1999/02/22-rdf-syntax-ns#">
-        <rdf:Description rdf:about=""
-          xmlns:exif="http://ns.adobe.com/exif/1.0/"
-          xmlns:photoshop="http://ns.adobe.com/photoshop/1.0/"
-          exif:DateTimeOriginal="2026-06-01T{hour}:00:00.000Z"
-          photoshop:DateCreated="2026-06-01T{hour}:00:00.000Z"/>
-       </rdf:RDF>
-      </x:xmpmeta>
-
-      """
-
-    folder.save("{name_of(number)}.xmp", text)
-  }
-
+// Two geotagged photos, which a run has given their true times.
+fn folder_with_right_sidecars() -> grants.Writable {
+  folder = fake_folder(numbered([taken(9h, 5m), taken(10h, 5m)]))
+  _ = correct_on_walk(folder)
+  expect sidecar_times(2) == [9h, 10h]
   folder
+}
+
+// Two photos with sidecars of 11:00 and 13:00 in the older form.
+fn folder_with_older_sidecars() -> grants.Writable {
+  folder = fake_folder(numbered(no_gps([9h, 10h], 5m)))
+  folder.save("IMG_0001.JPG.xmp", older_sidecar(11))
+  folder.save("IMG_0002.JPG.xmp", older_sidecar(13))
+  folder
+}
+
+// A sidecar for this hour, as this package wrote them before they had a check.
+fn older_sidecar(hour: Int) -> Text {
+  """
+    <?xml version="1.0" encoding="UTF-8"?>
+    <x:xmpmeta xmlns:x="adobe:ns:meta/" x:xmptk="camera_clock">
+     <rdf:RDF xmlns:rdf="http://www.w3.org/1999/02/22-rdf-syntax-ns#">
+      <rdf:Description rdf:about=""
+        xmlns:exif="http://ns.adobe.com/exif/1.0/"
+        xmlns:photoshop="http://ns.adobe.com/photoshop/1.0/"
+        exif:DateTimeOriginal="2026-06-01T{hour.zero_pad(2)}:00:00.000Z"
+        photoshop:DateCreated="2026-06-01T{hour.zero_pad(2)}:00:00.000Z"/>
+     </rdf:RDF>
+    </x:xmpmeta>
+
+    """
 }
 
 fn conflicting_hints() -> List<Hint> { [known_time(name_of(1), 11h), known_time(name_of(2), 10h)] }
@@ -220,7 +230,7 @@ test "links don't lead a write out of the folder" {
 }
 
 test "a sidecar with no check is renewed even if its time is right, and then shows an edit" {
-  folder = folder_with_unchecked_sidecars()
+  folder = folder_with_older_sidecars()
   expect times_by_name(correct_on_walk(folder, [known_time(name_of(1), 11h)])) == [11h, 12h]
   expect sidecar_times(2) == [11h, 12h]
   expect_only_the_edit_stays(folder, edit_first_sidecar("T11:00", "T09:00"))
@@ -246,6 +256,16 @@ test "a photo whose new time can't be saved keeps its old sidecar, and isn't lis
     (name_of(2), :sidecar_not_written(start + 10h, :full)),
   ]
   expect lists_no_sidecars(report) and sidecar_times(2) == [11h, 12h]
+}
+
+test "a sidecar with no check stays if it can't be renewed, though its time is right" {
+  folder = fake_folder(numbered(no_gps([9h], 5m)))
+  folder.save("IMG_0001.JPG.xmp", older_sidecar(9))
+  before = Fs.files
+  fill_fake_disk()
+  report = correct_on_walk(folder, [known_time(name_of(1), 9h)])
+  expect unplaced(report) == [(name_of(1), :sidecar_not_written(start + 9h, :full))]
+  expect lists_no_sidecars(report) and Fs.files == before
 }
 
 test "whatever fails, a placed photo has its sidecar, and another run finishes the job" {
@@ -353,8 +373,17 @@ test "a photo that can't be read or is gone keeps its sidecar" {
   expect sidecar_times(3) == [none, 10h, 11h]
 }
 
+test "a photo that has lost its serial keeps its sidecar, and isn't listed" {
+  folder = folder_with_right_sidecars()
+  folder.save(name_of(2), exif.fake_jpeg(Photo { ..taken(10h, 5m), serial: "" }))
+  report = correct_blindly(folder)
+  expect report.sidecars_removed == [name_of(1)] and not_removed(report).is_empty()
+  expect unplaced(report) == [(name_of(1), :no_pairs), (name_of(2), :bad_file(:no_serial))]
+  expect sidecar_times(2) == [none, 10h]
+}
+
 test "a sidecar with no check is removed if its photo gets no time" {
-  report = correct_blindly(folder_with_unchecked_sidecars())
+  report = correct_blindly(folder_with_older_sidecars())
   expect report.sidecars_removed == [name_of(1), name_of(2)] and not_removed(report).is_empty()
   expect Fs.files.keys() == [name_of(1), name_of(2)]
 }
@@ -447,6 +476,14 @@ test "what a killed run moved aside is cleared away, unless it holds edits" {
   expect Fs.files == before
 }
 
+test "a hidden file that holds edits blocks its photo's removal, which is listed as in use" {
+  folder = folder_with_late_sidecars()
+  folder.save(".IMG_0001.JPG.rm", "my edits")
+  report = correct_blindly(folder)
+  expect not_removed(report) == [(name_of(1), :in_use)] and report.sidecars_removed == [name_of(2)]
+  expect sidecar_times(2) == [11h, none] and Fs.files[".IMG_0001.JPG.rm"] == "my edits".bytes
+}
+
 test "whatever fails, just the sidecars that went are listed, and another run finishes the job" {
   folder = folder_with_late_sidecars()
   simulate(() => sim.with_crashes(() => {
@@ -526,6 +563,13 @@ test "moving or renaming a photo with its sidecar is no edit" {
   expect written_time(folder.readable, "best/pier.jpg") == start
   expect not_removed(report).is_empty()
   expect correct_blindly(folder).sidecars_removed.has("best/pier.jpg")
+}
+
+test "copying another photo's whole sidecar is no edit" {
+  folder = folder_with_right_sidecars()
+  before = Fs.files
+  folder.save("IMG_0002.JPG.xmp", before["IMG_0001.JPG.xmp"])
+  expect times_by_name(correct_on_walk(folder)) == [9h, 10h] and Fs.files == before
 }
 
 test "however a sidecar is edited, no later run changes it" (ms: u32, edits: List<Edit>) {
