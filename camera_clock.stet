@@ -13,6 +13,7 @@ import ./src/folder { read_folder }
 import ./src/gpx
 import ./src/hints as hinting
 import ./src/options as settings
+import ./src/pair
 import ./src/pairing
 import ./src/photo
 import ./src/report
@@ -46,7 +47,7 @@ pub type Drift = fit.Drift
 pub type Entry = report.Entry
 pub type Outcome = report.Outcome
 pub type Evidence = pairing.Evidence
-pub type Pair = fit.Pair
+pub type Pair = pair.Pair
 pub type Placed = report.Placed
 pub type Unplaced = report.Unplaced
 pub type Reason = report.Reason

@@ -4,9 +4,11 @@ part proofs/correction
 
 import time { Date }
 import ./changed_clock { mark_changed_stretches, withholds_changed_stretches }
-import ./fit { Fit, Pair, leftover_error }
+import ./fit { Fit }
 import ./hints { CheckedHints, Facts, Hint, at_known_places, check_hints }
+import ./leftover_error { leftover_error }
 import ./options { Options }
+import ./pair { Pair }
 import ./pairing { Pairing, pair_with_hints }
 import ./photo { Photo }
 import ./report { Camera, Entry, Outcome, Reason, Report, Segment }

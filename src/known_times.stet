@@ -1,8 +1,10 @@
 // Fits a segment's clock to the times that the photographer knows.
 
 import ./consensus { drifts_to_try }
-import ./fit { Drift, Fit, Pair, fit_through, known_time_precision, reach_far_beyond }
+import ./drift { fit_through, reach_far_beyond }
+import ./fit { Drift, Fit }
 import ./hints { Facts }
+import ./pair { Pair, known_time_precision }
 import ./photo { Photo }
 import ./rules { suits_known_times }
 

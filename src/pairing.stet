@@ -1,10 +1,12 @@
 // Pairs a segment's photos with track points, and fits the segment's clock to the pairs.
 
 import ./consensus { Sighting, choose_visits, choose_visits_among }
-import ./fit { Drift, Fit, Pair, fit_pairs }
+import ./drift { fit_pairs }
+import ./fit { Drift, Fit }
 import ./hints { Facts }
 import ./known_times { KnownTimes, known_pair }
 import ./options { Options }
+import ./pair { Pair }
 import ./photo { Photo, Position }
 import ./rules { has_evidence, suits_known_times }
 import ./track { Track, Visit, meters_between }

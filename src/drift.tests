@@ -1,4 +1,5 @@
 import random
+import ./pair { known_time_precision }
 import ./trips { drifting_clock }
 
 const start = Moment.from_seconds(1_777_000_000)
