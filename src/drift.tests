@@ -9,6 +9,18 @@ fn pair(after: Duration, behind: Duration, stay: Duration = 0s) -> Pair {
   Pair { camera_time: start + after, track_time: start + after + behind, stay }
 }
 
+fn as_known(pair: Pair) -> Pair {
+  Pair { ..pair, stay: known_time_precision, is_known_time: true }
+}
+
+fn known(after: Duration, behind: Duration) -> Pair { as_known(pair(after, behind)) }
+
+// A pair from this true time, by a clock that loses this many seconds a day.
+fn pair_at(lost_per_day: Int, time: Duration, stay: Duration) -> Pair {
+  shown = drifting_clock(-1s * lost_per_day, time)
+  pair(shown, time - shown, stay)
+}
+
 fn fitted(pairs: [Pair]) -> Fit { fit_pairs(pairs, max_drift) else panic("no fit") }
 
 test "no pairs give no fit" { expect fit_pairs([], max_drift) is none }
@@ -78,42 +90,47 @@ test "however a few pairs are spaced, a second of noise isn't taken for a large 
   expect fitted(pairs).seconds_lost_per_day().abs() < 10.0
 }
 
-fn known(after: Duration, behind: Duration) -> Pair { pair(after, behind, known_time_precision) }
-
 test "known times alone are fitted as any pairs are, within the same limits on drift" (
   times: List<(i32, i16)>,
 ) {
   pairs = [known(0s, 0s)].list() + times.map(((after, behind)) => known(1s * after, 1s * behind))
-  expect fit_through(pairs, [], max_drift) == fitted(pairs)
+  fit = fitted(pairs)
+  as_geotags = fitted(pairs.map(pair => Pair { ..pair, is_known_time: false }))
+  expect fit.anchor == as_geotags.anchor and fit.offset == as_geotags.offset
+  expect fit.drift_ppb.abs() <= max_drift
+
+  // Only geotags count for less in a crowd.
+  is_crowded = pairs.group_by(pair => pair.camera_time.round_down(30m)).size < pairs.size
+  expect is_crowded or fit == as_geotags
+}
+
+test "known times from one half hour aren't cut as a crowd of geotags is" {
+  times = List.filled_by(100, n => 12h * (n / 50) + 1s * (n % 50))
+  geotags = times.map(time => pair(time, time / 10_000, known_time_precision))
+  expect fitted(geotags).drift_ppb < fitted(geotags.map(as_known)).drift_ppb <= 100_000
 }
 
 test "however many pairs disagree with a known time, the fit goes through it" {
   others = List.filled_by(1000, n => pair(10m * n, 30s, stay: 4s))
-  fit = fit_through([known(80h, 0s)], others, max_drift)
+  fit = fitted(others + [known(80h, 0s)])
   expect fit.correct(start + 80h) == start + 80h
   expect fit.seconds_lost_per_day().abs() < 0.01
 }
 
 test "a few pairs and a known time that's days later give the drift between them" {
   others = List.filled_by(each(1, 3, 1000), n => pair(1s * n, 0s, stay: 105s))
-  expect fit_through([known(96h, 40s)], others, max_drift).seconds_lost_per_day().is_near(10.0, 0.4)
+  expect fitted(others + [known(96h, 40s)]).seconds_lost_per_day().is_near(10.0, 0.4)
 }
 
 test "noise between a known time and pairs of the same hour isn't taken for drift" {
   others = List.filled_by(10, n => pair(6m * n, 2s, stay: 4s))
-  expect fit_through([known(1h, 0s)], others, max_drift).seconds_lost_per_day().abs() < 1.0
+  expect fitted(others + [known(1h, 0s)]).seconds_lost_per_day().abs() < 1.0
 }
 
 test "a long stop beside a known time doesn't hide the drift that later pairs show" {
   others = [pair(1h, 200s, stay: 10m)].list()
     + List.filled_by(3, n => pair(240h + 1h * n, 100s, stay: 105s))
-  expect fit_through([known(0s, 0s)], others, max_drift).seconds_lost_per_day().is_near(10.0, 0.5)
-}
-
-// A pair from this true time, by a clock that loses this many seconds a day.
-fn pair_at(lost_per_day: Int, time: Duration, stay: Duration) -> Pair {
-  shown = drifting_clock(-1s * lost_per_day, time)
-  pair(shown, time - shown, stay)
+  expect fitted(others + [known(0s, 0s)]).seconds_lost_per_day().is_near(10.0, 0.5)
 }
 
 test "pairs that span days show the drift, however many come from one half hour" (seed: u32) {
@@ -124,8 +141,8 @@ test "pairs that span days show the drift, however many come from one half hour"
   for count in [1, 20, 200, 5000] {
     crowd = List.filled_by(count, _ => pair_at(lost_per_day, 1s * rng.below(1800), stay))
     pairs = (crowd + walk).sorted_by(pair => pair.camera_time)
-    hint = Pair { ..pair_at(lost_per_day, 0s, known_time_precision), is_known_time: true }
-    for fit in [fitted(pairs), fit_through([hint], pairs, max_drift)] {
+    hint = as_known(pair_at(lost_per_day, 0s, 0s))
+    for fit in [fitted(pairs), fitted(pairs + [hint])] {
       // A few walker's pairs are trusted to half a minute, so a tenth of the drift is held back.
       error = fit.seconds_lost_per_day() - F64(lost_per_day)
       expect error.abs() <= 1.0 + F64(lost_per_day.abs()) / 10.0

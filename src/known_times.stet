@@ -1,12 +1,18 @@
 // Fits a segment's clock to the times that the photographer knows.
 
 import ./consensus { drifts_to_try }
-import ./drift { fit_through, reach_far_beyond }
+import ./drift { fit_pairs }
 import ./fit { Drift, Fit }
 import ./hints { Facts }
 import ./pair { Pair, known_time_precision }
+import ./pair_group { PairGroup, gap_days }
 import ./photo { Photo }
 import ./rules { suits_known_times }
+
+// Geotags reach far beyond the known times if they show the drift over this many times as long.
+// It takes this many of them, since fewer could come from a stale position.
+const far_reach_factor = 2.0
+const min_geotags_for_far_reach = 3
 
 // A photo counts as one pair, however many times it was given.
 pub fn known_pair(photo: Photo, facts: Facts) -> Pair? {
@@ -55,7 +61,7 @@ pub fn KnownTimes.of(
     }
   }
 
-  own_fit = fit_through(pairs, [], max_drift)
+  own_fit = fit_pairs(pairs, max_drift) else panic("a photo has a known time")
   own_miss = times.map(known => known.miss(own_fit)).max() else panic("a photo has a known time")
   if own_miss > tolerance { return none }
   KnownTimes { times, pairs, max_drift, own_fit, own_miss, tolerance }
@@ -73,12 +79,19 @@ pub fn KnownTimes.clocks_for(self, photos: [Photo]) -> List<Fit> {
   clocks.filter(clock => @allows(clock)) + [@own_fit]
 }
 
-// Returns a fit that suits the known times. The track's pairs help with its drift if they can.
-pub fn KnownTimes.fit_with(self, track_pairs: [Pair]) -> Fit {
-  fit = fit_through(@pairs, track_pairs, @max_drift)
+// Returns a fit that suits the known times. The geotags' pairs help with its drift if they may.
+pub fn KnownTimes.fit_with(self, geotags: [Pair]) -> Fit {
+  fit = fit_pairs(@pairs + geotags, @max_drift) else panic("there's a known time")
+  if @allows(fit) and @yields_to(geotags, fit) { fit } else { @own_fit }
+}
 
-  // Known times outrank the track. It can only move the fit further from them than they're precise
-  // where a slip in one of them would be multiplied over the rest of the trip.
-  is_close = @times.all(known => known.miss(fit) <= @own_miss + known_time_precision)
-  if @allows(fit) and (is_close or reach_far_beyond(@pairs, track_pairs)) { fit } else { @own_fit }
+// Whether these geotags may move the known times' own fit to `fit`. Known times outrank the track,
+// so it may only miss them by as much more as they're precise. The exception is for geotags that
+// reach far beyond them, over which a slip in one known time would be multiplied.
+fn KnownTimes.yields_to(self, geotags: [Pair], fit: Fit) -> Bool {
+  if @times.all(known => known.miss(fit) <= @own_miss + known_time_precision) { return true }
+  if geotags.size < min_geotags_for_far_reach { return false }
+
+  (own, others) = (PairGroup.of(@pairs), PairGroup.of(geotags))
+  max(others.span_days, gap_days(own, others)) > far_reach_factor * own.span_days
 }
