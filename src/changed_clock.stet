@@ -3,7 +3,7 @@
 
 import ./hints { Facts, at_known_places }
 import ./options { Options }
-import ./pairing { Evidence, pair_segment, pair_with_hints }
+import ./pairing { Evidence, pair_by_track, pair_segment }
 import ./photo { Photo, Position }
 import ./report { Segment }
 import ./rules { photos_in }
@@ -26,7 +26,7 @@ pub spec fn withholds_changed_stretches(
   options: Options,
 ) -> Bool {
   photos = at_known_places(photos_in(segment), facts)
-  if pair_with_hints(photos, facts, track, options) returns pairing {
+  if pair_segment(photos, facts, track, options) returns pairing {
     (every at, entry in segment.entries {
       if pairing.evidence[at] is :paired(_) { entry.outcome is not :unplaced(:clock_changed) }
     })
@@ -99,7 +99,7 @@ fn shows_changed_clock(stretch: [Photo], track: Track, options: Options) -> Bool
   meters = options.same_place_meters
   if not has_three_apart(stretch.filter_map(photo => photo.position), meters) { return false }
 
-  own = pair_segment(stretch, track, options) catch _ { return false }
+  own = pair_by_track(stretch, track, options) catch _ { return false }
   var places = List<Position>()
   for at, photo in stretch {
     if own.evidence[at] is :paired(_) and photo.position is some(place) { places.push(place) }

@@ -9,7 +9,7 @@ import ./hints { CheckedHints, Facts, Hint, at_known_places, check_hints }
 import ./leftover_error { leftover_error }
 import ./options { Options }
 import ./pair { Pair }
-import ./pairing { Pairing, pair_with_hints }
+import ./pairing { Pairing, pair_segment }
 import ./photo { Photo }
 import ./report { Camera, Entry, Outcome, Reason, Report, Segment }
 import ./rules { is_in_order, photos_in }
@@ -177,7 +177,7 @@ fn correct_segment(
   claim withholds_changed_stretches(result, facts, track, options)
 
   located = at_known_places(photos, facts)
-  pairing = pair_with_hints(located, facts, track, options) catch why {
+  pairing = pair_segment(located, facts, track, options) catch why {
     reason: Reason = match why {
       :no_pairs => :no_pairs
       :ambiguous => :ambiguous

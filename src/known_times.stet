@@ -71,9 +71,9 @@ fn KnownTime.miss(self, fit: Fit) -> Duration { (fit.correct(@camera_time) - @tr
 
 fn KnownTimes.allows(self, fit: Fit) -> Bool { @times.all(known => known.miss(fit) <= @tolerance) }
 
-// Returns the clocks that suit the known times, with drifts close enough to try on these photos.
-pub fn KnownTimes.clocks_for(self, photos: [Photo]) -> List<Fit> {
-  reach = photos.map(photo => (photo.camera_time - @own_fit.anchor).abs()).max() else return []
+// Returns the clocks that suit the known times, with drifts close enough to try at these times.
+pub fn KnownTimes.clocks_for(self, camera_times: [Moment]) -> List<Fit> {
+  reach = camera_times.map(time => (time - @own_fit.anchor).abs()).max() else return []
   clocks =
     drifts_to_try(reach, @tolerance, @max_drift).map(drift_ppb => Fit { ..@own_fit, drift_ppb })
   clocks.filter(clock => @allows(clock)) + [@own_fit]

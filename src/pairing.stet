@@ -1,4 +1,7 @@
 // Pairs a segment's photos with track points, and fits the segment's clock to the pairs.
+//
+// Some of the photos vote on which visits they're from, and that gives a rough fit. The rough fit
+// pairs every photo that it can, and those pairs give the final one.
 
 import ./consensus { Sighting, choose_visits, choose_visits_among }
 import ./drift { fit_pairs }
@@ -26,8 +29,14 @@ pub type NoFit = no_pairs | ambiguous | known_times_conflict
 // `evidence` has an item for each photo.
 pub data Pairing { fit: Fit, pairs: List<Pair>, evidence: List<Evidence> }
 
+// A photo that has been looked up in the track. `sighting` has the visits on which a track point is
+// at its place, and `passes` has all those on which the track may have been there.
+data Lookup { photo: read Photo, sighting: Sighting, passes: Sighting }
+
+fn Lookup.is_on_track(self) -> Bool { not @sighting.visits.is_empty() }
+
 // The photos are one segment's, in camera-time order, and already at their known places.
-pub fn pair_with_hints(photos: [Photo], facts: [Facts], track: Track, options: Options) -> Pairing
+pub fn pair_segment(photos: [Photo], facts: [Facts], track: Track, options: Options) -> Pairing
     fails NoFit {
   require facts.size == photos.size
 
@@ -45,30 +54,41 @@ pub fn pair_with_hints(photos: [Photo], facts: [Facts], track: Track, options: O
     }
   }
 
-  if facts.all(own => own.times.is_empty()) { return pair_segment(photos, track, options) }
-  known = KnownTimes.of(photos, facts, options.tolerance, max_drift(options))
-    else fail :known_times_conflict
+  known: KnownTimes? = if facts.all(own => own.times.is_empty()) {
+    none
+  } else {
+    KnownTimes.of(photos, facts, options.tolerance, max_drift(options))
+      else fail :known_times_conflict
+  }
 
-  meters = options.same_place_meters
-  sightings = sightings_of(photos, place => track.visits(place, meters, max_absence(options)))
-  passes = sightings_of(photos, place => track.passes(place, meters, max_absence(options)))
-  voters = one_per_burst(photos, options, at => not sightings[at].visits.is_empty())
-  clocks = known.clocks_for(photos)
-  rough = known.fit_with(agreed_pairs(voters, photos, sightings, passes, track, options, seen => {
-    choose_visits_among(clocks, seen, options.tolerance)
-  }))
+  // Finding the passes takes as long again, so a segment that can have no pair is refused first.
+  sightings = photos.map(photo => visits_to(photo, track, options))
+  if known is none and not sightings.any(own => own.visits.any(visit => is_brief(visit, options))) {
+    fail :no_pairs
+  }
+
+  lookups = with_passes(photos, sightings, track, options)
+  rough = match known {
+    some(times) => rough_fit_by_known_times(times, lookups, track, options)
+    none => rough_fit_by_track(lookups, track, options) else fail :ambiguous
+  }
 
   evidence = List.filled_by(photos.size, at => {
     if known_pair(photos[at], facts[at]) is some(pair) { return Evidence.paired(pair) }
-    evidence_by(rough, photos[at], sightings[at], passes[at], track, options)
+    evidence_by(rough, lookups[at], track, options)
   })
 
-  pairs = pairs_in(evidence)
-  Pairing { fit: known.fit_with(pairs.filter(pair => not pair.is_known_time)), pairs, evidence }
+  pairs = evidence.filter_map(item => if item is :paired(pair) { pair } else { none })
+  fit = match known {
+    some(times) => times.fit_with(pairs.filter(pair => not pair.is_known_time))
+    none => fit_pairs(pairs, max_drift(options)) else fail :no_pairs
+  }
+
+  Pairing { fit, pairs, evidence }
 }
 
-// The same for photos with no known time, which only the track can place.
-pub fn pair_segment(photos: [Photo], track: Track, options: Options) -> Pairing fails NoFit {
+// The same, for photos that only the track can place.
+pub fn pair_by_track(photos: [Photo], track: Track, options: Options) -> Pairing fails NoFit {
   claim if succeeds { result.evidence.size == photos.size }
 
   // A fit rests on at least one pair, and each pair is a geotagged photo's.
@@ -80,94 +100,115 @@ pub fn pair_segment(photos: [Photo], track: Track, options: Options) -> Pairing 
     }
   }
 
-  meters = options.same_place_meters
-  sightings = sightings_of(photos, place => track.visits(place, meters, max_absence(options)))
-  if not sightings.any(sighting => sighting.visits.any(visit => is_brief(visit, options))) {
-    fail :no_pairs
+  pair_segment(photos, List.filled(photos.size, Facts {}), track, options)
+}
+
+fn visits_to(photo: Photo, track: Track, options: Options) -> Sighting {
+  sighting_of(photo, place => track.visits(place, options.same_place_meters, max_absence(options)))
+}
+
+fn passes_of(photo: Photo, track: Track, options: Options) -> Sighting {
+  sighting_of(photo, place => track.passes(place, options.same_place_meters, max_absence(options)))
+}
+
+fn sighting_of(photo: Photo, find: fn(Position) -> List<Visit>) -> Sighting {
+  Sighting {
+    camera_time: photo.camera_time,
+    visits: if photo.position is some(place) { find(place) } else { [] },
+  }
+}
+
+// `sightings` has an item for each photo.
+fn with_passes(
+  photos: [Photo],
+  take sightings: List<Sighting>,
+  track: Track,
+  options: Options,
+) -> List<Lookup> {
+  var lookups = List<Lookup>()
+  for at, sighting in take sightings {
+    lookups.push(Lookup {
+      photo: photos[at],
+      sighting,
+      passes: passes_of(photos[at], track, options),
+    })
   }
 
+  lookups
+}
+
+// The photos on the track choose among the clocks that suit the known times.
+fn rough_fit_by_known_times(
+  known: KnownTimes,
+  lookups: [Lookup],
+  track: Track,
+  options: Options,
+) -> Fit {
+  voters = one_per_burst(lookups, options, lookup => lookup.is_on_track())
+  clocks = known.clocks_for(lookups.map(lookup => lookup.photo.camera_time))
+  known.fit_with(agreed_pairs(voters, lookups, track, options, seen => {
+    choose_visits_among(clocks, seen, options.tolerance)
+  }))
+}
+
+// Returns none if the track doesn't settle when the photos were taken.
+fn rough_fit_by_track(lookups: [Lookup], track: Track, options: Options) -> Fit? {
   // Only photos that are on the track can be paired, but the others have a say in the fit too.
-  on_track = one_per_burst(photos, options, at => not sightings[at].visits.is_empty())
-  off_track = one_per_burst(photos, options, at => sightings[at].visits.is_empty())
+  on_track = one_per_burst(lookups, options, lookup => lookup.is_on_track())
+  off_track = one_per_burst(lookups, options, lookup => not lookup.is_on_track())
   voters = (on_track + off_track).sorted()
-  passes = sightings_of(photos, place => track.passes(place, meters, max_absence(options)))
-  agreed = agreed_pairs(voters, photos, sightings, passes, track, options, seen => {
+  agreed = agreed_pairs(voters, lookups, track, options, seen => {
     choose_visits(seen, options.tolerance, max_drift(options))
   })
 
-  rough = fit_pairs(agreed, max_drift(options)) else fail :ambiguous
+  rough = try fit_pairs(agreed, max_drift(options))
 
   // Even the track of another trip suits a few photos by chance. So a fit has to put more photos at
   // their places than at times when the track shows that they were somewhere else.
-  confirmed = voters.count(at => visit_by(rough, sightings[at], options) is not none)
+  confirmed = voters.count(at => visit_by(rough, lookups[at].sighting, options) is not none)
   elsewhere = voters.count(at => {
-    visit_by(rough, sightings[at], options) is none
-      and was_elsewhere(photos[at], rough, track, options)
+    visit_by(rough, lookups[at].sighting, options) is none
+      and was_elsewhere(lookups[at].photo, rough, track, options)
   })
 
-  if confirmed <= elsewhere { fail :ambiguous }
-
-  evidence = List.filled_by(photos.size, at => {
-    evidence_by(rough, photos[at], sightings[at], passes[at], track, options)
-  })
-
-  pairs = pairs_in(evidence)
-  fit = fit_pairs(pairs, max_drift(options)) else fail :no_pairs
-  Pairing { fit, pairs, evidence }
+  if confirmed > elsewhere { rough } else { none }
 }
 
-// Returns what the track says about a photo at the time that the fit gives it.
-fn evidence_by(
-  fit: Fit,
-  photo: Photo,
-  sighting: Sighting,
-  passes: Sighting,
-  track: Track,
-  options: Options,
-) -> Evidence {
-  visit = visit_by(fit, sighting, options) else {
-    is_possible = visit_by(fit, passes, options) is not none
-    return if sighting.visits.is_empty() or is_possible { :unpaired } else { :contradicted }
-  }
-
-  if pair_with(photo, visit, track, options) is some(pair) { :paired(pair) } else { :unpaired }
-}
-
-fn pairs_in(evidence: [Evidence]) -> List<Pair> {
-  evidence.filter_map(item => if item is :paired(pair) { pair } else { none })
-}
-
-fn sightings_of(photos: [Photo], find: fn(Position) -> List<Visit>) -> List<Sighting> {
-  photos.map(photo => Sighting {
-    camera_time: photo.camera_time,
-    visits: if photo.position is some(place) { find(place) } else { [] },
-  })
-}
-
-// Pairs the voters with the visits that they agree on. A fit to those can pair every other photo.
-// It's luck which passes of a sparse track have a point at the place. So the voters first choose
-// among all the passes, and then among the visits of the passes that they chose.
+// Pairs the voters with the visits that they agree on. It's luck which passes of a sparse track
+// have a point at the place. So the voters first choose among all the passes, and then among the
+// visits of the passes that they chose.
 fn agreed_pairs(
   voters: [Size],
-  photos: [Photo],
-  sightings: [Sighting],
-  passes: [Sighting],
+  lookups: [Lookup],
   track: Track,
   options: Options,
   choose: fn([Sighting]) -> List<Visit?>,
 ) -> List<Pair> {
-  chosen_passes = choose(voters.map(at => passes[at]))
-  narrowed =
-    List.filled_by(voters.size, index => sightings[voters[index]].during(chosen_passes[index]))
+  chosen_passes = choose(voters.map(at => lookups[at].passes))
+  narrowed = List.filled_by(voters.size, n => lookups[voters[n]].sighting.during(chosen_passes[n]))
   var pairs = List<Pair>()
-  for index, chosen in choose(narrowed) {
+  for n, chosen in choose(narrowed) {
     if chosen is some(visit)
-        and pair_with(photos[voters[index]], visit, track, options) is some(pair) {
+        and pair_with(lookups[voters[n]].photo, visit, track, options) is some(pair) {
       pairs.push(pair)
     }
   }
 
   pairs
+}
+
+// Returns what the track says about a photo at the time that the fit gives it.
+fn evidence_by(fit: Fit, lookup: Lookup, track: Track, options: Options) -> Evidence {
+  visit = visit_by(fit, lookup.sighting, options) else {
+    is_possible = visit_by(fit, lookup.passes, options) is not none
+    return if lookup.is_on_track() and not is_possible { :contradicted } else { :unpaired }
+  }
+
+  if pair_with(lookup.photo, visit, track, options) is some(pair) {
+    :paired(pair)
+  } else {
+    :unpaired
+  }
 }
 
 // Returns the visit that the track was making at the time that the fit gives a photo.
@@ -183,11 +224,15 @@ fn was_elsewhere(photo: Photo, fit: Fit, track: Track, options: Options) -> Bool
 
 // Returns the indexes of the wanted photos that have a position. A burst gets just one, or else a
 // burst with a stale position would outvote the rest of the trip.
-fn one_per_burst(photos: [Photo], options: Options, is_wanted: fn(Size) -> Bool) -> List<Size> {
+fn one_per_burst(lookups: [Lookup], options: Options, is_wanted: fn(Lookup) -> Bool) -> List<Size> {
   var chosen = List<Size>()
-  for at, photo in photos {
-    if photo.position is none or not is_wanted(at) { continue }
-    if chosen.last() is some(latest) and is_same_burst(photos[latest], photo, options) { continue }
+  for at, lookup in lookups {
+    if lookup.photo.position is none or not is_wanted(lookup) { continue }
+    if chosen.last() is some(latest)
+        and is_same_burst(lookups[latest].photo, lookup.photo, options) {
+      continue
+    }
+
     chosen.push(at)
   }
 

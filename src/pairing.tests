@@ -2,7 +2,7 @@ import ./trips { start, beside_road, one_way_walk, photo_at, road_track }
 
 // Each photo's track time after the start, or what it has in place of a pair.
 fn paired(photos: [Photo], track: Track, options: Options = Options {}) -> List<Text> {
-  pair_segment(photos, track, options).evidence.map(item => match item {
+  pair_by_track(photos, track, options).evidence.map(item => match item {
     :paired(pair) => "{pair.track_time - start}"
     :unpaired => "unpaired"
     :contradicted => "contradicted"
@@ -99,7 +99,7 @@ test "a geotag that's barely in range of the track doesn't outweigh good ones" {
   good = List.filled_by(20, n => photo_at(1000s * (n + 1), 1000 * (n + 1)))
   poor = Photo { ..photo_at(10_540s), position: beside_road(10_500.0, 49.9) }
   photos = (good + [poor]).sorted_by(photo => photo.camera_time)
-  fit = pair_segment(photos, one_way_walk(), Options {}).fit
+  fit = pair_by_track(photos, one_way_walk(), Options {}).fit
   expect (fit.correct(start + 10_000s) - (start + 10_000s)).abs() < 3s
 }
 
