@@ -6,8 +6,25 @@ import ./tiff { Damaged, Directory }
 
 pub type ExifError = unsupported_format | damaged | no_time | no_serial
 
-// A file with no zone is read as if it were in UTC.
-pub data PhotoFile { photo: Photo, has_zone: Bool }
+// What a file records. `shown_time` is what the camera's clock showed, read as if it were in UTC.
+// `settle_zones` decides which zone to take off it.
+pub data PhotoFile {
+  name: Text,
+  serial: Text,
+  shown_time: Moment,
+  zone: Duration?,
+  position: Position?,
+}
+
+pub fn PhotoFile.in_zone(self, utc_offset: Duration) -> Photo {
+  Photo {
+    name: @name,
+    serial: @serial,
+    camera_time: @shown_time - utc_offset,
+    utc_offset,
+    position: @position,
+  }
+}
 
 // Tags of the main directory.
 const exif_directory: u16 = 0x8769
@@ -36,7 +53,7 @@ const exif_signature = "Exif\0\0"
 // `read(at, size)` returns the file's bytes, and fewer than `size` only at its end.
 pub fn read_photo<E>(name: Str, read: fn(Size, Size) -> List<u8> fails E) -> PhotoFile
     fails E | ExifError {
-  claim if succeeds { result.photo.name == name }
+  claim if succeeds { result.name == name }
 
   {
     header = read(0, 8)
@@ -83,9 +100,7 @@ fn read_tags<E>(name: Str, read: fn(Size, Size) -> List<u8> fails E) -> PhotoFil
   exif_offset = main.offset(exif_directory) else fail ExifError.no_time
   exif_tags = [original_time, original_offset, original_fraction, body_serial]
   exif = tiff.read_directory(order, exif_offset, exif_tags, read)
-  shown = shown_time(exif) else fail ExifError.no_time
-  zone = zone_of(exif)
-  utc_offset = zone else 0s
+  shown_time = time_in(exif) else fail ExifError.no_time
   serial = exif.text(body_serial) else main.text(dng_serial) else fail ExifError.no_serial
 
   var position: Position? = none
@@ -94,12 +109,11 @@ fn read_tags<E>(name: Str, read: fn(Size, Size) -> List<u8> fails E) -> PhotoFil
     position = position_in(tiff.read_directory(order, offset, gps_tags, read))
   }
 
-  photo = Photo { name, serial, camera_time: shown - utc_offset, utc_offset, position }
-  PhotoFile { photo, has_zone: zone is not none }
+  PhotoFile { name, serial, shown_time, zone: zone_in(exif), position }
 }
 
 // Reads a time such as "2026:05:01 10:15:00" as if it were in UTC.
-fn shown_time(exif: Directory) -> Moment? {
+fn time_in(exif: Directory) -> Moment? {
   text = try exif.text(original_time)
   (date, clock) = text.cut(' ')
   stamp = "{date.replace(":", "-")}T{try clock}"
@@ -110,7 +124,7 @@ fn shown_time(exif: Directory) -> Moment? {
 }
 
 // Reads an offset such as "+02:00". A camera that doesn't know its zone writes "   :  ".
-fn zone_of(exif: Directory) -> Duration? {
+fn zone_in(exif: Directory) -> Duration? {
   Moment.epoch() - (try time.parse("1970-01-01T00:00:00{try exif.text(original_offset)}"))
 }
 

@@ -1,10 +1,8 @@
 import ./trips { start }
 
-fn read_file(file: [u8]) -> PhotoFile {
+fn read(file: [u8]) -> PhotoFile {
   read_photo("a.jpg", (at, size) => tiff.read_from(file, at, size))
 }
-
-fn read(file: [u8]) -> Photo { read_file(file).photo }
 
 fn texts(fields: [(u16, Str)]) -> List<(u16, Value)> {
   fields.map(((tag, text)) => (tag, Value.text(text)))
@@ -26,11 +24,11 @@ test "a JPEG and a raw file give the same photo, in either byte order" {
   fields = plain_fields() + texts([(0x9011, "-03:30"), (0x9291, "25")])
   gps = place("S", [(33, 1), (30, 1), (0, 1)], [(70, 1), (0, 1), (9000, 10)])
   raw = tiff_with(each(ByteOrder.all), fields, gps)
-  expect read(each(raw, jpeg_around(raw))) == Photo {
+  expect read(each(raw, jpeg_around(raw))) == PhotoFile {
     name: "a.jpg",
     serial: "042",
-    camera_time: start + 13h + 30m + 250ms,
-    utc_offset: -210m,
+    shown_time: start + 10h + 250ms,
+    zone: -210m,
     position: Position { latitude: -33.5, longitude: -70.25 },
   }
 }
@@ -43,13 +41,13 @@ test "Exif data is found after other segments and padding" {
 
 test "a blank zone or fraction leaves the time as it's shown" {
   fields = plain_fields() + texts([(0x9011, "   :  "), (0x9291, each("  ", "--"))])
-  expect read(tiff_with(:big, fields, [])).camera_time == start + 10h
+  expect read(tiff_with(:big, fields, [])).shown_time == start + 10h
 }
 
 test "UTC is a zone, and a blank or missing one isn't" {
-  expect read_file(tiff_with(:big, plain_fields() + texts([(0x9011, "+00:00")]), [])).has_zone
-  expect not read_file(tiff_with(:big, plain_fields() + texts([(0x9011, "   :  ")]), [])).has_zone
-  expect not read_file(tiff_with(:big, plain_fields(), [])).has_zone
+  expect read(tiff_with(:big, plain_fields() + texts([(0x9011, "+00:00")]), [])).zone == 0s
+  expect read(tiff_with(:big, plain_fields() + texts([(0x9011, "   :  ")]), [])).zone is none
+  expect read(tiff_with(:big, plain_fields(), [])).zone is none
 }
 
 test "a DNG's own serial tag is read" {
@@ -92,7 +90,8 @@ test "a fake JPEG reads back" (ms: u32, quarter_hours: i8) {
     position: Position { latitude: -12.5, longitude: 179.25 },
   }
 
-  expect read(fake_jpeg(photo)) == photo
+  file = read(fake_jpeg(photo))
+  expect file.zone is some(zone) and file.in_zone(zone) == photo
 }
 
 test "no damage to a file causes a panic" (changes: List<(u8, u8)>, is_raw: Bool) {

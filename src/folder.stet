@@ -30,7 +30,7 @@ pub fn read_folder(folder: grants.Readable) -> Contents {
   entries = folder.walk(below => not is_hidden(below))
   for done, entry in entries {
     // Each photo file so far is in just one of the two lists.
-    invariant accounts_for(entries[..done], files.map(file => file.photo), unread)
+    invariant accounts_for(entries[..done], files.map(file => file.in_zone(0s)), unread)
 
     name = entry.name
     if entry.stat.kind is :folder or not is_photo_name(name) { continue }

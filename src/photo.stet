@@ -18,7 +18,8 @@ pub data Photo {
   serial: Text,
   // What the camera's clock showed, less `utc_offset`. So a change of time zone isn't a jump.
   camera_time: Moment,
-  // The time zone that the camera was set to, if it recorded one.
+  // The time zone that was taken off. In a folder, that's the one that the photo's file records, or
+  // else that of its shot's other files. It's 0 if the camera has no zones, or they were ignored.
   utc_offset: Duration = 0s,
   position: Position? = none,
 }

@@ -11,36 +11,30 @@ type Shot = (Text, Moment)
 pub fn settle_zones(files: [PhotoFile]) -> List<Photo> {
   // No file is lost or repeated.
   claim every name: Text {
-    result.count(photo => photo.name == name)
-      == files.map(file => file.photo).count(photo => photo.name == name)
+    result.count(photo => photo.name == name) == files.count(file => file.name == name)
   }
 
   // A shot has none here if its files record different zones.
   var recorded = Map<Shot, Duration?>()
   for file in files {
-    if not file.has_zone { continue }
-    edit zone = recorded.get_or_insert(shot_of(file.photo), file.photo.utc_offset)
-    if zone != file.photo.utc_offset { zone = none }
+    own = file.zone else continue
+    edit zone = recorded.get_or_insert(shot_of(file), own)
+    if zone != own { zone = none }
   }
 
   unsettled =
-    Set.of(files.filter(file => zone_for(file, recorded) is none).map(file => file.photo.serial))
+    Set.of(files.filter(file => zone_for(file, recorded) is none).map(file => file.serial))
   files.map(file => {
-    photo = file.photo
-    utc_offset = if zone_for(file, recorded) is some(zone) and not unsettled.has(photo.serial) {
-      zone
+    if zone_for(file, recorded) is some(zone) and not unsettled.has(file.serial) {
+      file.in_zone(zone)
     } else {
-      0s
+      file.in_zone(0s)
     }
-
-    Photo { ..photo, camera_time: shown_time(photo) - utc_offset, utc_offset }
   })
 }
 
 fn zone_for(file: PhotoFile, recorded: Map<Shot, Duration?>) -> Duration? {
-  if file.has_zone { file.photo.utc_offset } else { try recorded.get(shot_of(file.photo)) }
+  file.zone else try recorded.get(shot_of(file))
 }
 
-fn shot_of(photo: Photo) -> Shot { (photo.serial, shown_time(photo).round_down(1s)) }
-
-fn shown_time(photo: Photo) -> Moment { photo.camera_time + photo.utc_offset }
+fn shot_of(file: PhotoFile) -> Shot { (file.serial, file.shown_time.round_down(1s)) }

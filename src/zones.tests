@@ -2,9 +2,7 @@ import ./trips { start }
 
 // A file whose camera showed this time, as the Exif reader gives it.
 fn showing(shown: Duration, zone: Duration?, serial: Str = "A") -> PhotoFile {
-  utc_offset = zone else 0s
-  photo = Photo { name: "{shown}", serial, camera_time: start + shown - utc_offset, utc_offset }
-  PhotoFile { photo, has_zone: zone is not none }
+  PhotoFile { name: "{shown}", serial, shown_time: start + shown, zone, position: none }
 }
 
 fn zones_of(files: [PhotoFile]) -> List<Duration> {
@@ -18,7 +16,12 @@ test "nothing changes for a camera if all or none of its files record a zone" (
     showing(1s * second, if has_zone { 15m * quarter_hours } else { none }, "{has_zone}")
   })
 
-  expect settle_zones(files) == files.map(file => file.photo)
+  expect settle_zones(files) == files.map(file => Photo {
+    name: file.name,
+    serial: file.serial,
+    camera_time: file.shown_time - (file.zone else 0s),
+    utc_offset: file.zone else 0s,
+  })
 }
 
 test "a copy that has lost its fraction of a second takes its original's zone" {
