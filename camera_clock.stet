@@ -20,6 +20,9 @@ import ./src/report
 import ./src/rules
 import ./src/segments
 import ./src/sidecar
+import ./src/sidecar_removal
+import ./src/sidecar_rules
+import ./src/sidecar_writing
 import ./src/track as tracks
 
 // What goes in.
@@ -88,11 +91,11 @@ pub fn correct_folder(
 
   // What it saves is a placed photo's own sidecar, with that photo's time.
   claim before grants.Writable.save(_, name, contents) {
-    last preview_folder returned preview and sidecar.is_sidecar_in(preview, name, contents)
+    last preview_folder returned preview and sidecar_rules.is_sidecar_in(preview, name, contents)
   }
 
   claim before grants.Writable.save_new(_, name, contents) {
-    last preview_folder returned preview and sidecar.is_sidecar_in(preview, name, contents)
+    last preview_folder returned preview and sidecar_rules.is_sidecar_in(preview, name, contents)
   }
 
   // A file is replaced only if it was just read, and held nothing but a time from this package.
@@ -107,9 +110,9 @@ pub fn correct_folder(
   // comes before any write, so it can't undo one.
   claim before grants.Writable.rename_new(handle, from, to) {
     identical(handle, folder)
-      and sidecar.write never called
+      and sidecar_writing.write never called
       and last preview_folder returned preview
-      and sidecar.is_stale_move(preview.cameras, from, to)
+      and sidecar_rules.is_stale_move(preview.cameras, from, to)
   }
 
   // A sidecar is moved aside only if it was just read, and held nothing but this package's text.
@@ -132,7 +135,7 @@ pub fn correct_folder(
 
   // Each photo that got no time is tried, and the two lists say what came of that.
   claim if succeeds {
-    last preview_folder returned preview and sidecar.lists_removals(result, preview.cameras)
+    last preview_folder returned preview and sidecar_rules.lists_removals(result, preview.cameras)
   }
 
   // The report is the preview's, apart from those lists, and marks on the photos whose sidecars
@@ -142,15 +145,15 @@ pub fn correct_folder(
       and identical((previewed, used_track, used_options), (folder.readable, track, options))
       and identical(used_hints, hints)
       and rules.only_marks_unwritten(preview, result)
-      and (sidecar.write failed _ or identical(result.cameras, preview.cameras))
+      and (sidecar_writing.write failed _ or identical(result.cameras, preview.cameras))
   }
 
   // A photo stays placed only if its sidecar was saved with its time, or had that already.
-  claim if succeeds { sidecar.have_their_sidecars(result.cameras) }
+  claim if succeeds { sidecar_rules.have_their_sidecars(result.cameras) }
 
   var corrected = preview_folder(folder.readable, track, options, hints)
-  sidecar.remove_stale(folder, edit corrected)
-  sidecar.write_all(folder, edit corrected)
+  sidecar_removal.remove_stale(folder, edit corrected)
+  sidecar_writing.write_all(folder, edit corrected)
   corrected
 }
 
