@@ -9,12 +9,26 @@ const time_attribute = `exif:DateTimeOriginal="`
 // The years 0 to 9999 have fewer than 10^15 milliseconds.
 const check_size = 15
 
+// The texts that this package has written. A sidecar is known to be its own by its exact text, so a
+// change to that needs a new form, and the earlier ones have to stay. The older one has no check.
+type Form = with_check | older
+
+// A form has the same size for every time that a photo can be given.
+const form_sizes: List<Int> = Form.all.map(form => render_as(form, Moment.epoch()).size)
+
 // The photo's extension is kept, so that a raw file and its JPEG each have their own sidecar.
 pub fn name_for(photo_name: Str) -> Text { "{photo_name}.xmp" }
 
-// A sidecar is known to be this package's by its exact text. So if that changes, `time_in` has to
-// go on accepting the old text too.
-pub fn render(moment: Moment) -> Text { xmp(moment, "Camera Clock 2, check {check_for(moment)}") }
+// Returns the text of a sidecar for this time.
+pub fn render(moment: Moment) -> Text { render_as(:with_check, moment) }
+
+fn render_as(form: Form, moment: Moment) -> Text {
+  match form {
+    :with_check => xmp(moment, "Camera Clock 2, check {check_for(moment)}")
+    // The toolkit's name differs, so deleting a check doesn't give this.
+    :older => xmp(moment, "camera_clock")
+  }
+}
 
 // The time again, with a letter for each digit, so that no search and replace of the stamps changes
 // it too. It doesn't depend on the photo's name, so a photo can be moved with its sidecar.
@@ -31,9 +45,6 @@ fn check_for(moment: Moment) -> Text {
 
   letters
 }
-
-// What earlier versions wrote. The toolkit's name differs, so deleting a check doesn't give this.
-fn render_unchecked(moment: Moment) -> Text { xmp(moment, "camera_clock") }
 
 fn xmp(moment: Moment, toolkit: Str) -> Text {
   stamp = time.format_ms(moment)
@@ -52,19 +63,15 @@ fn xmp(moment: Moment, toolkit: Str) -> Text {
     """
 }
 
-// They're the same for every time that a photo can be given.
-const sidecar_size = render(Moment.epoch()).size
-const unchecked_size = render_unchecked(Moment.epoch()).size
-
 // Returns the time in a sidecar that this package wrote. Returns none for any other file, or if
 // it shows an edit.
 pub fn time_in(contents: [u8]) -> Moment? {
   claim if result is some(moment) {
-    contents == render(moment).bytes or contents == render_unchecked(moment).bytes
+    any form: Form { contents == render_as(form, moment).bytes }
   }
 
   moment = try time.parse((try contents.cut_bytes(time_attribute).1).cut('"').0)
-  is_own = contents == render(moment).bytes or contents == render_unchecked(moment).bytes
+  is_own = Form.all.any(form => contents == render_as(form, moment).bytes)
   if is_own { moment } else { none }
 }
 
@@ -73,7 +80,7 @@ pub fn time_in(contents: [u8]) -> Moment? {
 pub fn read_own(folder: grants.Readable, name: Str) -> List<u8>? fails io.Error {
   in_use = io.Error { path: name, reason: :exists }
   stat = try folder.stat(name)
-  if stat.kind is not :file or not [sidecar_size, unchecked_size].has(stat.size) { fail in_use }
+  if stat.kind is not :file or not form_sizes.has(stat.size) { fail in_use }
   contents = folder.read(name)
   if time_in(contents) is none { fail in_use }
   contents

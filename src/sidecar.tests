@@ -30,17 +30,17 @@ test "a sidecar's exact text doesn't change" {
   expect render(moment) == saved
   expect time_in(saved) == moment
 
-  unchecked = saved.replace("Camera Clock 2, check ihgfeijfieejdga", "camera_clock")
-  expect time_in(unchecked) == moment
+  older = saved.replace("Camera Clock 2, check ihgfeijfieejdga", "camera_clock")
+  expect time_in(older) == moment
 }
 
 type Millis = Int where time.min_millis <= it <= time.max_millis
 
 test "any time in the years 0 to 9999 reads back" (ms: Millis) {
-  expect time_in(render(Moment.from_ms(ms))) == Moment.from_ms(ms)
-  expect render(Moment.from_ms(ms)).size == sidecar_size
-  expect time_in(render_unchecked(Moment.from_ms(ms))) == Moment.from_ms(ms)
-  expect render_unchecked(Moment.from_ms(ms)).size == unchecked_size
+  for at, form in Form.all {
+    text = render_as(form, Moment.from_ms(ms))
+    expect time_in(text) == Moment.from_ms(ms) and text.size == form_sizes[at]
+  }
 }
 
 test "a sidecar whose time was changed to any other isn't this package's" (ms: Millis, to: Millis) {
