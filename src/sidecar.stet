@@ -75,13 +75,14 @@ pub fn time_in(contents: [u8]) -> Moment? {
   if is_own { moment } else { none }
 }
 
-// Returns none if nothing has the name, and fails with :exists if something other than this
-// package's own sidecar does.
-pub fn read_own(folder: grants.Readable, name: Str) -> List<u8>? fails io.Error {
-  in_use = io.Error { path: name, reason: :exists }
+// A name that a sidecar needs is taken by something other than this package's own text.
+pub data InUse {}
+
+// Returns this package's own sidecar of that name, or none if nothing has the name.
+pub fn read_own(folder: grants.Readable, name: Str) -> List<u8>? fails InUse | io.Error {
   stat = try folder.stat(name)
-  if stat.kind is not :file or not form_sizes.has(stat.size) { fail in_use }
+  if stat.kind is not :file or not form_sizes.has(stat.size) { fail InUse {} }
   contents = folder.read(name)
-  if time_in(contents) is none { fail in_use }
+  if time_in(contents) is none { fail InUse {} }
   contents
 }

@@ -4,7 +4,7 @@ import grants
 import io
 import ./report { Camera, NotRemoved, RemovalProblem, Report, Segment }
 import ./rules
-import ./sidecar { name_for, read_own }
+import ./sidecar { InUse, name_for, read_own }
 import ./sidecar_rules { lists_removals, lists_results, was_moved }
 
 // Removes the sidecars of the photos that were read and got no time, and lists them in the report.
@@ -24,9 +24,15 @@ pub fn remove_stale(folder: grants.Writable, edit report: Report) {
         and every done in report.sidecars_not_removed { done.name <= later }
     }
 
-    was_removed = remove(folder, name) catch error {
-      if error.reason is :canceled { fail error }
-      reason: RemovalProblem = if error.reason is :exists { :in_use } else { :disk(error.reason) }
+    was_removed = remove(folder, name) catch problem {
+      reason: RemovalProblem = match problem {
+        InUse(_) => :in_use
+        io.Error(error) => {
+          if error.reason is :canceled { fail error }
+          :disk(error.reason)
+        }
+      }
+
       report.sidecars_not_removed.push(NotRemoved { name, reason })
       continue
     }
@@ -50,10 +56,10 @@ fn unplaced_names(segment: Segment) -> List<Text> {
   })
 }
 
-// Returns false if the photo had no sidecar, and fails with :exists if something else has its name.
+// Returns false if the photo had no sidecar.
 // The sidecar is moved aside first, since `folder.remove` can't tell who removed a file, and would
 // take edits that were saved after the check. Only one run can move it, and then checks it again.
-fn remove(folder: grants.Writable, photo_name: Str) -> Bool fails io.Error {
+fn remove(folder: grants.Writable, photo_name: Str) -> Bool fails InUse | io.Error {
   // It returns true just when this call moved the sidecar away, and didn't move it back.
   claim (succeeds and result)
     == (was_moved(photo_name + ".xmp", aside_name_for(photo_name))
@@ -70,14 +76,18 @@ fn remove(folder: grants.Writable, photo_name: Str) -> Bool fails io.Error {
   }
 
   if earlier is none { return false }
-  folder.rename_new(name, aside, durable: false) catch io.Error { reason: :missing, .. } {
-    return false
+  folder.rename_new(name, aside, durable: false) catch error {
+    if error.reason is :missing { return false }
+
+    // Something that couldn't be discarded, such as edits, has the hidden name.
+    if error.reason is :exists { fail InUse {} }
+    fail error
   }
 
-  discard(folder, aside) catch error {
+  discard(folder, aside) catch problem {
     // If it can't be put back, as when only the sync failed, the photo has lost it all the same.
     folder.rename_new(aside, name, durable: false) catch _ { return true }
-    fail error
+    fail problem
   }
 
   true
@@ -93,6 +103,9 @@ pub fn aside_name_for(photo_name: Str) -> Text {
   }
 }
 
-fn discard(folder: grants.Writable, name: Str) fails io.Error {
-  if read_own(folder.readable, name) is not none { folder.remove(name) }
+fn discard(folder: grants.Writable, name: Str) fails InUse | io.Error {
+  if read_own(folder.readable, name) is none { return }
+
+  // Some systems say this of a folder that has just taken the name.
+  folder.remove(name) catch io.Error { reason: :exists, .. } { fail InUse {} }
 }

@@ -4,7 +4,7 @@ import grants
 import io
 import ./report { Report }
 import ./rules
-import ./sidecar { name_for, read_own, render, time_in }
+import ./sidecar { InUse, name_for, read_own, render, time_in }
 import ./sidecar_rules { has_its_sidecar, have_their_sidecars, is_on_disk }
 
 // Writes a sidecar for each placed photo. A photo whose sidecar can't be written becomes unplaced.
@@ -37,23 +37,21 @@ pub fn write_all(folder: grants.Writable, edit report: Report) {
 
         prove identical(entry, (old report).cameras[c].segments[s].entries[e])
         :placed(moment, _) = entry.outcome else continue
-        write(folder, name_for(entry.photo.name), moment) catch error {
-          if error.reason is :canceled { fail error }
-          entry.outcome = :unplaced(
-            if error.reason is :exists {
-              :sidecar_in_use(moment)
-            } else {
-              :sidecar_not_written(moment, error.reason)
+        write(folder, name_for(entry.photo.name), moment) catch problem {
+          entry.outcome = match problem {
+            InUse(_) => :unplaced(:sidecar_in_use(moment))
+            io.Error(error) => {
+              if error.reason is :canceled { fail error }
+              :unplaced(:sidecar_not_written(moment, error.reason))
             }
-          )
+          }
         }
       }
     }
   }
 }
 
-// Fails with :exists if something other than this package's own sidecar has the name.
-fn write(folder: grants.Writable, name: Str, moment: Moment) fails io.Error {
+fn write(folder: grants.Writable, name: Str, moment: Moment) fails InUse | io.Error {
   // A file is replaced only if it was just read, and held nothing but a time from this package.
   claim before grants.Writable.save(_, replaced, _) {
     last grants.Readable.read(_, checked, _) returned contents
@@ -67,7 +65,10 @@ fn write(folder: grants.Writable, name: Str, moment: Moment) fails io.Error {
   if folder.readable.stat(name) is none and create(folder, name, text) { return }
 
   earlier = read_own(folder.readable, name) else fail io.Error { path: name, reason: :changed }
-  if earlier != text.bytes { folder.save(name, text) }
+  if earlier == text.bytes { return }
+
+  // A disk that refuses to replace the file says that its name is taken.
+  folder.save(name, text) catch io.Error { reason: :exists, .. } { fail InUse {} }
 }
 
 // Returns false if another program or another run has just taken the name.

@@ -441,6 +441,17 @@ test "a sidecar that the disk won't remove is listed with why, and the run goes 
   expect sidecar_times(2) == [11h, none] and Fs.files.size == 3
 }
 
+test "a sidecar is in use if the disk says that its name is taken" {
+  folder = folder_with_late_sidecars()
+  Disk.publish.answer_next(:failed(:exists))
+  expect unplaced(correct_on_walk(folder, [known_time(name_of(2), 10h)]))
+    == [(name_of(1), :sidecar_in_use(start + 9h))]
+
+  Fs.remove.answer_next(:failed(:exists))
+  expect not_removed(correct_blindly(folder)) == [(name_of(1), :in_use)]
+  expect sidecar_times(2) == [11h, none]
+}
+
 test "sidecars are removed from a full disk" {
   folder = folder_with_late_sidecars()
   fill_fake_disk()
