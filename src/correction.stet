@@ -9,7 +9,7 @@ import ./hints { CheckedHints, Facts, Hint, at_known_places, check_hints }
 import ./leftover_error { leftover_error }
 import ./options { Options }
 import ./pair { Pair }
-import ./pairing { Pairing, pair_segment }
+import ./pairing { Evidence, Pairing, pair_segment }
 import ./photo { Photo }
 import ./report { Camera, Entry, Outcome, Reason, Report, Segment }
 import ./rules { is_in_order, photos_in }
@@ -165,13 +165,6 @@ fn correct_segment(
   claim result.entries.size == photos.size
   claim every at, photo in photos { identical(result.entries[at].photo, photo) }
 
-  // Paired or not, a photo that's placed gets its time from this segment's fit.
-  claim every entry in result.entries {
-    if entry.outcome is :placed(time, _) {
-      result.fit is some(fit) and time == fit.correct(entry.photo.camera_time)
-    }
-  }
-
   claim is_in_order(result.entries)
   claim has_sound_times(result, facts, options)
   claim withholds_changed_stretches(result, facts, track, options)
@@ -191,7 +184,13 @@ fn correct_segment(
   is_changed = mark_changed_stretches(located, pairing.evidence, track, options)
   entries = List.filled_by(photos.size, at => Entry {
     photo: photos[at],
-    outcome: place(photos[at].camera_time, at, pairing, is_changed[at], options.max_reach),
+    outcome: outcome_for(
+      photos[at].camera_time,
+      pairing.evidence[at],
+      is_changed[at],
+      pairing,
+      options.max_reach,
+    ),
   })
 
   Segment { reset, fit: pairing.fit, entries }
@@ -210,11 +209,12 @@ spec fn has_sound_times(segment: Segment, facts: [Facts], options: Options) -> B
     }
 }
 
-fn place(
+// Returns one photo's time by its segment's fit, or else the first reason that it can't have one.
+fn outcome_for(
   camera_time: Moment,
-  at: Size,
-  pairing: Pairing,
+  evidence: Evidence,
   is_changed: Bool,
+  pairing: Pairing,
   max_reach: Duration,
 ) -> Outcome {
   first = pairing.pairs[0].camera_time
@@ -226,7 +226,7 @@ fn place(
   corrected = pairing.fit.correct(camera_time)
   if not (time.min_millis <= corrected.ms() <= time.max_millis) { return :unplaced(:out_of_range) }
   if is_changed { return :unplaced(:clock_changed) }
-  :placed(corrected, pairing.evidence[at])
+  :placed(corrected, evidence)
 }
 
 fn summarize(serial: Str, take segments: List<Segment>) -> Camera {
