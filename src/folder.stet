@@ -23,14 +23,15 @@ pub data Contents { photos: List<Photo>, unread: List<Unplaced> }
 pub fn read_folder(folder: grants.Readable) -> Contents {
   // Each photo file that the folder lists is either read or reported, and only once.
   claim if succeeds {
-    last grants.Readable.walk returned listed and accounts_for(listed, result.photos, result.unread)
+    last grants.Readable.walk returned listed
+      and accounts_for(listed, result.photos.map(photo => photo.name), result.unread)
   }
 
   var files = List<PhotoFile>(), unread = List<Unplaced>()
   entries = folder.walk(below => not is_hidden(below))
   for done, entry in entries {
     // Each photo file so far is in just one of the two lists.
-    invariant accounts_for(entries[..done], files.map(file => file.in_zone(0s)), unread)
+    invariant accounts_for(entries[..done], files.map(file => file.name), unread)
 
     name = entry.name
     if entry.stat.kind is :folder or not is_photo_name(name) { continue }
@@ -53,12 +54,11 @@ pub fn read_folder(folder: grants.Readable) -> Contents {
   Contents { photos: in_shooting_order(settle_zones(files)), unread }
 }
 
-spec fn accounts_for(entries: [io.Entry], photos: [Photo], unread: [Unplaced]) -> Bool {
+spec fn accounts_for(entries: [io.Entry], read_names: [Text], unread: [Unplaced]) -> Bool {
   every name: Text {
-    photos.count(photo => photo.name == name) + unread.count(file => file.name == name)
-      == entries.count(
-        entry => entry.name == name and entry.stat.kind is not :folder and is_photo_name(entry.name)
-      )
+    read_names.count(own => own == name) + unread.count(file => file.name == name) == entries.count(
+      entry => entry.name == name and entry.stat.kind is not :folder and is_photo_name(entry.name)
+    )
   }
 }
 

@@ -55,6 +55,13 @@ pub fn KnownTimes.of(
 
   var times = List<KnownTime>(), pairs = List<Pair>()
   for at, photo in photos {
+    // Each known time of the photos so far is in the list.
+    invariant every done in 0..at {
+      every true_time in facts[done].times {
+        times.has(KnownTime { camera_time: photos[done].camera_time, true_time })
+      }
+    }
+
     if known_pair(photo, facts[at]) is some(pair) { pairs.push(pair) }
     for true_time in facts[at].times {
       times.push(KnownTime { camera_time: photo.camera_time, true_time })

@@ -118,13 +118,17 @@ fn sighting_of(photo: Photo, find: fn(Position) -> List<Visit>) -> Sighting {
   }
 }
 
-// `sightings` has an item for each photo.
 fn with_passes(
   photos: [Photo],
   take sightings: List<Sighting>,
   track: Track,
   options: Options,
 ) -> List<Lookup> {
+  require sightings.size == photos.size
+
+  claim result.size == photos.size
+  claim every at, photo in photos { identical(result[at].photo, photo) }
+
   var lookups = List<Lookup>()
   for at, sighting in take sightings {
     lookups.push(Lookup {
@@ -199,6 +203,10 @@ fn agreed_pairs(
 
 // Returns what the track says about a photo at the time that the fit gives it.
 fn evidence_by(fit: Fit, lookup: Lookup, track: Track, options: Options) -> Evidence {
+  claim if result is :paired(pair) {
+    lookup.photo.position is not none and pair.camera_time == lookup.photo.camera_time
+  }
+
   visit = visit_by(fit, lookup.sighting, options) else {
     is_possible = visit_by(fit, lookup.passes, options) is not none
     return if lookup.is_on_track() and not is_possible { :contradicted } else { :unpaired }
