@@ -1,4 +1,4 @@
-// Fake photo folders, for testing a program that uses this package with no disk.
+// A fake photo folder, for testing a program that uses this package with no disk.
 // A test gets an empty in-memory disk by saying `with camera_clock`.
 
 import system { FakeDisk }
@@ -6,6 +6,7 @@ import system { FakeDisk }
 with Fs, Disk, FileInfo, FileControl = replaceable(FakeDisk.new())
 
 // Saves a small JPEG for each photo under its name, and returns the folder that holds them.
+// A test has only one fake folder, so a second call adds its photos to those of the first.
 pub fn fake_folder(photos: [Photo]) -> grants.Writable fails io.Error {
   folder = grants.fake_folder()
   for photo in photos {
@@ -27,5 +28,6 @@ pub fn fake_edited_sidecar(folder: grants.Writable, photo_name: Str) fails io.Er
   folder.save(sidecar.name_for(photo_name), `<x:xmpmeta xmlns:x="adobe:ns:meta/"/>`)
 }
 
-// Fills the disk, so that no more sidecars can be written.
+// Leaves no room on the disk, so that saving a sidecar fails. Removing one frees its room again, so
+// a run that removes a sidecar may then save another.
 pub fn fill_fake_disk() { Fs.free_bytes = 0 }

@@ -2,6 +2,7 @@
 """Runs the demo on a month-long trip on a real disk, and compares each sidecar with the truth.
 
 Then it runs it with a wrong track, which has to clear the sidecars away.
+It also checks that README.md shows what the demo prints for its example.
 """
 
 import json
@@ -25,6 +26,12 @@ with tempfile.TemporaryDirectory() as scratch:
     demo, trip = Path(scratch, "demo"), Path(scratch, "trip")
     photos = trip / "photos"
     subprocess.run(["stet", "build", "demo/main.stet", "-o", demo], check=True)
+
+    example = Path(scratch, "example")
+    subprocess.run([sys.executable, "demo/make_trip.py", example], check=True)
+    output = subprocess.check_output([demo, example / "photos", example / "track.gpx"], text=True)
+    assert f"```text\n{output}```" in Path("README.md").read_text(), output
+
     subprocess.run([sys.executable, "demo/make_trip.py", trip, "30", "4500"], check=True)
     truth = json.loads((trip / "truth.json").read_text())
 
